@@ -43,8 +43,18 @@ pub inline fn Twiddle.times(self, re: i32, im: i32) -> (Int, Int) {
 
 pub spec fn is_within(value: Int, limit: Int) -> Bool { -limit <= value <= limit }
 
+pub spec fn both_within(re: i32, im: i32, peak: Int) -> Bool {
+  is_within(re, peak) and is_within(im, peak)
+}
+
 pub spec fn all_within(words: [i32], peak: Int) -> Bool {
   every word in words { is_within(word, peak) }
+}
+
+pub proof fn product_is_within(twiddle: Twiddle, re: i32, im: i32, peak: Peak) {
+  require both_within(re, im, peak)
+  claim is_within(twiddle.times(re, im).0, peak * twiddle.gain())
+  claim is_within(twiddle.times(re, im).1, peak * twiddle.gain())
 }
 
 pub simd fn peak_of(words: [i32]) -> Peak {

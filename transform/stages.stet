@@ -1,0 +1,167 @@
+// The passes that a complex transform makes over its buffer.
+//
+// These take their input in natural order, and split it into ever smaller blocks. In that form of
+// the transform, all the butterflies of a block share their twiddles, so the inner loops are plain
+// vector code. Each stage returns how many times it halved the values.
+
+must only panic explicitly
+
+import math { pi }
+import ./fixed { Gain, Peak, Shift, Twiddle, all_within, both_within, fits, is_within, narrow, one }
+import ./order
+
+// Splits the buffer in two. It comes first if the size isn't a power of four, and so it needs no
+// twiddles.
+pub simd fn radix2(edit re: [i32], edit im: [i32]) -> Shift {
+  require re.size == im.size
+
+  peak = max(fixed.peak_of(re), fixed.peak_of(im))
+  shift = fixed.shift_for(peak, 2 * one)
+  add_and_subtract(edit re, peak, shift)
+  add_and_subtract(edit im, peak, shift)
+  shift
+}
+
+inline fn add_and_subtract(edit words: [i32], peak: Peak, shift: Shift) {
+  proved require all_within(words, peak), fits(peak * 2 * one, shift)
+
+  half = words.size / 2
+  for k in 0..half {
+    invariant every i in k..half {
+      is_within(words[i], peak) and is_within(words[half + i], peak)
+    }
+
+    (a, b) = (Int(words[k]) * one, Int(words[half + k]) * one)
+    words[k] = narrow(a + b, shift)
+    words[half + k] = narrow(a - b, shift)
+  }
+}
+
+// The first three powers of a block's root of unity.
+data Powers { first: Twiddle, second: Twiddle, third: Twiddle }
+
+fn Powers.for_block(block: Size, blocks: Size) -> Powers {
+  require blocks.is_power_of_two(), block < blocks
+
+  angle = -pi / 2.0 * F64(order.reversed(block, blocks)) / F64(blocks)
+  Powers {
+    first: Twiddle.at_angle(angle),
+    second: Twiddle.at_angle(2.0 * angle),
+    third: Twiddle.at_angle(3.0 * angle),
+  }
+}
+
+// A butterfly reaches this gain when its inputs are all at the peak, with the worst signs.
+fn Powers.gain(self) -> Gain { one + @first.gain() + @second.gain() + @third.gain() }
+
+// A stage that splits each of its blocks in four.
+pub type Radix4 { powers: List<Powers>, gain: Gain }
+  claim every powers in @powers { powers.gain() <= @gain }
+
+pub fn Radix4.new(blocks: Size) -> Radix4 {
+  require blocks.is_power_of_two()
+
+  powers = List.filled_by(blocks, block => Powers.for_block(block, blocks))
+  var gain: Gain = 0
+  for each_block in powers { gain = max(gain, each_block.gain()) }
+  Radix4 { powers, gain }
+}
+
+pub simd fn Radix4.run(self, edit re: [i32], edit im: [i32], quarter: Size) -> Shift {
+  require re.size == 4 * quarter * @powers.size, im.size == re.size
+
+  peak = max(fixed.peak_of(re), fixed.peak_of(im))
+  shift = fixed.shift_for(peak, @gain)
+
+  // The last two stages have tiny blocks, and are much faster with their size as a constant.
+  match quarter {
+    1 => @split_blocks(edit re, edit im, 1, peak, shift)
+    4 => @split_blocks(edit re, edit im, 4, peak, shift)
+    else => @split_blocks(edit re, edit im, quarter, peak, shift)
+  }
+
+  shift
+}
+
+inline fn Radix4.split_blocks(
+  self,
+  edit re: [i32],
+  edit im: [i32],
+  quarter: Size,
+  peak: Peak,
+  shift: Shift,
+) {
+  require re.size == 4 * quarter * @powers.size, im.size == re.size
+  proved require all_within(re, peak), all_within(im, peak), fits(peak * @gain, shift)
+
+  for block, powers in @powers {
+    invariant every i in 4 * quarter * block..re.size { both_within(re[i], im[i], peak) }
+
+    start = 4 * quarter * block
+    end = start + 4 * quarter
+    split_block(edit re[start..end], edit im[start..end], quarter, powers, peak, shift)
+  }
+}
+
+inline fn split_block(
+  edit re: [i32],
+  edit im: [i32],
+  quarter: Size,
+  powers: Powers,
+  peak: Peak,
+  shift: Shift,
+) {
+  require re.size == 4 * quarter, im.size == re.size
+  proved require all_within(re, peak), all_within(im, peak), fits(peak * powers.gain(), shift)
+
+  for a in 0..quarter {
+    // The values that haven't been through a butterfly yet are still within the peak.
+    invariant every i in a..quarter {
+      both_within(re[i], im[i], peak)
+        and both_within(re[i + quarter], im[i + quarter], peak)
+        and both_within(re[i + 2 * quarter], im[i + 2 * quarter], peak)
+        and both_within(re[i + 3 * quarter], im[i + 3 * quarter], peak)
+    }
+
+    (b, c, d) = (a + quarter, a + 2 * quarter, a + 3 * quarter)
+    (new_re, new_im) =
+      butterfly([re[a], re[b], re[c], re[d]], [im[a], im[b], im[c], im[d]], powers, peak, shift)
+    (re[a], re[b], re[c], re[d]) = new_re
+    (im[a], im[b], im[c], im[d]) = new_im
+  }
+}
+
+type Four = (i32, i32, i32, i32)
+
+inline fn butterfly(
+  re: [i32; 4],
+  im: [i32; 4],
+  powers: Powers,
+  peak: Peak,
+  shift: Shift,
+) -> (Four, Four) {
+  proved require all_within(re, peak), all_within(im, peak), fits(peak * powers.gain(), shift)
+
+  (a_re, a_im) = (Int(re[0]) * one, Int(im[0]) * one)
+  (b_re, b_im) = powers.first.times(re[1], im[1])
+  (c_re, c_im) = powers.second.times(re[2], im[2])
+  (d_re, d_im) = powers.third.times(re[3], im[3])
+
+  // Each result is a sum of four terms, whose bounds add up to the peak times the gain.
+  proof fixed.product_is_within(powers.first, re[1], im[1], peak)
+  proof fixed.product_is_within(powers.second, re[2], im[2], peak)
+  proof fixed.product_is_within(powers.third, re[3], im[3], peak)
+  new_re = (
+    narrow(a_re + c_re + (b_re + d_re), shift),
+    narrow(a_re + c_re - (b_re + d_re), shift),
+    narrow(a_re - c_re + (b_im - d_im), shift),
+    narrow(a_re - c_re - (b_im - d_im), shift),
+  )
+  new_im = (
+    narrow(a_im + c_im + (b_im + d_im), shift),
+    narrow(a_im + c_im - (b_im + d_im), shift),
+    narrow(a_im - c_im - (b_re - d_re), shift),
+    narrow(a_im - c_im + (b_re - d_re), shift),
+  )
+  (new_re, new_im)
+}
