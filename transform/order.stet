@@ -9,3 +9,13 @@ pub fn reversed(index: Size, size: Size) -> Size {
 
   Int((u64(index).reverse_bits() >> 1) >> (63 - size.trailing_zeros()))
 }
+
+// Moves each word to its reversed index.
+pub fn reverse_indexes(edit words: [i32]) {
+  require words.size.is_power_of_two()
+
+  for index in 0..words.size {
+    other = reversed(index, words.size)
+    if index < other { words.swap(index, other) }
+  }
+}

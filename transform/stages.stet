@@ -55,29 +55,31 @@ fn Powers.for_block(block: Size, blocks: Size) -> Powers {
 fn Powers.gain(self) -> Gain { one + @first.gain() + @second.gain() + @third.gain() }
 
 // A stage that splits each of its blocks in four.
-pub type Radix4 { powers: List<Powers>, gain: Gain }
+pub type Radix4 { pub readonly size: Size, quarter: Size, powers: List<Powers>, gain: Gain }
+  where size == 4 * quarter * powers.size
   claim every powers in @powers { powers.gain() <= @gain }
 
-pub fn Radix4.new(blocks: Size) -> Radix4 {
-  require blocks.is_power_of_two()
+pub fn Radix4.new(blocks: Size, quarter: Size) -> Radix4 {
+  require blocks.is_power_of_two(), 4 * quarter * blocks <= 1 << 56
+  claim result.size == 4 * quarter * blocks
 
   powers = List.filled_by(blocks, block => Powers.for_block(block, blocks))
   var gain: Gain = 0
   for each_block in powers { gain = max(gain, each_block.gain()) }
-  Radix4 { powers, gain }
+  Radix4 { size: 4 * quarter * blocks, quarter, powers, gain }
 }
 
-pub simd fn Radix4.run(self, edit re: [i32], edit im: [i32], quarter: Size) -> Shift {
-  require re.size == 4 * quarter * @powers.size, im.size == re.size
+pub simd fn Radix4.run(self, edit re: [i32], edit im: [i32]) -> Shift {
+  require re.size == @size, im.size == @size
 
   peak = max(fixed.peak_of(re), fixed.peak_of(im))
   shift = fixed.shift_for(peak, @gain)
 
   // The last two stages have tiny blocks, and are much faster with their size as a constant.
-  match quarter {
+  match @quarter {
     1 => @split_blocks(edit re, edit im, 1, peak, shift)
     4 => @split_blocks(edit re, edit im, 4, peak, shift)
-    else => @split_blocks(edit re, edit im, quarter, peak, shift)
+    else => @split_blocks(edit re, edit im, @quarter, peak, shift)
   }
 
   shift

@@ -8,14 +8,14 @@ test "radix 2 adds and subtracts the halves" {
 
 test "one radix-4 block is a transform of size four, in bit-reversed order" {
   var re = [i32(1), 2, 3, 4], im = [i32(0); 4]
-  expect Radix4.new(1).run(edit re, edit im, 1) == 0
+  expect Radix4.new(1, 1).run(edit re, edit im) == 0
   expect re == [10, -2, -2, -2] and im == [0, 0, 2, -2]
 }
 
 // Runs a stage on values of one magnitude, whose signs make each block's first result as large as
 // it can be. Returns the shift and the largest result.
 fn run_worst_case(blocks: Size, peak: i32) -> (Int, Int) {
-  stage = Radix4.new(blocks)
+  stage = Radix4.new(blocks, 1)
   var re = List<i32>(), im = List<i32>()
   for powers in stage.powers {
     for twiddle in [Twiddle.at_angle(0.0), powers.first, powers.second, powers.third] {
@@ -24,7 +24,7 @@ fn run_worst_case(blocks: Size, peak: i32) -> (Int, Int) {
     }
   }
 
-  shift = stage.run(edit re, edit im, 1)
+  shift = stage.run(edit re, edit im)
   (shift, Int(re.max() else panic("a stage has a block")))
 }
 

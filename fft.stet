@@ -1,0 +1,56 @@
+// An in-place fast Fourier transform of 32-bit integers, in block floating point.
+//
+// All the values in a buffer share one exponent. It starts at 0, and rises only when a stage could
+// otherwise overflow. A result stands for itself times 2^exponent.
+
+pub module
+
+must only panic explicitly
+
+import ./transform/order
+import ./transform/stages { Radix4 }
+
+pub type Length = Size where it.is_power_of_two()
+
+// The twiddles for transforms of one size. Making a plan costs more than using it, so keep it.
+pub type Plan { pub readonly size: Length, radix4: List<Radix4> }
+  claim every stage in @radix4 { stage.size == @size }
+
+pub fn Plan.new(size: Length) -> Plan {
+  claim result.size == size
+
+  var radix4 = List<Radix4>(), blocks = if needs_radix2(size) { 2 } else { 1 }
+  var block_size = size / blocks
+  while block_size >= 4 {
+    invariant blocks.is_power_of_two() and block_size.is_power_of_two()
+    invariant blocks * block_size == size and radix4.all(stage => stage.size == size)
+    decreases block_size
+
+    block_size /= 4
+    radix4.push(Radix4.new(blocks, quarter: block_size))
+    blocks *= 4
+  }
+
+  Plan { size, radix4 }
+}
+
+fn needs_radix2(size: Length) -> Bool { size.trailing_zeros() % 2 == 1 }
+
+// Replaces the values x with their spectrum, and returns its exponent. Bin k is the sum over n of
+// x[n] * e^(-2 pi i k n / size), to within `error_bound`.
+pub fn Plan.transform(self, edit re: [i32], edit im: [i32]) -> Size {
+  require re.size == @size, im.size == @size
+  claim never allocates
+
+  var exponent = if needs_radix2(@size) { stages.radix2(edit re, edit im) } else { 0 }
+  for stage in @radix4 { exponent += stage.run(edit re, edit im) }
+  order.reverse_indexes(edit re)
+  order.reverse_indexes(edit im)
+  exponent
+}
+
+// The furthest that a bin, times 2^exponent, can lie from its exact value in the complex plane.
+// peak is the largest magnitude of any word in the input. README.md says where this comes from.
+pub fn error_bound(size: Length, peak: u32) -> F64 {
+  F64(size) * (0.25 + F64(size.trailing_zeros()) * F64(peak) / F64(1 << 29))
+}
