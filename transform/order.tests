@@ -4,3 +4,10 @@ test reversed {
   1, 8          => 4
   0b001_101, 64 => 0b101_100
 }
+
+test "every word reaches its reversed index, with tiles and without" {
+  size = 1 << each(0..13)
+  var words = List.filled_by(size, index => i32(index))
+  reverse_indexes(edit words)
+  expect words == List.filled_by(size, index => i32(reversed(index, size)))
+}
