@@ -9,6 +9,7 @@ must only panic explicitly
 
 import ./transform/order
 import ./transform/stages { Radix4 }
+import ./transform/unpack { Unpacker }
 
 pub type Length = Size where it.is_power_of_two()
 
@@ -47,6 +48,27 @@ pub fn Plan.transform(self, edit re: [i32], edit im: [i32]) -> Size {
   order.reverse_indexes(edit re)
   order.reverse_indexes(edit im)
   exponent
+}
+
+// A plan for real samples, which takes half the time and memory of a complex one.
+pub type RealPlan { pub readonly size: Length, half: Plan, unpacker: Unpacker }
+  where size == 2 * half.size and unpacker.size == half.size
+
+pub fn RealPlan.new(size: Length) -> RealPlan {
+  require size >= 2
+  claim result.size == size
+
+  RealPlan { size, half: Plan.new(size / 2), unpacker: Unpacker.new(size / 2) }
+}
+
+// Takes samples 0, 2, 4… in re, and samples 1, 3, 5… in im. Replaces them with the bins below
+// size / 2, and returns their exponent. Bins 0 and size / 2 are real, so the latter goes in im[0].
+pub fn RealPlan.transform(self, edit re: [i32], edit im: [i32]) -> Size {
+  require re.size == @size / 2, im.size == @size / 2
+  claim never allocates
+
+  exponent = @half.transform(edit re, edit im)
+  exponent + @unpacker.run(edit re, edit im)
 }
 
 // The furthest that a bin, times 2^exponent, can lie from its exact value in the complex plane.

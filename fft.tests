@@ -42,6 +42,29 @@ fn agrees(re: [i32], im: [i32]) -> Bool {
   errors(re, im).all(error => error <= bound)
 }
 
+// Returns the distances from the direct transform of the bins from 0 to size / 2, or every nth.
+fn real_errors(samples: [i32], every_nth: Int = 1) -> List<F64> {
+  half = samples.size / 2
+  var re = List.filled_by(half, n => samples[2 * n])
+  var im = List.filled_by(half, n => samples[2 * n + 1])
+  exponent = RealPlan.new(samples.size).transform(edit re, edit im)
+  zeros = List.filled(samples.size, i32(0))
+  var found = [
+    distance(re[0], 0, exponent, direct_bin(samples, zeros, 0)),
+    distance(im[0], 0, exponent, direct_bin(samples, zeros, half)),
+  ].list()
+  for k in 1..half by every_nth {
+    found.push(distance(re[k], im[k], exponent, direct_bin(samples, zeros, k)))
+  }
+
+  found
+}
+
+fn real_agrees(samples: [i32], every_nth: Int = 1) -> Bool {
+  bound = stated_error(samples.size, samples)
+  real_errors(samples, every_nth).all(error => error <= bound)
+}
+
 fn noise(edit rng: random.Rng, size: Size, width: Width) -> List<i32> {
   List.filled_by(size, _ => i32.wrap(rng.next()) >> (32 - width))
 }
@@ -104,4 +127,43 @@ test "values are scaled no further than they have to be" {
 test "error_bound is the stated one" {
   expect error_bound(1024, 1 << 31) == stated_error(1024, [lowest])
   expect error_bound(8, 0) == 2.0
+}
+
+test "real noise of any size and loudness agrees with a direct transform" (
+  bits: Bits,
+  width: Width,
+  seed: u32,
+) {
+  var rng = random.new(seed)
+  expect real_agrees(noise(edit rng, 2 << bits, width))
+}
+
+test "every full-scale pattern of up to eight real samples agrees with a direct transform" {
+  size = each(2, 4, 8)
+  for pattern in 0..1 << size {
+    expect real_agrees(List.filled_by(size, n => if (pattern >> n) & 1 == 1 {
+      highest
+    } else {
+      lowest
+    }))
+  }
+}
+
+test "real full-scale square waves agree with a direct transform" {
+  size = each(64, 128)
+  for bin in 0..=size / 2 { expect real_agrees(square_wave(size, bin, 0.3)) }
+}
+
+test "on loud real noise, the error is 160 dB below the spectrum" {
+  var rng = random.new(2)
+  size = each(512, 1024)
+  error_power = real_errors(noise(edit rng, size, 32)).sum(e => e * e)
+  expect error_power < 1e-16 * F64(size * size / 2) * F64(highest).powi(2) / 3.0
+}
+
+test "a transform as long as a note agrees with a direct one, in a sample of its bins" {
+  var rng = random.new(3)
+  size = each(1 << 17, 1 << 18)
+  expect real_agrees(noise(edit rng, size, 32), every_nth: 9001)
+  expect real_agrees(square_wave(size, 9002, 0.3), every_nth: 9001)
 }
