@@ -1,0 +1,44 @@
+import random
+
+// Returns the peaks of a spectrum with bins 2 Hz apart, which has a Gaussian for each frequency
+// and height. The partials are taken to be 200 Hz apart.
+fn peaks_of(bumps: [(F64, F64)], noise: F64 = 0.0, seed: u32 = 0) -> List<Peak> {
+  var rng = random.new(seed)
+  re = List.filled_by(1024, bin => {
+    height = bumps.sum(((at, top)) => top * (-(F64(bin) - at / 2.0).powi(2) / 2.0).exp())
+    i32((height + noise * rng.normal()).round().to_int_clamped(-1 << 30, 1 << 30))
+  })
+
+  im = List.filled_by(1024, _ => i32((noise * rng.normal()).to_int_clamped(-1 << 30, 1 << 30)))
+  Spectrum { re, im, bin_width: 2.0 }.peaks(80.0, 3000.0, 200.0)
+}
+
+fn places(peaks: [Peak]) -> List<F64> { peaks.map(peak => peak.frequency.round()) }
+
+test "a peak's place and height are found anywhere between two bins" {
+  frequency = 400.0 + F64(each(0..=16)) / 8.0
+  [peak] = peaks_of([(frequency, 1e9)]) else panic("there's one peak")
+  expect peak.frequency.is_near(frequency, 1e-6) and peak.power.is_near(1e18, 1e12)
+}
+
+test "only the stronger of two close peaks is kept" {
+  expect places(peaks_of([(200.0, 1e6), (220.0, 1e8), (400.0, 1e6)])) == [220.0, 400.0]
+}
+
+test "a peak that's over 80 dB down is left out" {
+  expect places(peaks_of([(200.0, 1e9), (400.0, 1.1e5), (600.0, 0.9e5)])) == [200.0, 400.0]
+}
+
+test "a peak that's too low, or beside half the sample rate, is left out" {
+  expect places(peaks_of([(60.0, 1e9), (2000.0, 1e4)])) == [2000.0]
+  expect peaks_of([(2020.0, 1e9)]).is_empty()
+}
+
+test "only a peak that stands clear of the noise is kept" (seed: u32) {
+  expect places(peaks_of([(200.0, 1e6), (400.0, 3e3)], 1e3, seed)) == [200.0]
+}
+
+test "a flat spectrum has no peaks" {
+  words = List.filled(each(0, 1, 1024), each(i32(0), i32.min_value()))
+  expect Spectrum { re: words, im: words, bin_width: 2.0 }.peaks(80.0, 3000.0, 200.0).is_empty()
+}
