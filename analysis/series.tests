@@ -1,0 +1,54 @@
+// The peaks of a string with these partials, from the textbook's formula.
+fn peaks_of(pitch: F64, stiffness: F64, numbers: [Int]) -> List<Peak> {
+  ideal = pitch / (1.0 + stiffness).sqrt()
+  numbers.map(n => Peak {
+    frequency: F64(n) * ideal * (1.0 + stiffness * F64(n * n)).sqrt(),
+    power: 1.0 / F64(n),
+  })
+}
+
+fn up_to(last: Size) -> List<Int> { List.filled_by(last, at => at + 1) }
+
+// Returns the numbers of the partials that are found near 100 Hz, or nothing if none are.
+fn numbers_in(peaks: [Peak]) -> List<Int> {
+  series = identify(peaks.sorted_by(peak => peak.frequency), 100.0, 0.2) else return []
+  series.partials.map(partial => partial.number)
+}
+
+test "exact peaks give the string back, however stiff or out of tune it is" {
+  (pitch, stiffness) = (each(94.5, 100.0, 105.9), each(0.0, 1e-5, 4e-4, 0.01, 0.049))
+  series = identify(peaks_of(pitch, stiffness, up_to(40)), 100.0, 0.2) else panic("it's found")
+  expect series.partials.map(partial => partial.number) == up_to(16)
+  expect series.string.pitch.is_near(pitch, 1e-9)
+    and series.string.stiffness.is_near(stiffness, 1e-12)
+}
+
+test "missing partials don't renumber the rest" {
+  numbers =
+    each([1, 2].list(), [2, 3, 4], [1, 3, 5, 7], [1, 2, 3, 5, 6, 9], [5, 6, 7, 8, 9, 10, 11])
+  expect numbers_in(peaks_of(100.0, each(0.0, 1e-4, 0.02), numbers)) == numbers
+}
+
+test "a loud stray tone isn't taken for the partial that it's near" {
+  stray = Peak { frequency: each(196.0, 203.0, 208.0), power: 0.9 }
+  expect numbers_in(peaks_of(100.0, 4e-4, [1, 3, 4, 5, 6]) + [stray]) == [1, 3, 4, 5, 6]
+}
+
+test "a lone peak far above the rest isn't trusted" {
+  expect numbers_in(peaks_of(100.0, 4e-4, [1, 2, 3, 14])) == [1, 2, 3]
+}
+
+test "too few peaks give no string" {
+  expect numbers_in(peaks_of(100.0, 4e-4, each(List<Int>(), [1], [1, 3], [2, 3]))).is_empty()
+}
+
+test "overtones that run flat give a stiffness of zero" {
+  series = identify(peaks_of(100.0, -1e-5, up_to(6)), 100.0, 0.2) else panic("it's found")
+  expect series.string.stiffness == 0.0
+}
+
+test "a note two or more semitones away isn't taken for this one" {
+  semitones = F64(each(2..=36)) * each(-1.0, 1.0)
+  peaks = peaks_of(100.0 * (semitones / 12.0).exp2(), each(1e-4, 1e-3), up_to(each(6, 40)))
+  expect numbers_in(peaks).is_empty()
+}
