@@ -77,18 +77,21 @@ pub fn Analyser.measure(edit self, samples: [i32], pitch: F64) -> Measurement fa
   size = transform_size(note.size)
   half = size / 2
   @buffer.grow_to(size, 0)
-  window.apply(note, edit @buffer[..half], edit @buffer[half..size])
-
   if not @plans.any(known => known.size == size) { @plans.push(RealPlan.new(size)) }
   plan = @plans.first_where(known => known.size == size) else panic("it was just added")
 
-  // Only ratios between bins matter from here on, so their shared exponent isn't needed.
-  _ = plan.transform(edit @buffer[..half], edit @buffer[half..size])
-
+  sample_step = window.apply(note, edit @buffer[..half], edit @buffer[half..size])
+  exponent = plan.transform(edit @buffer[..half], edit @buffer[half..size])
   bin_width = rate / F64(size)
+  spectrum = Spectrum {
+    re: @buffer[..half],
+    im: @buffer[half..size],
+    bin_width,
+    rounding: (sample_step / 2.0).ldexp(-exponent),
+  }
+
   (low, high) = series.band(pitch)
-  found =
-    Spectrum { re: @buffer[..half], im: @buffer[half..size], bin_width }.peaks(low, high, pitch)
+  found = spectrum.peaks(low, high, pitch)
   describe(series.identify(found, pitch, bin_width) else fail :no_string_found, bin_width)
 }
 

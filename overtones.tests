@@ -99,3 +99,97 @@ test "the keys' pitches" {
   expect key_pitch(1) == 27.5 and key_pitch(49) == 440.0 and key_pitch(61, a4: 442.0) == 884.0
   expect key_pitch(88).is_near(4186.009, 0.001)
 }
+
+// Imperfect recordings.
+
+fn with_noise(samples: [i32], deviation: F64, seed: u32) -> List<i32> {
+  var rng = random.new(seed)
+  samples.map(sample => sample + i32((deviation * rng.normal()).to_int() else panic("it's finite")))
+}
+
+test "missing overtones are left out, and the rest keep their numbers" (seed: u32) {
+  var rng = random.new(seed)
+  gaps = rng.sample(up_to(10), 4)
+  present = up_to(12).filter(n => not gaps.has(n))
+  found = measure(a3(present))
+  expect found.numbers() == present and found.worst_error_in_bins(220.0, 3e-4) < 0.01
+}
+
+test "an overtone that's buried in noise is left out" (seed: u32) {
+  var tones = tones_of(220.0, 3e-4, up_to(8))
+  tones[4].amplitude = 1e-4
+  found = measure(with_noise(synth.render(tones, rate, rate), 300.0, seed))
+  expect found.numbers() == [1, 2, 3, 4, 6, 7, 8]
+  expect found.string.stiffness.is_near(3e-4, 6e-6)
+}
+
+test "noise has no stiffness" (seed: u32, key: PianoKey) {
+  pitch = min(key_pitch(key), 3999.0)
+  expect measure(with_noise(List.filled(rate, i32(0)), 1000.0, seed), pitch) fails :no_string_found
+}
+
+test "a pure tone has no stiffness" (seed: u32) {
+  var rng = random.new(seed)
+  pitch = 30.0 + 1900.0 * rng.float()
+  tone = Tone { frequency: pitch, decay: rng.float() }
+  samples = synth.render([tone], rate, rate, i32(1) << rng.between(4, 30))
+  expect measure(samples, pitch) fails :no_string_found
+}
+
+// Rounding gives this tone a peak at 2957.6 Hz, which would fit a string as its second partial.
+test "a quiet tone's rounding isn't taken for an overtone" {
+  var rng = random.new(206_853_074)
+  tone = Tone { frequency: 30.0 + 1900.0 * rng.float(), decay: rng.float() }
+  expect measure(synth.render([tone], rate, rate, each(16, 32)), 1434.0) fails :no_string_found
+}
+
+test "another key's note isn't taken for this one" (seed: u32) {
+  var rng = random.new(seed)
+  semitones = F64(rng.between(2, 24)) * if rng.chance(0.5) { 1.0 } else { -1.0 }
+  var tones = tones_of(110.0 * (semitones / 12.0).exp2(), 1e-3 * rng.float(), up_to(20))
+  for edit tone in tones { tone.amplitude *= 0.1 + rng.float() }
+  expect measure(synth.render(tones, rate, rate), 110.0) fails :no_string_found
+}
+
+test "a note whose even partials are the loudest isn't taken for the octave above" {
+  var tones = tones_of(55.0, 1e-4, up_to(20))
+  for at in 0..20 by 2 { tones[at].amplitude /= 10.0 }
+  samples = synth.render(tones, rate, rate)
+  expect measure(samples, 110.0) fails :no_string_found
+  expect measure(samples, 55.0).numbers() == up_to(16)
+}
+
+test "mains hum and a steady offset don't disturb a note" {
+  hum = [1, 2, 3, 5].map(n => Tone { frequency: 50.0 * F64(n), amplitude: 0.05 })
+  samples = synth.render(tones_of(82.4, 2e-4, up_to(12)) + hum, rate, 2 * rate)
+  found = measure(samples.map(sample => sample + 1_000_000), 82.4)
+  expect found.worst_error_in_bins(82.4, 2e-4) < 0.01 and found.string.stiffness.is_near(2e-4, 1e-6)
+}
+
+test "a clipped note still gives its stiffness" {
+  found = measure(a3(peak: 100_000).map(sample => sample.clamp(-32_768, 32_767)))
+  expect found.string.stiffness.is_near(3e-4, 6e-6)
+}
+
+test "a short note is found in a long recording" {
+  note = synth.render(tones_of(880.0, 2e-3, up_to(4), decay: 15.0), rate, 4 * rate)
+  found = measure(with_noise(List.filled(3000, i32(0)) + note, 5.0, 1), 880.0)
+  expect found.numbers() == up_to(4) and found.string.stiffness.is_near(2e-3, 1e-5)
+}
+
+test "any repeating samples have no stiffness, if they can be measured" (pattern: List<i32>) {
+  if pattern.is_empty() { return }
+  found = measure(pattern.repeat(200), F64(rate) / F64(pattern.size)) catch _ { return }
+  expect found.string.stiffness < 1e-4
+}
+
+test "no samples, rate or pitch can cause a panic" (
+  samples: List<i32>,
+  repeats: u8,
+  sample_rate: SampleRate,
+  periods_per_sample: F64,
+) {
+  var analyser = Analyser.new(sample_rate)
+  _ = analyser.measure(samples.repeat(repeats), F64(sample_rate) * periods_per_sample) catch _ {}
+  expect analyser.buffer.size <= 2 * samples.size * repeats
+}

@@ -2,16 +2,22 @@
 
 must only panic explicitly
 
-// The bins from 0 up to half the sample rate, and the distance between them in hertz.
-pub data Spectrum { re: [i32], im: [i32], bin_width: F64 } where im.size == re.size
+pub data Spectrum {
+  re: [i32],  // The bins from 0 up to half the sample rate.
+  im: [i32],
+  bin_width: F64,  // In hertz.
+
+  // The most that a bin can owe to the samples being whole numbers. In a quiet, steady note that
+  // error repeats, and so makes tones of its own that stand clear of the noise.
+  rounding: F64 = 0.0,
+} where im.size == re.size
 
 pub data Peak { frequency: F64, power: F64 }
 
 // A peak has to be 20 dB above the median around it. A bin of noise is with a chance of 2^-100.
 const least_above_noise = 100.0
 
-// It also has to be within 80 dB of the strongest. Below that, 16-bit rounding makes tones of its
-// own.
+// It also has to be within 80 dB of the strongest, or it may be the recorder's own distortion.
 const least_of_strongest = 1e-8
 
 // A tone this near half the sample rate overlaps its mirror image, which pulls it out of place.
@@ -36,7 +42,8 @@ pub fn Spectrum.peaks(self, low: F64, high: F64, spacing: F64) -> List<Peak> {
   }
 
   strongest = found.max_by(peak => peak.power)?.power else return found
-  found.filter(peak => peak.power >= least_of_strongest * strongest)
+  least = max(least_of_strongest * strongest, @rounding * @rounding)
+  found.filter(peak => peak.power > least)
 }
 
 // Returns how many bins a span of frequencies covers, up to all of them.

@@ -45,7 +45,7 @@ pub fn identify(peaks: [Peak], pitch: F64, bin_width: F64) -> Series? {
   // A string that's fitted to all of those predicts the partials better than one fitted to two.
   partials = partials_of(try fit(best), peaks, bin_width)
   series = Series { string: try fit(partials), partials }
-  if series.is_convincing(peaks) { series } else { none }
+  if series.is_convincing(peaks, bin_width) { series } else { none }
 }
 
 // Visits each likely string that has two of the strongest peaks among its partials.
@@ -104,8 +104,10 @@ fn fit(partials: [Partial]) -> StiffString? {
   rise = partials.sum(partial => partial.x() * (partial.x() - mean_x) * (partial.y() - mean_y))
   slope = if rise > 0.0 { rise / spread } else { 0.0 }
   intercept = mean_y - slope * mean_x
+  string_of((intercept + slope).sqrt(), slope / intercept)
+}
 
-  (pitch, stiffness) = ((intercept + slope).sqrt(), slope / intercept)
+fn string_of(pitch: F64, stiffness: F64) -> StiffString? {
   if pitch > 0.0 and 0.0 <= stiffness <= 1.0 { StiffString { pitch, stiffness } } else { none }
 }
 
@@ -113,16 +115,32 @@ fn Partial.x(self) -> F64 { F64(@number * @number) }
 
 fn Partial.y(self) -> F64 { @peak.frequency * @peak.frequency / @x() }
 
-fn Series.is_convincing(self, peaks: [Peak]) -> Bool {
+fn Series.is_convincing(self, peaks: [Peak], bin_width: F64) -> Bool {
   // Almost any two peaks fit some string, so two only count if they're the lowest.
   is_enough = @partials.size >= 3 or @partials.map(partial => partial.number) == [1, 2]
 
-  // Partials 2, 4, 6… with none between them are those of the note an octave up.
-  is_higher_note = any step in 2..=last_partial {
-    @partials.all(partial => partial.number % step == 0)
-  }
-
   top = @string.frequency(last_partial) + @string.pitch / 2.0
   heard = peaks.filter(peak => peak.frequency < top).sum(peak => peak.power)
-  is_enough and not is_higher_note and power_of(@partials) >= heard * 2.0 / 3.0
+  is_enough
+    and power_of(@partials) >= heard * 2.0 / 3.0
+    and not @is_higher_note()
+    and not @is_part_of_lower_note(2, peaks, bin_width)
+    and not @is_part_of_lower_note(3, peaks, bin_width)
+}
+
+// Partials 2, 4, 6… with none between them are those of the note an octave up, and so on.
+fn Series.is_higher_note(self) -> Bool {
+  any step in 2..=last_partial { @partials.all(partial => partial.number % step == 0) }
+}
+
+// Every second or third partial of a string fits a stiffer one, an octave or a twelfth above it. So
+// this looks for the partials that would lie between, and is true if at least half of them do.
+fn Series.is_part_of_lower_note(self, step: Number, peaks: [Peak], bin_width: F64) -> Bool {
+  stiffness = @string.stiffness / F64(step * step)
+  shape = string_of(1.0, stiffness) else return false
+  lower = string_of(@string.pitch / shape.frequency(step), stiffness) else return false
+  found = partials_of(lower, peaks, bin_width)
+  last = found.last()?.number else return false
+  between = found.count(partial => partial.number % step != 0)
+  between >= 2 and 2 * between >= last - last / step
 }

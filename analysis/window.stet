@@ -33,7 +33,8 @@ simd fn level_of(block: [i32]) -> Int {
 
 // Tapers the samples, and deals them out to even and odd, which it pads with zeros. They're scaled
 // to nearly fill a word, so that a quiet note loses no more to rounding than a loud one.
-pub simd fn apply(samples: [i32], edit even: [i32], edit odd: [i32]) {
+// Returns what a step of 1 in every sample adds up to, once it's scaled and tapered.
+pub simd fn apply(samples: [i32], edit even: [i32], edit odd: [i32]) -> F64 {
   require 1 <= samples.size <= 2 * even.size, odd.size == even.size
 
   boost = boost_for(samples)
@@ -49,6 +50,8 @@ pub simd fn apply(samples: [i32], edit even: [i32], edit odd: [i32]) {
   if samples.size % 2 == 1 {
     even[pairs] = taper(samples[2 * pairs], boost, weight(2 * pairs, samples.size, step))
   }
+
+  F64(boost) / 2.0 * mean_weight * F64(samples.size)
 }
 
 fn boost_for(samples: [i32]) -> Peak {
@@ -58,6 +61,8 @@ fn boost_for(samples: [i32]) -> Peak {
 }
 
 type Weight = Int where 0 <= it <= one
+
+const mean_weight = 128.0 / 315.0
 
 // The window is (1 - x^2)^4, for x from -1 to 1. It takes three squarings and no table. Its peaks
 // are close to Gaussian, which suits the interpolation, and its side lobes fall by 30 dB an octave.

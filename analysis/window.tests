@@ -7,7 +7,7 @@ fn buzz(size: Size, loudness: i32) -> List<i32> {
 // Returns the windowed samples in their own order. The buffer starts with something else in it.
 fn windowed(samples: [i32], size: Size) -> List<i32> {
   var even = List.filled(size / 2, i32(7)), odd = List.filled(size / 2, i32(7))
-  apply(samples, edit even, edit odd)
+  _ = apply(samples, edit even, edit odd)
   List.filled_by(size, n => if n % 2 == 0 { even[n / 2] } else { odd[n / 2] })
 }
 
@@ -29,6 +29,12 @@ test "the window takes the quietest samples and the loudest" {
   expect follows_formula(
     List.filled(each(1, 2, 1001), each(i32.min_value(), i32.max_value(), 1, 0))
   )
+}
+
+test "apply says what a step of 1 adds up to" {
+  var even = List.filled(512, i32(0)), odd = List.filled(512, i32(0))
+  step = apply(List.filled(1000, i32(3)), edit even, edit odd)
+  expect (F64((even + odd).sum(word => Int(word))) / step).is_near(3.0, 1e-6)
 }
 
 test "the quiet at each end is cut off, and a gap in the middle is kept" {
