@@ -9,6 +9,10 @@ pub data Tone { frequency: F64, amplitude: F64 = 1.0, decay: F64 = 0.0, phase: F
 
 pub type NotFinite {}
 
+NotFinite is Shown {
+  fn text(self) -> Text { "the tones don't add up to finite numbers" }
+}
+
 // Adds the tones up, and scales them so that the largest sample has the magnitude `peak`. Tones at
 // or above half the sample rate are left out, as a recorder's filter would leave them out.
 pub fn render(tones: [Tone], sample_rate: Int, size: Size, peak: i32 = 32_767) -> List<i32>
