@@ -167,3 +167,13 @@ test "a transform as long as a note agrees with a direct one, in a sample of its
   expect real_agrees(noise(edit rng, size, 32), every_nth: 9001)
   expect real_agrees(square_wave(size, 9002, 0.3), every_nth: 9001)
 }
+
+// These sizes have only the radix-2 stage, or only the one that unpacks real samples.
+test "a sum of two values is scaled from the first magnitude at which it would overflow" {
+  (word, exponent, sum) = each(((1 << 30) - 1, 0, (1 << 31) - 2), (1 << 30, 1, 1 << 30))
+  var re = [i32(word); 2], im = [i32(0); 2]
+  expect Plan.new(2).transform(edit re, edit im) == exponent and re[0] == sum
+
+  var even = [i32(word)], odd = [i32(word)]
+  expect RealPlan.new(2).transform(edit even, edit odd) == exponent and even[0] == sum
+}
