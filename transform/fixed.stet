@@ -91,7 +91,7 @@ pub fn shift_for(peak: Peak, gain: Gain) -> Shift {
 // need no guard. The shift is unsigned because AVX2 has no signed one for 64-bit lanes.
 pub inline fn narrow(wide: Wide, shift: Shift) -> i32 {
   proved require fits(wide.abs(), shift)
-  claim result == rounded(wide, shift) by { cases shift }
+  claim result == rounded(wide, shift)
 
   i32.wrap(u64.wrap(wide + ((one / 2) << shift)) >> (fraction_bits + shift))
 }
