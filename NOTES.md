@@ -17,3 +17,19 @@
 5. An overtone that's missing or too faint is left out. None is made up, and noise gets no stiffness.
 6. A suggested octave is never narrower than a pure one.
 7. Eighty-eight notes take seconds at most, in one working buffer, and no note affects the next.
+
+## Other rules that a user would notice
+- The quiet that's trimmed from a recording's ends is whatever is 40 dB below its loudest moment. The
+  rest is padded to a power of two, which sets the width of a bin.
+- A peak is clear if it's 20 dB above the median around it, within 80 dB of the strongest, and larger
+  than rounding the samples could make it. The 16 bins below half the sample rate are ignored.
+- Of two peaks within an eighth of the pitch of each other, only the stronger counts. That may also
+  happen up to a quarter apart.
+- A partial has to lie within 3 cents and half a bin of where the string's other partials put it.
+- The list of partials ends at the highest one up to which at least half were found.
+- A string needs three partials, or just the first two. Two always fit exactly, so nothing checks
+  that the second isn't a stray tone.
+- A note is refused if its partials have under two thirds of the power of the peaks in their range,
+  as under very loud hum, or if they look like part of a note an octave or a twelfth lower.
+- Stiffness is sought from 0 to 0.05. Overtones that run slightly flat give 0.
+- A partial's decibels are an average over the window, so one that dies quickly reads low.
