@@ -1,0 +1,104 @@
+// The plain version of the analyser, and tests that the real one gives its answers to the last bit.
+
+import math { tau }
+import random
+import ../analysis/string
+import ../fft { RealPlan }
+import ../overtones { Analyser, Measurement, Partial, Problem }
+import ../synth { Tone }
+import ./peaks { Spectrum }
+import ./series
+import ./window
+
+const rate = 48_000
+
+fn plain_measure(samples: [i32], pitch: F64) -> Measurement fails Problem {
+  if not (0.0 < pitch < F64(rate) / 2.0) { fail :bad_pitch }
+  note = window.sounding_part(samples)
+  if note.is_empty() { fail :silent }
+  if F64(note.size) / F64(rate) * pitch < 16.0 { fail :too_short }
+
+  size = 1 << (note.size - 1).bit_width()
+  var re = List.filled(size / 2, i32(0)), im = List.filled(size / 2, i32(0))
+  sample_step = window.apply(note, edit re, edit im)
+  exponent = RealPlan.new(size).transform(edit re, edit im)
+  bin_width = F64(rate) / F64(size)
+  spectrum = Spectrum { re, im, bin_width, rounding: (sample_step / 2.0).ldexp(-exponent) }
+
+  (low, high) = series.band(pitch)
+  found =
+    series.identify(spectrum.peaks(low, high, pitch), pitch, bin_width) else fail :no_string_found
+  strongest = found.partials.map(partial => partial.peak.power).max() else panic("it has partials")
+  partials = found.partials.map(partial => Partial {
+    number: partial.number,
+    frequency: partial.peak.frequency,
+    cents_sharp: string.cents(partial.peak.frequency / (F64(partial.number) * found.string.pitch)),
+    decibels: 10.0 * (partial.peak.power / strongest).log10(),
+  })
+
+  Measurement { string: found.string, partials, bin_width }
+}
+
+type Answer = measured(Measurement) | refused(Problem)
+
+// Expects the same answer from both, and returns whether it's a measurement.
+fn compare(edit analyser: Analyser, samples: [i32], pitch: F64) -> Bool {
+  fast = Answer.measured(analyser.measure(samples, pitch)) catch e { :refused(e) }
+  plain = Answer.measured(plain_measure(samples, pitch)) catch e { :refused(e) }
+  expect fast == plain
+  fast is :measured(_)
+}
+
+// Makes a note that dies away by `fade` nepers, after a moment of the noise that runs under it.
+fn any_note(edit rng: random.Rng, size: Size, pitch: F64, bits: Int, fade: F64) -> List<i32> {
+  stiffness = F64(10.0).pow(-5.0 + 3.0 * rng.float())
+  tones = List.filled_by(rng.between(4, 30), at => {
+    n = F64(at + 1)
+    Tone {
+      frequency: n * pitch * ((1.0 + stiffness * n * n) / (1.0 + stiffness)).sqrt(),
+      amplitude: (0.2 + rng.float()) / n,
+      decay: fade * (0.9 + 0.1 * n) * F64(rate) / F64(size),
+      phase: tau * rng.float(),
+    }
+  })
+
+  full_scale = 1 << (bits - 1)
+  hiss = full_scale >> rng.between(7, 16)
+  strike = rng.below(size / 8 + 1)
+  sound = synth.render(tones, rate, size - strike, i32(full_scale - 1 - hiss))
+  List.filled_by(size, n => i32(rng.between(-hiss, hiss)) + (sound.get(n - strike) else 0))
+}
+
+test "piano notes at full size get the plain answers" {
+  set_time_limit(120s)
+  (key, size, bits) = each((1, 576_000, 24), (20, 288_000, 16), (60, 160_000, 24), (88, 96_000, 16))
+  var analyser = Analyser.new(rate), rng = random.new(key)
+  pitch = overtones.key_pitch(key)
+  expect compare(edit analyser, any_note(edit rng, size, pitch, bits, 2.0), pitch)
+}
+
+test "a run of any notes, in tune or not, gets the plain answers" (seed: u32) {
+  var analyser = Analyser.new(rate), rng = random.new(seed)
+  for _ in 0..4 {
+    size = rng.between(32, 1 << rng.between(6, 14))
+    pitch = F64(rate) / F64(size) * 15.0 * F64(size / 60 + 1).pow(rng.float())
+    samples = any_note(edit rng, size, pitch, rng.between(4, 32), 8.0 * rng.float().powi(2))
+    _ = compare(
+      edit analyser,
+      samples,
+      if rng.chance(0.8) { pitch } else { 2.5 * rng.float() * pitch },
+    )
+  }
+}
+
+test "full-scale square waves of every size of transform get the plain answers" {
+  var analyser = Analyser.new(rate)
+  size = (1 << each(8..=15)) - each(0, 1, 77)
+  samples = List.filled_by(size, n => if n % 11 < 4 { i32.min_value() } else { i32.max_value() })
+  expect compare(edit analyser, samples, F64(rate) / 11.0)
+}
+
+test "any repeating samples get the plain answer" (pattern: List<i32>, repeats: u8) {
+  var analyser = Analyser.new(rate)
+  _ = compare(edit analyser, pattern.repeat(repeats), F64(rate) / F64(pattern.size))
+}

@@ -1,0 +1,140 @@
+// The plain version of analysis/series.stet, which the tests compare it with.
+
+import ../analysis/peaks { Peak }
+import ../analysis/string { StiffString, cents }
+
+// Tuners seldom listen above the twelfth partial, and the model fits worse higher up.
+pub const last_partial = 16
+
+// The stiffest strings of a piano are at about half of this.
+const most_stiffness = 0.05
+
+const most_cents_off_pitch = 100.0
+
+// How far a partial may lie from the model, as a share of its frequency. This is 3 cents.
+const model_tolerance = 0.0017
+
+// How many of the strongest peaks are tried in pairs.
+const anchor_count = 8
+
+pub type Number = Int where 1 <= it <= last_partial
+
+pub data Partial { number: Number, peak: Peak }
+
+pub data Series { string: StiffString, partials: List<Partial> }
+
+// Returns the frequencies between which peaks matter. That includes the octave below, since a tone
+// there shows that a different note was played.
+pub fn band(pitch: F64) -> (F64, F64) { (0.4 * pitch, 4.0 * F64(last_partial) * pitch) }
+
+// Returns the partials of a string near that pitch, if the peaks are mostly such a string's. The
+// peaks are in order of frequency.
+pub fn identify(peaks: [Peak], pitch: F64, bin_width: F64) -> Series? {
+  var best = List<Partial>()
+  each_guess(peaks, pitch, guess => {
+    found = partials_of(guess, peaks, bin_width)
+    if (found.size, power_of(found)) > (best.size, power_of(best)) { best = found }
+  })
+
+  // A string that's fitted to all of those predicts the partials better than one fitted to two.
+  partials = partials_of(try fit(best), peaks, bin_width)
+  series = Series { string: try fit(partials), partials }
+  if series.is_convincing(peaks, bin_width) { series } else { none }
+}
+
+// Visits each likely string that has two of the strongest peaks among its partials.
+fn each_guess(peaks: [Peak], pitch: F64, visit: fn(StiffString)) {
+  in_reach = peaks.filter(peak => 0.9 * pitch < peak.frequency < F64(last_partial + 1) * pitch)
+  strongest = in_reach.sorted_by(peak => -peak.power)
+  anchors = strongest.first_items(anchor_count).sorted_by(peak => peak.frequency)
+  for at, high in anchors {
+    for low in anchors[..at] {
+      for high_number in 2..=last_partial {
+        for low_number in 1..high_number {
+          pair = [
+            Partial { number: low_number, peak: low },
+            Partial { number: high_number, peak: high },
+          ]
+          if fit(pair) is some(guess) and is_likely(guess, pitch) { visit(guess) }
+        }
+      }
+    }
+  }
+}
+
+fn is_likely(guess: StiffString, pitch: F64) -> Bool {
+  guess.stiffness <= most_stiffness and cents(guess.pitch / pitch).abs() <= most_cents_off_pitch
+}
+
+// Returns the peaks that lie where the string's partials should. One that comes after so many gaps
+// that over half of the partials would be missing is likelier to be a stray tone, and is left out.
+fn partials_of(guess: StiffString, peaks: [Peak], bin_width: F64) -> List<Partial> {
+  var found = List<Partial>()
+  for number in 1..=last_partial {
+    frequency = guess.frequency(number)
+    tolerance = model_tolerance * frequency + bin_width / 2.0
+    at = peaks.partition_point(peak => peak.frequency < frequency - tolerance)
+    if peaks.get(at) is some(peak) and peak.frequency <= frequency + tolerance {
+      found.push(Partial { number, peak })
+    }
+  }
+
+  while found.last() is some(last) and last.number > 2 * found.size { _ = found.pop() }
+  found
+}
+
+fn power_of(partials: [Partial]) -> F64 { partials.sum(partial => partial.peak.power) }
+
+// For a stiff string, (frequency / n)^2 is a straight line in n^2, and the stiffness is its slope
+// over its intercept. This fits that line by least squares, among those that don't slope down. The
+// weights of n^2 make a hertz of error count the same in every partial.
+fn fit(partials: [Partial]) -> StiffString? {
+  if partials.size < 2 { return none }
+
+  weight = partials.sum(partial => partial.x())
+  mean_x = partials.sum(partial => partial.x() * partial.x()) / weight
+  mean_y = partials.sum(partial => partial.x() * partial.y()) / weight
+  spread = partials.sum(partial => partial.x() * (partial.x() - mean_x) * (partial.x() - mean_x))
+  rise = partials.sum(partial => partial.x() * (partial.x() - mean_x) * (partial.y() - mean_y))
+  slope = if rise > 0.0 { rise / spread } else { 0.0 }
+  intercept = mean_y - slope * mean_x
+  string_of((intercept + slope).sqrt(), slope / intercept)
+}
+
+fn string_of(pitch: F64, stiffness: F64) -> StiffString? {
+  if pitch > 0.0 and 0.0 <= stiffness <= 1.0 { StiffString { pitch, stiffness } } else { none }
+}
+
+fn Partial.x(self) -> F64 { F64(@number * @number) }
+
+fn Partial.y(self) -> F64 { @peak.frequency * @peak.frequency / @x() }
+
+fn Series.is_convincing(self, peaks: [Peak], bin_width: F64) -> Bool {
+  // Almost any two peaks fit some string, so two only count if they're the lowest.
+  is_enough = @partials.size >= 3 or @partials.map(partial => partial.number) == [1, 2]
+
+  top = @string.frequency(last_partial) + @string.pitch / 2.0
+  heard = peaks.filter(peak => peak.frequency < top).sum(peak => peak.power)
+  is_enough
+    and power_of(@partials) >= heard * 2.0 / 3.0
+    and not @is_higher_note()
+    and not @is_part_of_lower_note(2, peaks, bin_width)
+    and not @is_part_of_lower_note(3, peaks, bin_width)
+}
+
+// Partials 2, 4, 6… with none between them are those of the note an octave up, and so on.
+fn Series.is_higher_note(self) -> Bool {
+  any step in 2..=last_partial { @partials.all(partial => partial.number % step == 0) }
+}
+
+// Every second or third partial of a string fits a stiffer one, an octave or a twelfth above it. So
+// this looks for the partials that would lie between, and is true if at least half of them do.
+fn Series.is_part_of_lower_note(self, step: Number, peaks: [Peak], bin_width: F64) -> Bool {
+  stiffness = @string.stiffness / F64(step * step)
+  shape = string_of(1.0, stiffness) else return false
+  lower = string_of(@string.pitch / shape.frequency(step), stiffness) else return false
+  found = partials_of(lower, peaks, bin_width)
+  last = found.last()?.number else return false
+  between = found.count(partial => partial.number % step != 0)
+  between >= 2 and 2 * between >= last - last / step
+}
