@@ -6,6 +6,7 @@
 
 must only panic explicitly
 
+import arrays
 import ./peaks { Peak }
 import ./string { StiffString, cents }
 
@@ -36,10 +37,12 @@ pub fn band(pitch: F64) -> (F64, F64) { (0.4 * pitch, 4.0 * F64(last_partial) * 
 // Returns the partials of a string near that pitch, if the peaks are mostly such a string's. The
 // peaks are in order of frequency.
 pub fn identify(peaks: [Peak], pitch: F64, bin_width: F64) -> Series? {
-  var best = List<Partial>()
+  var best = List<Partial>(), found = List<Partial>()
   each_guess(peaks, pitch, guess => {
-    found = partials_of(guess, peaks, bin_width)
-    if (found.size, power_of(found)) > (best.size, power_of(best)) { best = found }
+    find_partials(edit found, guess, peaks, bin_width, needed: best.size)
+    if found.size > best.size or (found.size == best.size and power_of(found) > power_of(best)) {
+      swap(edit best, edit found)
+    }
   })
 
   // A string that's fitted to all of those predicts the partials better than one fitted to two.
@@ -56,7 +59,10 @@ fn each_guess(peaks: [Peak], pitch: F64, visit: fn(StiffString)) {
   for at, high in anchors {
     for low in anchors[..at] {
       for high_number in 2..=last_partial {
+        plausible = plausible_numbers(low.frequency / pitch, high.frequency / pitch, high_number)
+        if plausible == 0 { continue }
         for low_number in 1..high_number {
+          if (plausible >> (low_number - 1)) & 1 == 0 { continue }
           pair = [
             Partial { number: low_number, peak: low },
             Partial { number: high_number, peak: high },
@@ -68,6 +74,35 @@ fn each_guess(peaks: [Peak], pitch: F64, visit: fn(StiffString)) {
   }
 }
 
+// Sets bit n - 1 unless numbering the lower tone n is sure to give an unlikely string. That's so
+// for nine in ten, and this is far quicker than `fit` and `is_likely`, which still decide the rest.
+// The tones are given as multiples of the expected pitch.
+simd fn plausible_numbers(low: F64, high: F64, high_number: Number) -> u32 {
+  (high_x, high_y) = (F64(high_number * high_number), high * high / F64(high_number * high_number))
+  var plausible = u32(0)
+  for k in 0..last_partial {
+    (low_x, low_y) = (squares[k], low * low * inverse_squares[k])
+    (rise, run) = (high_y - low_y, high_x - low_x)
+
+    // The fitted pitch, squared, is top / bottom. A line that would slope down is made level.
+    top = if rise > 0.0 { low_y * run - rise * (low_x - 1.0) } else { low * low + high * high }
+    bottom = if rise > 0.0 { run } else { low_x + high_x }
+    is_in_tune = (top * pitch_slack > bottom) & (top < bottom * pitch_slack)
+    is_supple = rise < (top - rise) * stiffness_slack
+    plausible |= if is_in_tune & is_supple { u32(1) << k } else { 0 }
+  }
+
+  plausible
+}
+
+const squares = arrays.map(numbers, number => number * number)
+const inverse_squares = arrays.map(squares, square => 1.0 / square)
+const numbers: [F64; last_partial] = arrays.filled_by(at => F64(at + 1))
+
+// These are a thousandth wider than the real limits, which is far more than rounding could matter.
+const pitch_slack = 1.001 * (2.0 * most_cents_off_pitch / 1200.0).exp2()
+const stiffness_slack = 1.001 * most_stiffness
+
 fn is_likely(guess: StiffString, pitch: F64) -> Bool {
   guess.stiffness <= most_stiffness and cents(guess.pitch / pitch).abs() <= most_cents_off_pitch
 }
@@ -76,17 +111,33 @@ fn is_likely(guess: StiffString, pitch: F64) -> Bool {
 // that over half of the partials would be missing is likelier to be a stray tone, and is left out.
 fn partials_of(guess: StiffString, peaks: [Peak], bin_width: F64) -> List<Partial> {
   var found = List<Partial>()
+  find_partials(edit found, guess, peaks, bin_width, needed: 0)
+  found
+}
+
+// Puts those partials in `found`, but may stop short once it's clear that there are too few.
+fn find_partials(
+  edit found: List<Partial>,
+  guess: StiffString,
+  peaks: [Peak],
+  bin_width: F64,
+  needed: Size,
+) {
+  found.clear()
+  var at: Size = 0
   for number in 1..=last_partial {
     frequency = guess.frequency(number)
     tolerance = model_tolerance * frequency + bin_width / 2.0
-    at = peaks.partition_point(peak => peak.frequency < frequency - tolerance)
-    if peaks.get(at) is some(peak) and peak.frequency <= frequency + tolerance {
+    while at < peaks.size and peaks[at].frequency < frequency - tolerance { at += 1 }
+    peak = peaks.get(at) else break
+    if peak.frequency <= frequency + tolerance {
       found.push(Partial { number, peak })
+    } else if found.size + last_partial - number < needed {
+      break
     }
   }
 
   while found.last() is some(last) and last.number > 2 * found.size { _ = found.pop() }
-  found
 }
 
 fn power_of(partials: [Partial]) -> F64 { partials.sum(partial => partial.peak.power) }

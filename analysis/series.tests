@@ -1,3 +1,6 @@
+import random
+import ../plain/series as plain
+
 // The peaks of a string with these partials, from the textbook's formula.
 fn peaks_of(pitch: F64, stiffness: F64, numbers: [Int]) -> List<Peak> {
   ideal = pitch / (1.0 + stiffness).sqrt()
@@ -51,4 +54,38 @@ test "a note two or more semitones away isn't taken for this one" {
   semitones = F64(each(2..=36)) * each(-1.0, 1.0)
   peaks = peaks_of(100.0 * (semitones / 12.0).exp2(), each(1e-4, 1e-3), up_to(each(6, 40)))
   expect numbers_in(peaks).is_empty()
+}
+
+test "no likely numbering of two tones is passed over" (seed: u32) {
+  var rng = random.new(seed)
+  string = StiffString { pitch: 0.92 + 0.16 * rng.float(), stiffness: 0.06 * rng.float().powi(3) }
+  for high_number in 2..=last_partial {
+    for low_number in 1..high_number {
+      pair = [low_number, high_number].map(number => {
+        frequency = string.frequency(number) * (1.0 + 0.3 * (rng.float() - 0.5).powi(3))
+        Partial { number, peak: Peak { frequency, power: 1.0 } }
+      })
+
+      plausible = plausible_numbers(pair[0].peak.frequency, pair[1].peak.frequency, high_number)
+      if fit(pair) is some(guess) and is_likely(guess, 1.0) {
+        expect (plausible >> (low_number - 1)) & 1 == 1
+      }
+    }
+  }
+}
+
+test "partials with gaps and stray tones among them get the plain answer" (seed: u32) {
+  var rng = random.new(seed)
+  present = rng.sample(up_to(24), rng.between(2, 24))
+  var peaks = peaks_of(93.0 + 14.0 * rng.float(), 0.06 * rng.float().powi(4), present)
+  for edit peak in peaks { peak.frequency += rng.float() - 0.5 }
+  for _ in 0..rng.below(8) {
+    peaks.push(Peak { frequency: 40.0 + 2000.0 * rng.float(), power: 0.1 * rng.float() })
+  }
+
+  peaks.sort_by(peak => peak.frequency)
+  (fast, slow) = (identify(peaks, 100.0, 0.2), plain.identify(peaks, 100.0, 0.2))
+  expect fast?.string == slow?.string
+  expect fast.map(series => series.partials.map(partial => (Int(partial.number), partial.peak)))
+    == slow.map(series => series.partials.map(partial => (Int(partial.number), partial.peak)))
 }
