@@ -8,6 +8,7 @@ must only panic explicitly
 import ./analysis/peaks { Spectrum }
 import ./analysis/series { Series }
 import ./analysis/string
+import ./analysis/trim
 import ./analysis/window
 import ./fft { Length, RealPlan }
 
@@ -70,11 +71,11 @@ pub fn Analyser.measure(edit self, samples: [i32], pitch: F64) -> Measurement fa
 
   rate = F64(@sample_rate)
   if not (0.0 < pitch < rate / 2.0) { fail :bad_pitch }
-  note = window.sounding_part(samples)
-  if note.is_empty() { fail :silent }
-  if F64(note.size) / rate * pitch < F64(least_periods) { fail :too_short }
+  note = trim.sounding_part(samples)
+  if note.samples.is_empty() { fail :silent }
+  if F64(note.samples.size) / rate * pitch < F64(least_periods) { fail :too_short }
 
-  size = transform_size(note.size)
+  size = transform_size(note.samples.size)
   half = size / 2
   @buffer.grow_to(size, 0)
   if not @plans.any(known => known.size == size) { @plans.push(RealPlan.new(size)) }

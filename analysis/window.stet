@@ -3,41 +3,17 @@
 must only panic explicitly
 
 import ../transform/fixed { Peak, is_within, narrow, one }
-
-const block_size = 256
-
-// A block that's 40 dB below the loudest one counts as quiet.
-const quiet_ratio = 100
-
-// Returns the recording without the quiet at each end, or nothing if it's all silence. The window
-// gives most weight to its middle, where a short note in a long recording has already died away.
-pub fn sounding_part(samples: [i32]) -> [i32] {
-  levels = samples.chunks(block_size).map(block => level_of(block))
-  quiet = (levels.max() else 0) / quiet_ratio
-  first = levels.find_where(level => level > quiet) else return samples[..0]
-  last = levels.find_last_where(level => level > quiet) else panic("the first would do")
-  samples.slice(first * block_size, min((last + 1) * block_size, samples.size))
-    else panic("the blocks are in order")
-}
-
-// Adds up the samples' distances from their mean, so that a steady offset doesn't count as sound.
-simd fn level_of(block: [i32]) -> Int {
-  require 1 <= block.size <= block_size
-
-  var total = 0, level = 0
-  for sample in block { total += sample }
-  mean = i32(total / block.size)
-  for sample in block { level += (Int(sample) - mean).abs() }
-  level
-}
+import ./trim { Note }
 
 // Tapers the samples, and deals them out to even and odd, which it pads with zeros. They're scaled
 // to nearly fill a word, so that a quiet note loses no more to rounding than a loud one.
 // Returns what a step of 1 in every sample adds up to, once it's scaled and tapered.
-pub simd fn apply(samples: [i32], edit even: [i32], edit odd: [i32]) -> F64 {
-  require 1 <= samples.size <= 2 * even.size, odd.size == even.size
+pub simd fn apply(note: Note, edit even: [i32], edit odd: [i32]) -> F64 {
+  require 1 <= note.samples.size <= 2 * even.size, odd.size == even.size
+  proved require fixed.all_within(note.samples, note.peak)
 
-  boost = boost_for(samples)
+  samples = note.samples
+  boost: Peak = (1 << 31) / max(note.peak, 1)
   step = (1 << 61) / samples.size
   pairs = samples.size / 2
   for k in 0..pairs {
@@ -52,12 +28,6 @@ pub simd fn apply(samples: [i32], edit even: [i32], edit odd: [i32]) -> F64 {
   }
 
   F64(boost) / 2.0 * mean_weight * F64(samples.size)
-}
-
-fn boost_for(samples: [i32]) -> Peak {
-  claim every sample in samples { is_within(sample * result, 1 << 31) }
-
-  (1 << 31) / max(fixed.peak_of(samples), 1)
 }
 
 type Weight = Int where 0 <= it <= one

@@ -1,0 +1,75 @@
+// Finds the note in a recording.
+
+must only panic explicitly
+
+import ../transform/fixed { Peak }
+
+const block_size = 256
+
+// A block that's 40 dB below the loudest one counts as quiet.
+const quiet_ratio = 100
+
+// A core takes this many blocks at a time.
+const batch_size = 32
+
+// The samples come from main memory, and waiting for them takes longer than the sums do.
+const blocks_ahead = 4
+
+// Some samples, and the largest magnitude among them.
+pub data Note { samples: [i32], peak: Peak }
+
+// Returns the recording without the quiet at each end, or nothing if it's all silence. The window
+// gives most weight to its middle, where a short note in a long recording has already died away.
+pub fn sounding_part(samples: [i32]) -> Note {
+  tested claim result.peak == fixed.peak_of(result.samples)
+
+  var blocks = List.filled(samples.size.ceil_div(block_size), Loudness {})
+  blocks.parallel_chunks(batch_size, (first, edit batch) => survey(samples, first, edit batch))
+
+  var loudest = 0
+  for block in blocks { loudest = max(loudest, block.level) }
+  quiet = loudest / quiet_ratio
+  first = blocks.find_where(block => block.level > quiet)
+    else return Note { samples: samples[..0], peak: 0 }
+  last = blocks.find_last_where(block => block.level > quiet) else panic("the first would do")
+
+  var peak: Peak = 0
+  for at in first..=last { peak = max(peak, blocks[at].peak) }
+  sounding = samples.slice(first * block_size, min((last + 1) * block_size, samples.size))
+    else panic("the blocks are in order")
+  Note { samples: sounding, peak }
+}
+
+// The level adds up the samples' distances from their mean, so that a steady offset doesn't count
+// as sound.
+data Loudness { level: Int = 0, peak: Peak = 0 }
+
+simd fn survey(samples: [i32], first: Size, edit blocks: [Loudness]) {
+  require (first + blocks.size - 1) * block_size < samples.size
+
+  for at in 0..blocks.size {
+    start = (first + at) * block_size
+    for line in 0..block_size by 16 { samples.prefetch(start + blocks_ahead * block_size + line) }
+
+    // A whole block is quicker with its size as a constant.
+    blocks[at] = if start + block_size <= samples.size {
+      loudness_of(samples[start..start + block_size])
+    } else {
+      loudness_of(samples[start..])
+    }
+  }
+}
+
+inline fn loudness_of(block: [i32]) -> Loudness {
+  require 1 <= block.size <= block_size
+
+  var total = 0, level = 0, peak = u32(0)
+  for sample in block {
+    total += sample
+    peak = max(peak, sample.abs())
+  }
+
+  mean = i32(total / block.size)
+  for sample in block { level += (Int(sample) - mean).abs() }
+  Loudness { level, peak: Int(peak) }
+}
