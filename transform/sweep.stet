@@ -17,6 +17,8 @@ import ./rows { Meter, Powers, Row, Twiddles, lanes }
 // The twiddles for a stage with some number of groups. They suit a buffer of any size.
 pub type Sweep { pub readonly gain: Gain, powers: List<Powers> } where powers.size.is_power_of_two()
 
+pub fn Sweep.groups(self) -> Size { @powers.size }
+
 // A core works out the twiddles of this many groups at a time.
 const batch_size = 256
 
