@@ -9,8 +9,10 @@ import ./analysis/peaks { Spectrum }
 import ./analysis/series { Series }
 import ./analysis/string
 import ./analysis/trim
-import ./analysis/window
-import ./fft { Length, RealPlan }
+import ./analysis/window { Window }
+import ./fft { Length }
+import ./transform/rows { lanes }
+import ./transform/workspace { Workspace }
 
 pub type StiffString = string.StiffString
 pub type PartialNumber = string.PartialNumber
@@ -55,19 +57,23 @@ const least_periods = 16
 
 pub type SampleRate = Int where it >= 1
 
-// Keeps one working buffer, which grows to fit the longest note, and a plan for each size of
+// Keeps one working buffer, which grows to fit the longest note, and the twiddles for each size of
 // transform that it has needed.
-pub type Analyser { sample_rate: SampleRate, buffer: List<i32>, plans: List<RealPlan> }
+pub type Analyser { sample_rate: SampleRate, workspace: Workspace }
 
 pub fn Analyser.new(sample_rate: SampleRate) -> Analyser {
-  Analyser { sample_rate, buffer: [], plans: [] }
+  Analyser { sample_rate, workspace: Workspace.new() }
 }
+
+// The size of the working buffer, in words.
+fn Analyser.buffer_size(self) -> Int { @workspace.buffer.size * 2 * lanes }
 
 // Measures a recording of one string, whose pitch is within a semitone of `pitch` hertz. The
 // samples may be of any width up to 32 bits.
 pub fn Analyser.measure(edit self, samples: [i32], pitch: F64) -> Measurement fails Problem {
   // A buffer that's large enough is used again, and one that isn't grows no more than it has to.
-  claim @buffer.size == (old @buffer).size or (old @buffer).size < @buffer.size <= 2 * samples.size
+  claim @buffer_size() == (old self).buffer_size()
+    or (old self).buffer_size() < @buffer_size() <= 2 * samples.size
 
   rate = F64(@sample_rate)
   if not (0.0 < pitch < rate / 2.0) { fail :bad_pitch }
@@ -76,23 +82,20 @@ pub fn Analyser.measure(edit self, samples: [i32], pitch: F64) -> Measurement fa
   if F64(note.samples.size) / rate * pitch < F64(least_periods) { fail :too_short }
 
   size = transform_size(note.samples.size)
-  half = size / 2
-  @buffer.grow_to(size, 0)
-  if not @plans.any(known => known.size == size) { @plans.push(RealPlan.new(size)) }
-  plan = @plans.first_where(known => known.size == size) else panic("it was just added")
-
-  sample_step = window.apply(note, edit @buffer[..half], edit @buffer[half..size])
-  exponent = plan.transform(edit @buffer[..half], edit @buffer[half..size])
   bin_width = rate / F64(size)
-  spectrum = Spectrum {
-    re: @buffer[..half],
-    im: @buffer[half..size],
-    bin_width,
-    rounding: (sample_step / 2.0).ldexp(-exponent),
-  }
-
   (low, high) = series.band(pitch)
-  found = spectrum.peaks(low, high, pitch)
+  needed = peaks.bins_needed(high, pitch, bin_width, size / 2)
+  tapered = Window.new(note)
+  found = @workspace.with_spectrum(
+    size / (2 * lanes),
+    needed,
+    at => tapered.row(at),
+    (bins, exponent) => {
+      rounding = (tapered.sample_step() / 2.0).ldexp(-exponent)
+      Spectrum { bins, bin_width, rounding }.peaks(low, high, pitch)
+    },
+  )
+
   describe(series.identify(found, pitch, bin_width) else fail :no_string_found, bin_width)
 }
 

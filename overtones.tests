@@ -92,7 +92,7 @@ test "no note affects the next, and they share one buffer" {
   expect analyser.measure(low, 55.0) == measure(low, 55.0)
   expect analyser.measure(low, 300.0) fails :no_string_found
   expect analyser.measure(a3()[..5001], 220.0) == measure(a3()[..5001])
-  expect analyser.buffer.size == 16_384 and analyser.plans.size == 2
+  expect analyser.buffer_size() == 16_384 and analyser.workspace.turns.size == 2
 }
 
 test "the keys' pitches" {
@@ -191,5 +191,5 @@ test "no samples, rate or pitch can cause a panic" (
 ) {
   var analyser = Analyser.new(sample_rate)
   _ = analyser.measure(samples.repeat(repeats), F64(sample_rate) * periods_per_sample) catch _ {}
-  expect analyser.buffer.size <= 2 * samples.size * repeats
+  expect analyser.buffer_size() <= 2 * samples.size * repeats
 }

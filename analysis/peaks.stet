@@ -2,15 +2,30 @@
 
 must only panic explicitly
 
-pub data Spectrum {
-  re: [i32],  // The bins from 0 up to half the sample rate.
-  im: [i32],
+import parallel
+import ../transform/bins { Bins, Top }
+
+// The bins from 0 up to half the sample rate. Each has a power of at least 1.
+pub trait Powers {
+  pure count(self) -> Size
+  pure power(self, bin: Size) -> F64
+  pure top_of(self, start: Size, end: Size) -> Top
+}
+
+pub Bins is Powers {
+  fn count(self) -> Size { @size() }
+  fn power(self, bin: Size) -> F64 { @power_at(bin) }
+  fn top_of(self, start: Size, end: Size) -> Top { @strongest(start, end) }
+}
+
+pub data Spectrum<P: Powers> {
+  bins: P,
   bin_width: F64,  // In hertz.
 
   // The most that a bin can owe to the samples being whole numbers. In a quiet, steady note that
   // error repeats, and so makes tones of its own that stand clear of the noise.
   rounding: F64 = 0.0,
-} where im.size == re.size
+}
 
 pub data Peak { frequency: F64, power: F64 }
 
@@ -23,65 +38,63 @@ const least_of_strongest = 1e-8
 // A tone this near half the sample rate overlaps its mirror image, which pulls it out of place.
 const mirror_bins = 16
 
+// Returns how many of the lowest bins `peaks` may look at.
+pub fn bins_needed(high: F64, spacing: F64, bin_width: F64, count: Size) -> Size {
+  ((high + 1.5 * spacing) / bin_width + 2.0).to_int_clamped(0, count)
+}
+
 // Returns the peaks from low to high hertz, in order. spacing is about how far apart the note's
 // partials are. Of peaks much closer than that only the strongest is kept, which drops side lobes.
 pub fn Spectrum.peaks(self, low: F64, high: F64, spacing: F64) -> List<Peak> {
   cell_size = max(@bins_in(spacing / 8.0), 1)
-  end = min(@bins_in(high + spacing), @re.size - mirror_bins)
-  var tops = List<Top>()
-  for start in 1..end by cell_size { tops.push(@top_of(start, min(start + cell_size, end))) }
+  end = min(@bins_in(high + spacing), @bins.count() - mirror_bins)
+  tops = parallel.filled_by(max(end - 1, 0).ceil_div(cell_size), cell => {
+    start = 1 + cell * cell_size
+    @bins.top_of(start, min(start + cell_size, end))
+  })
 
+  placed = parallel.filled_by(tops.size, at => {
+    top = tops[at]
+    if tops.get(at - 1) is some(before) and before.power >= top.power { return none }
+    if tops.get(at + 1) is some(after) and after.power > top.power { return none }
+    peak = try @peak_at(top.bin)
+    if low <= peak.frequency <= high { Candidate { bin: top.bin, peak } } else { none }
+  })
+
+  // Judging the noise is slow, so it's left until last. The strongest is nearly always clear of it.
+  var candidates = placed.filter_map(candidate => candidate)
+  var least = @rounding * @rounding
+  if candidates.max_by(candidate => candidate.peak.power) is some(top) and @is_clear(top, spacing) {
+    least = max(least, least_of_strongest * top.peak.power)
+  }
+
+  candidates.retain(candidate => candidate.peak.power > least)
+  clear = parallel.map(candidates, candidate => @is_clear(candidate, spacing))
   var found = List<Peak>()
-  for at, top in tops {
-    if tops.get(at - 1) is some(before) and before.power >= top.power { continue }
-    if tops.get(at + 1) is some(after) and after.power > top.power { continue }
-    peak = @peak_at(top.bin) else continue
-    if low <= peak.frequency <= high and peak.power > least_above_noise * @noise(top.bin, spacing) {
-      found.push(peak)
-    }
+  for at, candidate in candidates {
+    if clear[at] { found.push(candidate.peak) }
   }
 
   strongest = found.max_by(peak => peak.power)?.power else return found
-  least = max(least_of_strongest * strongest, @rounding * @rounding)
-  found.filter(peak => peak.power > least)
+  found.filter(peak => peak.power > least_of_strongest * strongest)
 }
+
+data Candidate { bin: Size, peak: Peak }
 
 // Returns how many bins a span of frequencies covers, up to all of them.
 fn Spectrum.bins_in(self, hertz: F64) -> Size {
-  claim result <= @re.size
+  claim result <= @bins.count()
 
-  (hertz / @bin_width).to_int_clamped(0, @re.size)
-}
-
-// The 1 stands for the transform's rounding, and keeps a logarithm finite.
-fn Spectrum.power(self, bin: Size) -> F64 {
-  require bin < @re.size
-
-  F64(@re[bin]) * F64(@re[bin]) + F64(@im[bin]) * F64(@im[bin]) + 1.0
-}
-
-// The first of the strongest bins in a stretch of the spectrum.
-data Top { bin: Size, power: F64 }
-
-fn Spectrum.top_of(self, start: Size, end: Size) -> Top {
-  require start < end <= @re.size
-
-  var top = Top { bin: start, power: @power(start) }
-  for bin in start + 1..end {
-    power = @power(bin)
-    if power > top.power { top = Top { bin, power } }
-  }
-
-  top
+  (hertz / @bin_width).to_int_clamped(0, @bins.count())
 }
 
 // Fits a parabola to the logarithms of a bin's power and its neighbours'. That's exact for a
 // Gaussian peak. Returns none unless the bin is the highest of the three.
 fn Spectrum.peak_at(self, bin: Size) -> Peak? {
-  if not (1 <= bin < @re.size - 1) { return none }
+  if not (1 <= bin < @bins.count() - 1) { return none }
 
-  power = @power(bin)
-  (rise, fall) = ((power / @power(bin - 1)).ln(), (power / @power(bin + 1)).ln())
+  power = @bins.power(bin)
+  (rise, fall) = ((power / @bins.power(bin - 1)).ln(), (power / @bins.power(bin + 1)).ln())
   if not (rise > 0.0 and fall >= 0.0) { return none }
 
   offset = (rise - fall) / (2.0 * (rise + fall))
@@ -91,14 +104,17 @@ fn Spectrum.peak_at(self, bin: Size) -> Peak? {
   }
 }
 
-// Returns the median power of some bins, spread from halfway to one partial to halfway to the next.
-fn Spectrum.noise(self, bin: Size, spacing: F64) -> F64 {
+// Whether a peak is far enough above the median power of some bins, spread from halfway to one
+// partial to halfway to the next. It is if it's that far above more than half of them.
+fn Spectrum.is_clear(self, candidate: Candidate, spacing: F64) -> Bool {
   reach = @bins_in(spacing / 2.0)
-  var powers = List<F64>()
-  for near in max(bin - reach, 1)..min(bin + reach + 1, @re.size) by reach / 16 + 1 {
-    powers.push(@power(near))
+  (first, end) = (max(candidate.bin - reach, 1), min(candidate.bin + reach + 1, @bins.count()))
+  stride = reach / 16 + 1
+  var quiet = 0, count = 0
+  for near in first..end by stride {
+    quiet += Int(candidate.peak.power > least_above_noise * @bins.power(near))
+    count += 1
   }
 
-  powers.sort_by(power => power)
-  powers.get(powers.size / 2) else panic("a peak has bins around it")
+  quiet > count / 2
 }

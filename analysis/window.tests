@@ -1,12 +1,12 @@
+import ../plain/window as plain
+
 type Samples = List<i32> where it.size >= 1
 
 fn whole(samples: [i32]) -> Note { Note { samples, peak: fixed.peak_of(samples) } }
 
-// Returns the windowed samples in their own order. The buffer starts with something else in it.
 fn windowed(samples: [i32], size: Size) -> List<i32> {
-  var even = List.filled(size / 2, i32(7)), odd = List.filled(size / 2, i32(7))
-  _ = apply(whole(samples), edit even, edit odd)
-  List.filled_by(size, n => if n % 2 == 0 { even[n / 2] } else { odd[n / 2] })
+  window = Window.new(whole(samples))
+  List.filled_by(size.ceil_div(row_size), number => window.row(number).list()).flatten()
 }
 
 fn follows_formula(samples: [i32]) -> Bool {
@@ -29,8 +29,17 @@ test "the window takes the quietest samples and the loudest" {
   )
 }
 
-test "apply says what a step of 1 adds up to" {
-  var even = List.filled(512, i32(0)), odd = List.filled(512, i32(0))
-  step = apply(whole(List.filled(1000, i32(3))), edit even, edit odd)
-  expect (F64((even + odd).sum(word => Int(word))) / step).is_near(3.0, 1e-6)
+test "sample_step says what a step of 1 adds up to" {
+  samples = List.filled(1000, i32(3))
+  step = Window.new(whole(samples)).sample_step()
+  expect (F64(windowed(samples, 1024).sum(word => Int(word))) / step).is_near(3.0, 1e-6)
+}
+
+test "the window gives the plain version's words" (pattern: Samples, repeats: u8) {
+  samples = pattern.repeat(1 + repeats % 8)
+  size = samples.size.round_up(row_size) + row_size
+  var even = List.filled(size / 2, i32(7)), odd = List.filled(size / 2, i32(7))
+  expect Window.new(whole(samples)).sample_step() == plain.apply(samples, edit even, edit odd)
+  expect windowed(samples, size)
+    == List.filled_by(size, n => if n % 2 == 0 { even[n / 2] } else { odd[n / 2] })
 }

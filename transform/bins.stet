@@ -59,9 +59,9 @@ pub fn Bins.new(packed: [Row], turns: Turns, shift: Shift) -> Bins {
   Bins { packed, table: turns.table, shift }
 }
 
-pub fn Bins.count(self) -> Size { @packed.size * lanes }
+pub fn Bins.size(self) -> Size { @packed.size * lanes }
 
-pub inline fn Bins.power(self, bin: Size) -> F64 {
+pub inline fn Bins.power_at(self, bin: Size) -> F64 {
   (re, im) = @packed_bin(bin)
   if bin == 0 {
     return power_of(
@@ -70,7 +70,7 @@ pub inline fn Bins.power(self, bin: Size) -> F64 {
     )
   }
 
-  (mirror_re, mirror_im) = @packed_bin(@count() - bin)
+  (mirror_re, mirror_im) = @packed_bin(@size() - bin)
   mixed_power(
     re,
     im,
@@ -88,7 +88,7 @@ inline fn Bins.packed_bin(self, bin: Size) -> (i32, i32) {
 
 const rows_ahead = 12
 
-pub simd fn Bins.top_of(self, start: Size, end: Size) -> Top {
+pub simd fn Bins.strongest(self, start: Size, end: Size) -> Top {
   require 1 <= start < end
 
   size = @packed.size

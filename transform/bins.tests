@@ -25,13 +25,13 @@ test "powers and tops are those of the plain stage, however loud the bins are" (
   var turns = Turns.new(packed.size)
   turns.reach(powers.size)
   bins = Bins.new(packed, turns, shift)
-  expect List.filled_by(powers.size, bin => bins.power(bin)) == powers
+  expect List.filled_by(powers.size, bin => bins.power_at(bin)) == powers
   for _ in 0..20 {
     start = rng.between(1, powers.size - 1)
     end = rng.between(start + 1, powers.size)
     power = powers[start..end].max() else panic("there's a bin")
     bin = start + (powers[start..end].find(power) else panic("it's there"))
-    expect bins.top_of(start, end) == Top { bin, power }
+    expect bins.strongest(start, end) == Top { bin, power }
   }
 }
 

@@ -5,19 +5,44 @@
 must only panic explicitly
 
 import ../fft { Length, Plan }
-import ./fixed
+import ./bins { Bins, Turns }
+import ./fixed { one }
 import ./opening { Progress }
 import ./order
 import ./rows { Row, lanes }
 import ./sweep { Sweep }
 
 // One buffer, which grows to fit the largest transform, and the twiddles that have been needed.
-pub type Workspace { pub readonly buffer: List<Row> = [], pub readonly sweeps: List<Sweep> = [] }
+pub type Workspace {
+  pub readonly buffer: List<Row> = [],
+  sweeps: List<Sweep> = [],
+  pub readonly turns: List<Turns> = [],
+}
 
 pub fn Workspace.new() -> Workspace { Workspace {} }
 
+// Transforms `size` rows of real samples, and passes their spectrum and its exponent to `look`,
+// which may only read the lowest `needed` bins.
+pub fn Workspace.with_spectrum<R: Owned>(
+  edit self,
+  size: Length,
+  needed: Size,
+  source: pure fn(Size) -> Row,
+  look: fn(Bins, Size) -> R,
+) -> R {
+  claim @buffer.size == max(size, (old @buffer).size)
+
+  if not @turns.any(known => known.size == size) { @turns.push(Turns.new(size)) }
+  at = @turns.find_where(known => known.size == size) else panic("it was just added")
+  @turns[at].reach(needed)
+
+  progress = @transform(size, source)
+  shift = fixed.shift_for(progress.peak, 2 * one)
+  look(Bins.new(@buffer[..size], @turns[at], shift), progress.exponent + shift)
+}
+
 // Fills the first `size` rows of the buffer from the source, and transforms them in place.
-pub fn Workspace.transform(edit self, size: Length, source: pure fn(Size) -> Row) -> Progress {
+fn Workspace.transform(edit self, size: Length, source: pure fn(Size) -> Row) -> Progress {
   claim @buffer.size == max(size, (old @buffer).size)
 
   @buffer.grow_to(size, rows.zeros)
