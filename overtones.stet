@@ -89,7 +89,7 @@ pub fn Analyser.measure(edit self, samples: [i32], pitch: F64) -> Measurement fa
   found = @workspace.with_spectrum(
     size / (2 * lanes),
     needed,
-    at => tapered.row(at),
+    (edit tiles, first, stride) => tapered.fill(edit tiles, first, stride),
     (bins, exponent) => {
       rounding = (tapered.sample_step() / 2.0).ldexp(-exponent)
       Spectrum { bins, bin_width, rounding }.peaks(low, high, pitch)

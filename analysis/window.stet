@@ -2,6 +2,7 @@
 
 must only panic explicitly
 
+import hint
 import ../transform/fixed { Shift, narrow, one }
 import ../transform/rows { Row, lanes }
 import ./trim { Note }
@@ -10,9 +11,13 @@ import ./trim { Note }
 // that a quiet note loses no more to rounding than a loud one. That's by factor / 2^shift.
 pub type Window { samples: [i32], factor: i32, shift: Shift, step: Int }
   where samples.size >= 1 and step == (1 << 61) / samples.size
+  claim every sample in @samples {
+    i32.min_value() <= Int(sample) * Int(@factor) <= i32.max_value()
+  }
 
 pub fn Window.new(note: Note) -> Window {
   require note.samples.size >= 1
+  proved require fixed.all_within(note.samples, note.peak)
 
   // A sample times the boost may be 2^31, but only if the boost is even. So halving an even boost
   // keeps every product in a word, and loses nothing.
@@ -26,40 +31,76 @@ pub fn Window.sample_step(self) -> F64 {
   F64(@factor) / F64(1 << @shift) * mean_weight * F64(@samples.size)
 }
 
+// A row has sixteen samples, which the transform takes as eight complex values.
 const row_size = 2 * lanes
-const rows_ahead = 16
 
-// Returns sixteen samples, which the transform takes as eight complex values.
-pub inline fn Window.row(self, number: Size) -> Row {
-  start = number * row_size
-  if start + row_size > @samples.size {
-    return if start >= @samples.size { rows.zeros } else { @last_row(start) }
+// Fills some tiles, so that row r of tile t has the samples of row first + r * stride + t.
+pub simd fn Window.fill(self, edit tiles: [Row], first: Size, stride: Size) {
+  require first <= 1 << 52, stride <= 1 << 52
+
+  (size, count) = (@samples.size, tiles.size / lanes)
+  (middle, last) = (size / 2 / row_size, size / row_size)
+  for slot in 0..lanes {
+    from = first + slot * stride
+    for tile in 0..min(middle - from, count) {
+      start = (from + tile) * row_size
+      tiles[tile * lanes + slot] =
+        @whole_row(start, (size - 2 * start - 1) * @step, -2 * @step, count)
+    }
+
+    for tile in max(middle + 1 - from, 0)..min(last - from, count) {
+      start = (from + tile) * row_size
+      tiles[tile * lanes + slot] =
+        @whole_row(start, (2 * start + 1 - size) * @step, 2 * @step, count)
+    }
+
+    for tile in max(last + 1 - from, 0)..count { tiles[tile * lanes + slot] = rows.zeros }
+    for number in [middle, last] {
+      if from <= number < from + count {
+        tiles[(number - from) * lanes + slot] = @awkward_row(number * row_size)
+      }
+    }
   }
-
-  @samples.prefetch(start + rows_ahead * row_size)
-  var row = rows.zeros
-  for k in 0..row_size { row[k] = i32.wrap(Int(@samples[start + k]) * Int(@factor)) }
-  place = (2 * start + 1 - @samples.size) * @step
-  var tapered = rows.zeros
-  for k in 0..lanes {
-    tapered[2 * k] = narrow(Int(row[2 * k]) * weight(place + 4 * k * @step), @shift)
-    tapered[2 * k + 1] = narrow(Int(row[2 * k + 1]) * weight(place + (4 * k + 2) * @step), @shift)
-  }
-
-  tapered
 }
 
-fn Window.last_row(self, start: Size) -> Row {
-  require start < @samples.size < start + row_size
+// This is for a row that's all on one side of the middle, so that its distances change evenly. The
+// next batch of tiles will need the row that's `ahead` of it.
+inline fn Window.whole_row(self, start: Size, distance: Distance, change: Int, ahead: Size) -> Row {
+  require start + row_size <= @samples.size, 0 <= distance + (row_size - 1) * change <= 1 << 61
 
-  var row = rows.zeros
-  for at in start..@samples.size {
-    place = (2 * at + 1 - @samples.size) * @step
-    row[at - start] = narrow(Int(@samples[at]) * Int(@factor) * weight(place), @shift)
+  @samples.prefetch(start + ahead * row_size)
+  from = @samples[start..start + row_size]
+  var scaled = rows.zeros, row = rows.zeros, even = [0; lanes], odd = [0; lanes]
+  for k in 0..row_size { scaled[k] = fixed.to_word(Int(from[k]) * Int(@factor)) }
+  for k in 0..lanes {
+    even[k] = Int(scaled[2 * k]) * weight(distance + 2 * k * change)
+  }
+
+  for k in 0..lanes {
+    odd[k] = Int(scaled[2 * k + 1]) * weight(distance + (2 * k + 1) * change)
+  }
+
+  for k in 0..lanes {
+    (row[2 * k], row[2 * k + 1]) = (narrow(even[k], @shift), narrow(odd[k], @shift))
   }
 
   row
 }
+
+// This is for the row that has the note's middle, and the one that has its end.
+fn Window.awkward_row(self, start: Size) -> Row {
+  hint.no_inline()
+  var row = rows.zeros
+  for at in start..min(start + row_size, @samples.size) {
+    distance = (2 * at + 1 - @samples.size).abs() * @step
+    row[at - start] = narrow(Int(@samples[at] * @factor) * weight(distance), @shift)
+  }
+
+  row
+}
+
+// How far a sample is from the middle of the note, where 2^61 is at either end.
+type Distance = Int where 0 <= it <= 1 << 61
 
 type Weight = Int where 0 <= it <= one
 
@@ -67,11 +108,11 @@ const mean_weight = 128.0 / 315.0
 
 // The window is (1 - x^2)^4, for x from -1 to 1. It takes three squarings and no table. Its peaks
 // are close to Gaussian, which suits the interpolation, and its side lobes fall by 30 dB an octave.
-// `place` is x times 2^61.
-inline fn weight(place: Int) -> Weight {
-  require -1 << 61 <= place <= 1 << 61
-
-  squared(squared(one - squared(place.abs() >> 32)))
+inline fn weight(distance: Distance) -> Weight {
+  squared(squared(one - squared(Int(u64(distance) >> 32))))
 }
 
-inline fn squared(x: Weight) -> Weight { (x * x) >> fixed.fraction_bits }
+// Going through a word tells the compiler that it can use a 32-bit multiplication.
+inline fn squared(x: Weight) -> Weight {
+  Int(i32(u64(Int(i32(x)) * Int(i32(x))) >> fixed.fraction_bits))
+}

@@ -4,9 +4,17 @@ type Samples = List<i32> where it.size >= 1
 
 fn whole(samples: [i32]) -> Note { Note { samples, peak: fixed.peak_of(samples) } }
 
+// Returns the windowed samples in their own order. The tiles start with something else in them,
+// and are filled in two batches.
 fn windowed(samples: [i32], size: Size) -> List<i32> {
-  window = Window.new(whole(samples))
-  List.filled_by(size.ceil_div(row_size), number => window.row(number).list()).flatten()
+  (window, count) = (Window.new(whole(samples)), size.ceil_div(row_size * lanes))
+  var tiles = List.filled(count * lanes, [i32(7); row_size])
+  window.fill(edit tiles[..count / 2 * lanes], 0, count)
+  window.fill(edit tiles[count / 2 * lanes..], count / 2, count)
+  List.filled_by(size, n => {
+    number = n / row_size
+    tiles[number % count * lanes + number / count][n % row_size]
+  })
 }
 
 fn follows_formula(samples: [i32]) -> Bool {
@@ -36,7 +44,7 @@ test "sample_step says what a step of 1 adds up to" {
 }
 
 test "the window gives the plain version's words" (pattern: Samples, repeats: u8) {
-  samples = pattern.repeat(1 + repeats % 8)
+  samples = pattern.repeat(1 + repeats % 64)
   size = samples.size.round_up(row_size) + row_size
   var even = List.filled(size / 2, i32(7)), odd = List.filled(size / 2, i32(7))
   expect Window.new(whole(samples)).sample_step() == plain.apply(samples, edit even, edit odd)

@@ -95,3 +95,11 @@ pub inline fn narrow(wide: Wide, shift: Shift) -> i32 {
 
   i32.wrap(u64.wrap(wide + ((one / 2) << shift)) >> (fraction_bits + shift))
 }
+
+// Converts a number that callers prove to fit in a word, so that a vector of them needs no guard.
+pub inline fn to_word(value: Int) -> i32 {
+  proved require i32.min_value() <= value <= i32.max_value()
+  claim result == value
+
+  i32.wrap(value)
+}

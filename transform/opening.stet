@@ -9,7 +9,7 @@ must only panic explicitly
 
 import math { pi }
 import parallel
-import ./fixed { Gain, Peak, Shift, Twiddle, narrow, one }
+import ./fixed { Gain, Peak, Shift, Twiddle, narrow, one, to_word }
 import ./parts
 import ./rows { Four, Meter, Powers, Row, lanes }
 
@@ -20,8 +20,9 @@ pub fn groups_for(rows: Size) -> Size {
   if rows.trailing_zeros() % 2 == 0 { 1 } else { 2 }
 }
 
-// source(n) is the nth row of the input.
-pub fn run(edit buffer: [Row], source: pure fn(Size) -> Row) -> Progress {
+// source(edit tiles, first, stride) has to put row first + r * stride + t of the input in row r of
+// each tile t.
+pub fn run(edit buffer: [Row], source: pure fn(edit [Row], Size, Size)) -> Progress {
   require buffer.size.is_power_of_two(), buffer.size >= 2 * lanes
 
   half = buffer.size / groups_for(buffer.size)
@@ -29,7 +30,11 @@ pub fn run(edit buffer: [Row], source: pure fn(Size) -> Row) -> Progress {
 }
 
 // `high` is empty if there's one group.
-fn run_on_halves(edit low: [Row], edit high: [Row], source: pure fn(Size) -> Row) -> Progress {
+fn run_on_halves(
+  edit low: [Row],
+  edit high: [Row],
+  source: pure fn(edit [Row], Size, Size),
+) -> Progress {
   var peaks = parts.peaks_for(low.size + high.size, at_most: low.size / lanes)
   (low_size, high_size, tiles) = (low.size / peaks.size, high.size / peaks.size, low.size / lanes)
 
@@ -72,21 +77,17 @@ simd fn first_stage(
   first_tile: Size,
   tiles: Size,
   shift: Shift,
-  source: pure fn(Size) -> Row,
+  source: pure fn(edit [Row], Size, Size),
 ) -> (Shift, Peak) {
   var after = Meter.new()
   for start in 0..low.size by batch_tiles * lanes {
     end = min(start + batch_tiles * lanes, low.size)
     var before = Meter.new()
-    fill(edit low[start..end], first_tile + start / lanes, tiles, source, edit before)
+    source(edit low[start..end], first_tile + start / lanes, tiles)
+    for row in low[start..end] { before.see(row) }
     if not high.is_empty() {
-      fill(
-        edit high[start..end],
-        lanes * tiles + first_tile + start / lanes,
-        tiles,
-        source,
-        edit before,
-      )
+      source(edit high[start..end], lanes * tiles + first_tile + start / lanes, tiles)
+      for row in high[start..end] { before.see(row) }
     }
 
     needed = fixed.shift_for(before.peak(), if high.is_empty() { 2 * one } else { 4 * one })
@@ -101,23 +102,6 @@ simd fn first_stage(
   (shift, after.peak())
 }
 
-// A tile's rows come from places that are `stride` apart in the input.
-inline fn fill(
-  edit batch: [Row],
-  first: Size,
-  stride: Size,
-  source: pure fn(Size) -> Row,
-  edit meter: Meter,
-) {
-  for slot in 0..lanes {
-    for tile in 0..batch.size / lanes {
-      row = source(first + slot * stride + tile)
-      batch[tile * lanes + slot] = row
-      meter.see(row)
-    }
-  }
-}
-
 inline fn split_in_two(edit batch: [Row], shift: Shift, edit meter: Meter) {
   for tile in 0..batch.size / lanes {
     for at in tile * lanes..tile * lanes + 4 {
@@ -125,8 +109,7 @@ inline fn split_in_two(edit batch: [Row], shift: Shift, edit meter: Meter) {
       var sum = rows.zeros, difference = rows.zeros
       if shift == 0 {
         for k in 0..2 * lanes {
-          (sum[k], difference[k]) =
-            (i32.wrap(Int(a[k]) + Int(b[k])), i32.wrap(Int(a[k]) - Int(b[k])))
+          (sum[k], difference[k]) = (to_word(Int(a[k]) + Int(b[k])), to_word(Int(a[k]) - Int(b[k])))
         }
       } else {
         for k in 0..2 * lanes {
@@ -147,7 +130,13 @@ inline fn split_in_two(edit batch: [Row], shift: Shift, edit meter: Meter) {
 inline fn split_in_four(edit low: [Row], edit high: [Row], shift: Shift, edit meter: Meter) {
   for tile in 0..low.size / lanes {
     for at in tile * lanes..tile * lanes + 4 {
-      four = rows.butterflies(low[at], low[at + 4], high[at], high[at + 4], Powers {}, shift)
+      (a, b, c, d) = (low[at], low[at + 4], high[at], high[at + 4])
+      four = if shift == 0 {
+        sums(a, b, c, d)
+      } else {
+        rows.butterflies(a, b, c, d, Powers {}, shift)
+      }
+
       (low[at], low[at + 4], high[at], high[at + 4]) = four
       meter.see_four(four)
     }
@@ -208,4 +197,22 @@ inline fn store_transposed(edit tile: [Row], blocks: [Row; lanes]) {
 
     tile[at] = row
   }
+}
+
+// Does `butterflies` with no twiddles and no scaling, which takes only 32-bit sums.
+inline fn sums(a: Row, b: Row, c: Row, d: Row) -> Four {
+  var gap = rows.zeros, turned = rows.zeros
+  for k in 0..2 * lanes { gap[k] = to_word(Int(b[k]) - Int(d[k])) }
+  for k in 0..lanes {
+    (turned[2 * k], turned[2 * k + 1]) = (gap[2 * k + 1], to_word(-Int(gap[2 * k])))
+  }
+
+  var w = rows.zeros, x = rows.zeros, y = rows.zeros, z = rows.zeros
+  for k in 0..2 * lanes {
+    (even, odd, other) = (Int(a[k]) + Int(c[k]), Int(b[k]) + Int(d[k]), Int(a[k]) - Int(c[k]))
+    (w[k], x[k]) = (to_word(even + odd), to_word(even - odd))
+    (y[k], z[k]) = (to_word(other + Int(turned[k])), to_word(other - Int(turned[k])))
+  }
+
+  (w, x, y, z)
 }

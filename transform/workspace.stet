@@ -27,7 +27,7 @@ pub fn Workspace.with_spectrum<R: Owned>(
   edit self,
   size: Length,
   needed: Size,
-  source: pure fn(Size) -> Row,
+  source: pure fn(edit [Row], Size, Size),
   look: fn(Bins, Size) -> R,
 ) -> R {
   claim @buffer.size == max(size, (old @buffer).size)
@@ -42,7 +42,11 @@ pub fn Workspace.with_spectrum<R: Owned>(
 }
 
 // Fills the first `size` rows of the buffer from the source, and transforms them in place.
-fn Workspace.transform(edit self, size: Length, source: pure fn(Size) -> Row) -> Progress {
+fn Workspace.transform(
+  edit self,
+  size: Length,
+  source: pure fn(edit [Row], Size, Size),
+) -> Progress {
   claim @buffer.size == max(size, (old @buffer).size)
 
   @buffer.grow_to(size, rows.zeros)
@@ -65,13 +69,14 @@ fn Workspace.transform(edit self, size: Length, source: pure fn(Size) -> Row) ->
 }
 
 // This is for a size that's too small to make tiles of.
-fn transform_plainly(edit buffer: [Row], source: pure fn(Size) -> Row) -> Progress {
+fn transform_plainly(edit buffer: [Row], source: pure fn(edit [Row], Size, Size)) -> Progress {
   require buffer.size.is_power_of_two(), buffer.size < 2 * lanes
 
   size = buffer.size * lanes
-  for at, edit row in buffer { row = source(at) }
-  var re = List.filled_by(size, n => buffer[n / lanes][2 * (n % lanes)])
-  var im = List.filled_by(size, n => buffer[n / lanes][2 * (n % lanes) + 1])
+  var tile = [rows.zeros; lanes]
+  source(edit tile, 0, 1)
+  var re = List.filled_by(size, n => tile[n / lanes][2 * (n % lanes)])
+  var im = List.filled_by(size, n => tile[n / lanes][2 * (n % lanes) + 1])
   exponent = Plan.new(size).transform(edit re, edit im)
   for bin in 0..size {
     edit row = buffer[order.reversed(bin / lanes, buffer.size)]

@@ -1,13 +1,21 @@
 import random
 
+fn deal(input: [Row], edit tiles: [Row], first: Size, stride: Size) {
+  for at, edit row in tiles {
+    row = input.get(first + at % lanes * stride + at / lanes) else rows.zeros
+  }
+}
+
 fn agrees_with_plain(edit workspace: Workspace, input: [Row]) -> Bool {
   size = input.size * lanes
   var re = List.filled_by(size, n => input[n / lanes][2 * (n % lanes)])
   var im = List.filled_by(size, n => input[n / lanes][2 * (n % lanes) + 1])
   exponent = Plan.new(size).transform(edit re, edit im)
 
-  workspace.transform(input.size, at => input[at])
-      == Progress { exponent, peak: fixed.peak_of(re + im) }
+  workspace.transform(
+    input.size,
+    (edit tiles, first, stride) => deal(input, edit tiles, first, stride),
+  ) == Progress { exponent, peak: fixed.peak_of(re + im) }
     and size.all_below(bin => {
       row = workspace.buffer[order.reversed(bin / lanes, input.size)]
       row[2 * (bin % lanes)] == re[bin] and row[2 * (bin % lanes) + 1] == im[bin]
