@@ -58,10 +58,11 @@ fn run_on_halves(
     if first == shift { break }
   }
 
-  second =
-    fixed.shift_for(parts.highest(peaks), if high.is_empty() { gain_of_two } else { gain_of_four })
+  peak = parts.highest(peaks)
+  second = fixed.shift_for(peak, if high.is_empty() { gain_of_two } else { gain_of_four })
   parallel.each_index(peaks.size, k => {
-    peaks[k] = second_stage(edit low.chunk(k, low_size), edit high.chunk(k, high_size), second)
+    peaks[k] =
+      second_stage(edit low.chunk(k, low_size), edit high.chunk(k, high_size), peak, second)
   })
 
   Progress { exponent: first + second, peak: parts.highest(peaks) }
@@ -90,12 +91,13 @@ simd fn first_stage(
       for row in high[start..end] { before.see(row) }
     }
 
-    needed = fixed.shift_for(before.peak(), if high.is_empty() { 2 * one } else { 4 * one })
+    peak = before.peak()
+    needed = fixed.shift_for(peak, if high.is_empty() { 2 * one } else { 4 * one })
     if needed > shift { return (needed, 0) }
     if high.is_empty() {
       split_in_two(edit low[start..end], shift, edit after)
     } else {
-      split_in_four(edit low[start..end], edit high[start..end], shift, edit after)
+      split_in_four(edit low[start..end], edit high[start..end], peak, shift, edit after)
     }
   }
 
@@ -127,14 +129,20 @@ inline fn split_in_two(edit batch: [Row], shift: Shift, edit meter: Meter) {
   }
 }
 
-inline fn split_in_four(edit low: [Row], edit high: [Row], shift: Shift, edit meter: Meter) {
+inline fn split_in_four(
+  edit low: [Row],
+  edit high: [Row],
+  peak: Peak,
+  shift: Shift,
+  edit meter: Meter,
+) {
   for tile in 0..low.size / lanes {
     for at in tile * lanes..tile * lanes + 4 {
       (a, b, c, d) = (low[at], low[at + 4], high[at], high[at + 4])
       four = if shift == 0 {
         sums(a, b, c, d)
       } else {
-        rows.butterflies(a, b, c, d, Powers {}, shift)
+        rows.butterflies(a, b, c, d, Powers {}, peak, shift)
       }
 
       (low[at], low[at + 4], high[at], high[at + 4]) = four
@@ -157,18 +165,22 @@ fn powers_at(quarter_turns: F64) -> Powers {
   }
 }
 
-simd fn second_stage(edit low: [Row], edit high: [Row], shift: Shift) -> Peak {
+simd fn second_stage(edit low: [Row], edit high: [Row], peak: Peak, shift: Shift) -> Peak {
   var meter = Meter.new()
   for number in 0..low.size / lanes {
     edit tile = low.chunk(number, lanes)
-    (a, b) = (split(tile[..4], 0, shift, edit meter), split(tile[4..], 1, shift, edit meter))
+    (a, b) =
+      (split(tile[..4], 0, peak, shift, edit meter), split(tile[4..], 1, peak, shift, edit meter))
 
     // A block's lane is its number in reverse. With two groups, the last bit chooses the group.
     if high.is_empty() {
       store_transposed(edit tile, [a.0, b.0, a.2, b.2, a.1, b.1, a.3, b.3])
     } else {
       edit other = high.chunk(number, lanes)
-      (c, d) = (split(other[..4], 2, shift, edit meter), split(other[4..], 3, shift, edit meter))
+      (c, d) = (
+        split(other[..4], 2, peak, shift, edit meter),
+        split(other[4..], 3, peak, shift, edit meter),
+      )
       store_transposed(edit tile, [a.0, c.0, b.0, d.0, a.2, c.2, b.2, d.2])
       store_transposed(edit other, [a.1, c.1, b.1, d.1, a.3, c.3, b.3, d.3])
     }
@@ -177,11 +189,18 @@ simd fn second_stage(edit low: [Row], edit high: [Row], shift: Shift) -> Peak {
   meter.peak()
 }
 
-inline fn split(quarters: [Row], block: Size, shift: Shift, edit meter: Meter) -> Four {
+inline fn split(quarters: [Row], block: Size, peak: Peak, shift: Shift, edit meter: Meter) -> Four {
   require quarters.size == 4, block < 4
 
-  four =
-    rows.butterflies(quarters[0], quarters[1], quarters[2], quarters[3], block_powers[block], shift)
+  four = rows.butterflies(
+    quarters[0],
+    quarters[1],
+    quarters[2],
+    quarters[3],
+    block_powers[block],
+    peak,
+    shift,
+  )
   meter.see_four(four)
   four
 }

@@ -12,7 +12,7 @@ import ./arc { Arc }
 import ./fixed { Gain, Peak, Shift, Twiddle, one }
 import ./order
 import ./parts
-import ./rows { Meter, Powers, Row, Twiddles, lanes }
+import ./rows { Meter, Powers, Row, Scale, Twiddles, lanes }
 
 // The twiddles for a stage with some number of groups. They suit a buffer of any size.
 pub type Sweep { pub readonly gain: Gain, powers: List<Powers> } where powers.size.is_power_of_two()
@@ -65,35 +65,36 @@ fn exact_row(power: F64, row: Size, groups: Size) -> Twiddles {
 }
 
 // Splits each block in four, and returns the new peak.
-pub fn Sweep.run(self, edit buffer: [Row], shift: Shift) -> Peak {
+pub fn Sweep.run(self, edit buffer: [Row], peak: Peak, shift: Shift) -> Peak {
   require buffer.size.is_power_of_two(), buffer.size >= 4 * @powers.size
 
   // Until there's a group for each core, the cores share each group.
   if @powers.size < 4 {
-    var peak: Peak = 0
+    var highest: Peak = 0
     for number, powers in @powers {
       edit group = buffer.chunk(number, buffer.size / @powers.size)
       q = group.size / 4
-      peak = max(
-        peak,
+      highest = max(
+        highest,
         split_group(
           edit group[..q],
           edit group[q..2 * q],
           edit group[2 * q..3 * q],
           edit group[3 * q..4 * q],
           powers,
+          peak,
           shift,
         ),
       )
     }
 
-    return peak
+    return highest
   }
 
   var peaks = parts.peaks_for(buffer.size, at_most: @powers.size)
   (size, groups) = (buffer.size / peaks.size, @powers.size / peaks.size)
   parallel.each_index(peaks.size, k => {
-    peaks[k] = split_groups(edit buffer.chunk(k, size), @powers.chunk(k, groups), shift)
+    peaks[k] = split_groups(edit buffer.chunk(k, size), @powers.chunk(k, groups), peak, shift)
   })
 
   parts.highest(peaks)
@@ -105,6 +106,7 @@ fn split_group(
   edit c: [Row],
   edit d: [Row],
   powers: Powers,
+  peak: Peak,
   shift: Shift,
 ) -> Peak {
   var peaks = parts.peaks_for(4 * a.size, at_most: a.size)
@@ -116,6 +118,7 @@ fn split_group(
       edit c.chunk(k, size),
       edit d.chunk(k, size),
       powers,
+      peak,
       shift,
     )
   })
@@ -129,34 +132,77 @@ simd fn split_columns(
   edit c: [Row],
   edit d: [Row],
   powers: Powers,
+  peak: Peak,
   shift: Shift,
 ) -> Peak {
-  require b.size == a.size, c.size == a.size, d.size == a.size
-
   var meter = Meter.new()
-  local = copy powers
-  for at in 0..a.size {
-    four = rows.butterflies(a[at], b[at], c[at], d[at], local, shift)
-    (a[at], b[at], c[at], d[at]) = four
-    meter.see_four(four)
+  if shift == 2 {
+    split(edit a, edit b, edit c, edit d, powers, peak, shift, 2, edit meter)
+  } else {
+    split(edit a, edit b, edit c, edit d, powers, peak, shift, 1, edit meter)
   }
 
   meter.peak()
 }
 
-simd fn split_groups(edit part: [Row], powers: [Powers], shift: Shift) -> Peak {
-  quarter = part.size / powers.size / 4
+simd fn split_groups(edit part: [Row], powers: [Powers], peak: Peak, shift: Shift) -> Peak {
+  q = part.size / powers.size / 4
+  if shift != 2 { return split_each(edit part, q, powers, peak, shift, 1) }
+
+  // The last stage's groups are tiny, and it's quicker with their size as a constant.
+  if q == 1 {
+    split_each(edit part, 1, powers, peak, shift, 2)
+  } else {
+    split_each(edit part, q, powers, peak, shift, 2)
+  }
+}
+
+inline fn split_each(
+  edit part: [Row],
+  q: Size,
+  powers: [Powers],
+  peak: Peak,
+  shift: Shift,
+  scale: Scale,
+) -> Peak {
+  require part.size == 4 * q * powers.size
+
   var meter = Meter.new()
   for number in 0..powers.size {
-    edit group = part.chunk(number, 4 * quarter)
-    local = copy powers[number]
-    for a in 0..quarter {
-      (b, c, d) = (a + quarter, a + 2 * quarter, a + 3 * quarter)
-      four = rows.butterflies(group[a], group[b], group[c], group[d], local, shift)
-      (group[a], group[b], group[c], group[d]) = four
-      meter.see_four(four)
-    }
+    edit group = part.chunk(number, 4 * q)
+    split(
+      edit group[..q],
+      edit group[q..2 * q],
+      edit group[2 * q..3 * q],
+      edit group[3 * q..4 * q],
+      powers[number],
+      peak,
+      shift,
+      scale,
+      edit meter,
+    )
   }
 
   meter.peak()
+}
+
+inline fn split(
+  edit a: [Row],
+  edit b: [Row],
+  edit c: [Row],
+  edit d: [Row],
+  powers: Powers,
+  peak: Peak,
+  shift: Shift,
+  scale: Scale,
+  edit meter: Meter,
+) {
+  require b.size == a.size, c.size == a.size, d.size == a.size
+
+  local = copy powers
+  for at in 0..a.size {
+    four = rows.butterflies(a[at], b[at], c[at], d[at], local, peak, shift, scale)
+    (a[at], b[at], c[at], d[at]) = four
+    meter.see_four(four)
+  }
 }

@@ -19,8 +19,9 @@ fn agrees_with_plain(groups: Size, quarter: Size, quieter: Int, seed: u32) -> Bo
 
   var re = in_plain_order(buffer, groups, 0), im = in_plain_order(buffer, groups, 1)
   sweep = Sweep.new(groups)
-  shift = fixed.shift_for(fixed.peak_of(re + im), sweep.gain)
-  peak = sweep.run(edit buffer, shift)
+  before = fixed.peak_of(re + im)
+  shift = fixed.shift_for(before, sweep.gain)
+  peak = sweep.run(edit buffer, before, shift)
 
   // A plain stage leaves a block's four parts side by side, and so does a sweep within each lane.
   shift == Radix4.new(groups * lanes, quarter).run(edit re, edit im)
@@ -36,7 +37,7 @@ test "a sweep gives a plain stage's answers, at every shift" (seed: u32) {
 
 test "so does one that's shared among the cores" {
   (groups, quarter) = each((1, 1024), (2, 1024), (4, 256), (256, 4))
-  expect agrees_with_plain(groups, quarter, 1, 7)
+  expect agrees_with_plain(groups, quarter, each(0, 1), 7)
 }
 
 test "the twiddles are exactly those that a sine and a cosine give" {

@@ -59,7 +59,7 @@ fn Workspace.transform(
     shift = fixed.shift_for(progress.peak, stage.gain)
     progress = Progress {
       exponent: progress.exponent + shift,
-      peak: stage.run(edit @buffer[..size], shift),
+      peak: stage.run(edit @buffer[..size], progress.peak, shift),
     }
 
     groups *= 4
