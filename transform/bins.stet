@@ -71,14 +71,8 @@ pub inline fn Bins.power_at(self, bin: Size) -> F64 {
   }
 
   (mirror_re, mirror_im) = @packed_bin(@size() - bin)
-  mixed_power(
-    re,
-    im,
-    mirror_re,
-    mirror_im,
-    rows.twiddle_in(@table[bin / lanes], bin % lanes),
-    @shift,
-  )
+  turn = rows.twiddle_in(@table[bin / lanes], bin % lanes)
+  mixed_power(re, im, mirror_re, mirror_im, turn.re, one / 2 - turn.im, one / 2 + turn.im, @shift)
 }
 
 inline fn Bins.packed_bin(self, bin: Size) -> (i32, i32) {
@@ -86,53 +80,97 @@ inline fn Bins.packed_bin(self, bin: Size) -> (i32, i32) {
   (@packed[at][2 * (bin % lanes)], @packed[at][2 * (bin % lanes) + 1])
 }
 
+// Neighboring rows are far apart in the buffer, so the processor can't guess which comes next.
 const rows_ahead = 12
 
 pub simd fn Bins.strongest(self, start: Size, end: Size) -> Top {
   require 1 <= start < end
 
+  (first, last, size) = (start / lanes, (end - 1) / lanes, @packed.size)
+  var walk = Walk {
+    number: first,
+    at: order.reversed(first, size),
+    later: order.reversed((first + rows_ahead) & (size - 1), size),
+    before: @packed[order.reversed((size - first) & (size - 1), size)],
+  }
+
+  // Only the first and last rows have bins that are outside the stretch.
+  var best = Best { powers: [0.0; lanes], rows: [0; lanes] }
+  best.see(first, only(@step(edit walk), start - first * lanes, end - first * lanes))
+  for number in first + 1..last { best.see(number, @step(edit walk)) }
+  if last > first {
+    best.see(last, only(@step(edit walk), 0, end - last * lanes))
+  }
+
+  best.top()
+}
+
+type Lanes = [F64; lanes]
+
+// A place in a walk up the spectrum. `at` and `later` are the indexes of the row with that number,
+// and of one further on. The first lane of `before` mirrors the row's own first lane.
+data Walk { number: Size, at: Size, later: Size, before: Row }
+
+// Returns the powers of a row's bins, and moves on to the next.
+inline fn Bins.step(self, edit walk: Walk) -> Lanes {
   size = @packed.size
-  first = start / lanes
-  var before = @packed[order.reversed((size - first) % size, size)]
-  var best = [0.0; lanes], best_bins = [0; lanes]
-  for number in first..(end - 1) / lanes + 1 {
-    later = order.reversed((number + rows_ahead) & (size - 1), size)
-    @packed.prefetch(later)
-    @packed.prefetch(size - 1 - later)
+  @packed.prefetch(walk.later)
+  @packed.prefetch(size - 1 - walk.later)
 
-    at = order.reversed(number, size)
-    (own, facing, twiddles) = (@packed[at], @packed[size - 1 - at], @table[number])
-    var mirror = rows.zeros
-    for k in 0..lanes {
-      mirror[2 * k] = if k == 0 { before[0] } else { facing[2 * (lanes - k)] }
-      mirror[2 * k + 1] = if k == 0 { before[1] } else { facing[2 * (lanes - k) + 1] }
-    }
-
-    before = facing
-    for k in 0..lanes {
-      power = mixed_power(
-        own[2 * k],
-        own[2 * k + 1],
-        mirror[2 * k],
-        mirror[2 * k + 1],
-        rows.twiddle_in(twiddles, k),
-        @shift,
-      )
-      bin = number * lanes + k
-      is_best = (power > best[k]) & (bin >= start) & (bin < end)
-      best[k] = if is_best { power } else { best[k] }
-      best_bins[k] = if is_best { bin } else { best_bins[k] }
-    }
-  }
-
-  var top = Top { bin: start, power: 0.0 }
+  (own, facing, turns) = (@packed[walk.at], @packed[size - 1 - walk.at], @table[walk.number])
+  var mirror = rows.zeros, less = rows.zeros, more = rows.zeros, powers = [0.0; lanes]
   for k in 0..lanes {
-    if best[k] > top.power or (best[k] == top.power and best_bins[k] < top.bin) {
-      top = Top { bin: best_bins[k], power: best[k] }
-    }
+    mirror[2 * k] = if k == 0 { walk.before[0] } else { facing[2 * (lanes - k)] }
+    mirror[2 * k + 1] = if k == 0 { walk.before[1] } else { facing[2 * (lanes - k) + 1] }
   }
 
-  top
+  for k in 0..2 * lanes {
+    (less[k], more[k]) = (one / 2 - turns[k], one / 2 + turns[k])
+  }
+
+  for k in 0..lanes {
+    (re, im) = (2 * k, 2 * k + 1)
+    powers[k] =
+      mixed_power(own[re], own[im], mirror[re], mirror[im], turns[re], less[im], more[im], @shift)
+  }
+
+  walk.before = facing
+  walk.number += 1
+  walk.at = order.next_reversed(walk.at, walk.number, size)
+  walk.later = order.next_reversed(walk.later, walk.number + rows_ahead, size)
+  powers
+}
+
+inline fn only(powers: Lanes, start: Int, end: Int) -> Lanes {
+  var kept = [0.0; lanes]
+  for k in 0..lanes {
+    kept[k] = if (start <= k) & (k < end) { powers[k] } else { 0.0 }
+  }
+
+  kept
+}
+
+// The first of the strongest bins so far in each lane.
+data Best { powers: Lanes, rows: [Size; lanes] }
+
+inline fn Best.see(edit self, row: Size, powers: Lanes) {
+  for k in 0..lanes {
+    is_best = powers[k] > @powers[k]
+    @rows[k] = if is_best { row } else { @rows[k] }
+    @powers[k] = if is_best { powers[k] } else { @powers[k] }
+  }
+}
+
+inline fn Best.top(self) -> Top {
+  // Floats that aren't negative are in the same order as their bits.
+  var bits = u64(0), bin = Int.max_value()
+  for k in 0..lanes { bits = max(bits, @powers[k].bits()) }
+  power = F64.from_bits(bits)
+  for k in 0..lanes {
+    bin = min(bin, if @powers[k] == power { @rows[k] * lanes + k } else { Int.max_value() })
+  }
+
+  Top { bin, power }
 }
 
 inline fn mixed_power(
@@ -140,17 +178,24 @@ inline fn mixed_power(
   im: i32,
   mirror_re: i32,
   mirror_im: i32,
-  turn: Twiddle,
+  cosine: i32,
+  less: i32,
+  more: i32,
   shift: Shift,
 ) -> F64 {
-  (cosine, less, more) = (Int(turn.re), Int(one / 2 - turn.im), Int(one / 2 + turn.im))
   power_of(
     narrow(
-      Int(re) * less + Int(im) * cosine + Int(mirror_re) * more + Int(mirror_im) * cosine,
+      Int(re) * Int(less)
+        + Int(im) * Int(cosine)
+        + Int(mirror_re) * Int(more)
+        + Int(mirror_im) * Int(cosine),
       shift,
     ),
     narrow(
-      Int(im) * less - Int(re) * cosine - Int(mirror_im) * more + Int(mirror_re) * cosine,
+      Int(im) * Int(less)
+        - Int(re) * Int(cosine)
+        - Int(mirror_im) * Int(more)
+        + Int(mirror_re) * Int(cosine),
       shift,
     ),
   )

@@ -10,6 +10,14 @@ pub fn reversed(index: Size, size: Size) -> Size {
   Int((u64(index).reverse_bits() >> 1) >> (63 - size.trailing_zeros()))
 }
 
+// Returns the reverse of an index, given that of the one before. That's quicker than starting
+// afresh.
+pub inline fn next_reversed(before: Size, index: Size, size: Size) -> Size {
+  require index >= 1, size >= 1
+
+  before ^ (size - 1 - ((size - 1) >> (index.trailing_zeros() + 1)))
+}
+
 // Moves each word to its reversed index.
 //
 // Swapping single words misses the cache so often that it takes as long as all the stages together.

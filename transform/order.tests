@@ -11,3 +11,11 @@ test "every word reaches its reversed index, with tiles and without" {
   reverse_indexes(edit words)
   expect words == List.filled_by(size, index => i32(reversed(index, size)))
 }
+
+test "next_reversed counts in reverse, and starts again at the end" {
+  size = 1 << each(0..8)
+  for index in 1..=2 * size {
+    expect next_reversed(reversed((index - 1) % size, size), index, size)
+      == reversed(index % size, size)
+  }
+}
