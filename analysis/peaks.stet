@@ -110,10 +110,16 @@ fn Spectrum.is_clear(self, candidate: Candidate, spacing: F64) -> Bool {
   reach = @bins_in(spacing / 2.0)
   (first, end) = (max(candidate.bin - reach, 1), min(candidate.bin + reach + 1, @bins.count()))
   stride = reach / 16 + 1
-  var quiet = 0, count = 0
+  count = max(end - first, 0).ceil_div(stride)
+  var quiet = 0, loud = 0
   for near in first..end by stride {
-    quiet += Int(candidate.peak.power > least_above_noise * @bins.power(near))
-    count += 1
+    if candidate.peak.power > least_above_noise * @bins.power(near) {
+      quiet += 1
+    } else {
+      loud += 1
+    }
+
+    if quiet > count / 2 or loud >= count - count / 2 { break }
   }
 
   quiet > count / 2

@@ -9,11 +9,11 @@ const block_size = 256
 // A block that's 40 dB below the loudest one counts as quiet.
 const quiet_ratio = 100
 
-// A core takes this many blocks at a time.
-const batch_size = 32
-
-// The samples come from main memory, and waiting for them takes longer than the sums do.
-const blocks_ahead = 4
+// The samples come from main memory, and waiting for them takes longer than the sums do. They
+// arrive sooner if a core reads several runs of blocks side by side.
+const runs = 4
+const run_size = 16
+const batch_size = runs * run_size
 
 // Some samples, and the largest magnitude among them.
 pub data Note { samples: [i32], peak: Peak }
@@ -45,11 +45,13 @@ pub fn sounding_part(samples: [i32]) -> Note {
 data Loudness { level: Int = 0, peak: Peak = 0 }
 
 simd fn survey(samples: [i32], first: Size, edit blocks: [Loudness]) {
-  require (first + blocks.size - 1) * block_size < samples.size
+  require blocks.size <= batch_size, (first + blocks.size - 1) * block_size < samples.size
 
-  for at in 0..blocks.size {
+  for turn in 0..batch_size {
+    at = turn % runs * run_size + turn / runs
+    if at >= blocks.size { continue }
     start = (first + at) * block_size
-    for line in 0..block_size by 16 { samples.prefetch(start + blocks_ahead * block_size + line) }
+    for line in 0..block_size by 16 { samples.prefetch(start + block_size + line) }
 
     // A whole block is quicker with its size as a constant.
     blocks[at] = if start + block_size <= samples.size {

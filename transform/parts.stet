@@ -5,10 +5,10 @@ must only panic explicitly
 import ./fixed { Peak }
 
 // With more parts than cores, one that's held up can leave some of its share to the others.
-const most_parts = 16
+const most_parts = 32
 
 // A part of fewer rows takes longer to hand over than to do.
-const least_rows = 1024
+const least_rows = 512
 
 // Returns a place for the peak of each part that a pass over so many rows should have.
 pub fn peaks_for(rows: Size, at_most: Size) -> List<Peak> {

@@ -157,6 +157,9 @@ simd fn split_groups(edit part: [Row], powers: [Powers], peak: Peak, shift: Shif
   }
 }
 
+// The last stage's twiddles are nearly as large as the buffer, and seldom in a near cache.
+const groups_ahead = 8
+
 inline fn split_each(
   edit part: [Row],
   q: Size,
@@ -169,6 +172,7 @@ inline fn split_each(
 
   var meter = Meter.new()
   for number in 0..powers.size {
+    powers.prefetch(number + groups_ahead)
     edit group = part.chunk(number, 4 * q)
     split(
       edit group[..q],
