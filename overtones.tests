@@ -92,7 +92,7 @@ test "no note affects the next, and they share one buffer" {
   expect analyser.measure(low, 55.0) == measure(low, 55.0)
   expect analyser.measure(low, 300.0) fails :no_string_found
   expect analyser.measure(a3()[..5001], 220.0) == measure(a3()[..5001])
-  expect analyser.buffer_size() == 16_384 and analyser.workspace.turns.size == 2
+  expect analyser.buffer_size() == 16_384 and analyser.workspace.sweeps.size == 9
 }
 
 test "the keys' pitches" {

@@ -20,7 +20,8 @@ fn Point.at(angle: F64) -> Point { Point { re: angle.cos(), im: angle.sin() } }
 // The points at the angles 0, step, 2 step… around a circle, for up to a turn.
 pub type Arc { coarse: List<Point>, fine: [Points; fine_rows] }
 
-pub fn Arc.new(radius: Fraction, step: F64, rows: Size) -> Arc {
+// Makes an arc with this many rows, after skipping the `first` of them.
+pub fn Arc.new(radius: Fraction, step: F64, rows: Size, first: Size = 0) -> Arc {
   var fine = [Points { re: [0.0; lanes], im: [0.0; lanes] }; fine_rows]
   for at in 0..min(rows, fine_rows) * lanes {
     point = Point.at(step * F64(at))
@@ -28,8 +29,10 @@ pub fn Arc.new(radius: Fraction, step: F64, rows: Size) -> Arc {
     fine[at / lanes].im[at % lanes] = F64(radius) * point.im
   }
 
-  coarse =
-    List.filled_by(rows.ceil_div(fine_rows), at => Point.at(step * F64(at * fine_rows * lanes)))
+  coarse = List.filled_by(
+    rows.ceil_div(fine_rows),
+    at => Point.at(step * F64((first + at * fine_rows) * lanes)),
+  )
   Arc { coarse, fine }
 }
 

@@ -11,29 +11,32 @@ import ./fixed { Shift, Twiddle, narrow, one }
 import ./order
 import ./rows { Row, Twiddles, lanes }
 
-// The twiddles that unpack a transform of `size` rows, as far up as they've been needed.
-pub type Turns { pub readonly size: Size, arc: Arc, table: List<Twiddles> }
+// The twiddles that unpack a transform of the latest size, as far up as they've been needed.
+// They're the first `known` rows of the table, and the rest is left from other sizes.
+pub type Turns { size: Size, known: Size, table: List<Twiddles> } where known <= table.size
 
-pub fn Turns.new(size: Size) -> Turns {
-  Turns { size, arc: Arc.new(one / 2, pi / F64(size * lanes), size), table: [] }
-}
+pub fn Turns.new() -> Turns { Turns { size: 0, known: 0, table: [] } }
 
-const batch_size = 512
+const batch_size = 256
 
-// Makes sure that there are twiddles for this many bins.
-pub fn Turns.reach(edit self, bins: Size) {
-  known = @table.size
-  @table.grow_to(min(bins.ceil_div(lanes), @size), [0; 2 * lanes])
-  (arc, size) = (@arc, @size)
-  @table[known..].parallel_chunks(
+// Makes sure that there are twiddles for this many bins, of a transform of `size` rows.
+pub fn Turns.reach(edit self, size: Size, bins: Size) {
+  if size != @size { (@size, @known) = (size, 0) }
+  (first, end) = (@known, min(bins.ceil_div(lanes).round_up(4 * batch_size), size))
+  if end <= first { return }
+
+  @table.grow_to(end, [0; 2 * lanes])
+  arc = Arc.new(one / 2, pi / F64(size * lanes), end - first, first)
+  @table[first..end].parallel_chunks(
     batch_size,
-    (start, edit batch) => fill(edit batch, known + start, arc, size),
+    (start, edit batch) => fill(edit batch, first, start, arc, size),
   )
+  @known = end
 }
 
-simd fn fill(edit table: [Twiddles], first: Size, arc: Arc, size: Size) {
+simd fn fill(edit table: [Twiddles], first: Size, start: Size, arc: Arc, size: Size) {
   for at in 0..table.size {
-    table[at] = arc.row(first + at) else exact_row(first + at, size)
+    table[at] = arc.row(start + at) else exact_row(first + start + at, size)
   }
 }
 
@@ -56,7 +59,7 @@ pub data Top { bin: Size, power: F64 }
 pub type Bins { packed: [Row], table: [Twiddles], shift: Shift }
 
 pub fn Bins.new(packed: [Row], turns: Turns, shift: Shift) -> Bins {
-  Bins { packed, table: turns.table, shift }
+  Bins { packed, table: turns.table[..turns.known], shift }
 }
 
 pub fn Bins.size(self) -> Size { @packed.size * lanes }

@@ -22,8 +22,8 @@ test "powers and tops are those of the plain stage, however loud the bins are" (
   }
 
   (powers, shift) = plain_powers(packed)
-  var turns = Turns.new(packed.size)
-  turns.reach(powers.size)
+  var turns = Turns.new()
+  turns.reach(packed.size, powers.size)
   bins = Bins.new(packed, turns, shift)
   expect List.filled_by(powers.size, bin => bins.power_at(bin)) == powers
   for _ in 0..20 {
@@ -35,8 +35,10 @@ test "powers and tops are those of the plain stage, however loud the bins are" (
   }
 }
 
-test "the twiddles are exactly those that a sine and a cosine give, when made in steps" {
-  var turns = Turns.new(1 << each(0..=16))
-  for bins in [3, 1000, 9, turns.size * lanes] { turns.reach(bins) }
-  expect turns.table == List.filled_by(turns.size, row => exact_row(row, turns.size))
+test "the twiddles are exactly those that a sine and a cosine give, after any others" {
+  var turns = Turns.new()
+  size = 1 << each(0..=16)
+  turns.reach(64, 500)
+  for bins in [3, 10_000, 9, size * lanes] { turns.reach(size, bins) }
+  expect turns.table[..turns.known] == List.filled_by(size, row => exact_row(row, size))
 }

@@ -4,6 +4,7 @@
 
 must only panic explicitly
 
+import parallel
 import ../fft { Length, Plan }
 import ./bins { Bins, Turns }
 import ./fixed { one }
@@ -15,8 +16,8 @@ import ./sweep { Sweep }
 // One buffer, which grows to fit the largest transform, and the twiddles that have been needed.
 pub type Workspace {
   pub readonly buffer: List<Row> = [],
-  sweeps: List<Sweep> = [],
-  pub readonly turns: List<Turns> = [],
+  pub readonly sweeps: List<Sweep> = [],
+  turns: Turns = Turns.new(),
 }
 
 pub fn Workspace.new() -> Workspace { Workspace {} }
@@ -32,13 +33,10 @@ pub fn Workspace.with_spectrum<R: Owned>(
 ) -> R {
   claim @buffer.size == max(size, (old @buffer).size)
 
-  if not @turns.any(known => known.size == size) { @turns.push(Turns.new(size)) }
-  at = @turns.find_where(known => known.size == size) else panic("it was just added")
-  @turns[at].reach(needed)
-
+  @turns.reach(size, needed)
   progress = @transform(size, source)
   shift = fixed.shift_for(progress.peak, 2 * one)
-  look(Bins.new(@buffer[..size], @turns[at], shift), progress.exponent + shift)
+  look(Bins.new(@buffer[..size], @turns, shift), progress.exponent + shift)
 }
 
 // Fills the first `size` rows of the buffer from the source, and transforms them in place.
@@ -49,7 +47,12 @@ fn Workspace.transform(
 ) -> Progress {
   claim @buffer.size == max(size, (old @buffer).size)
 
-  @buffer.grow_to(size, rows.zeros)
+  if @buffer.size < size {
+    // The old one goes first, so that the two don't take up memory together.
+    @buffer = []
+    @buffer = parallel.filled_by(size, _ => rows.zeros)
+  }
+
   if size < 2 * lanes { return transform_plainly(edit @buffer[..size], source) }
 
   var progress = opening.run(edit @buffer[..size], source), groups = opening.groups_for(size)
