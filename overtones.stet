@@ -85,9 +85,10 @@ pub fn Analyser.measure(edit self, samples: [i32], pitch: F64) -> Measurement fa
   bin_width = rate / F64(size)
   (low, high) = series.band(pitch)
   needed = peaks.bins_needed(high, pitch, bin_width, size / 2)
+  rows = Length.of(size / (2 * lanes)) else panic("sixteen periods fill a row")
   tapered = Window.new(note)
   found = @workspace.with_spectrum(
-    size / (2 * lanes),
+    rows,
     needed,
     (edit tiles, first, stride) => tapered.fill(edit tiles, first, stride),
     (bins, exponent) => {

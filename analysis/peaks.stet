@@ -15,7 +15,10 @@ pub trait Powers {
 pub Bins is Powers {
   fn count(self) -> Size { @size() }
   fn power(self, bin: Size) -> F64 { @power_at(bin) }
-  fn top_of(self, start: Size, end: Size) -> Top { @strongest(start, end) }
+  fn top_of(self, start: Size, end: Size) -> Top {
+    if not (1 <= start < end <= @size()) { panic("a stretch is within the spectrum") }
+    @strongest(start, end)
+  }
 }
 
 pub data Spectrum<P: Powers> {

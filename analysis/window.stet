@@ -3,7 +3,8 @@
 must only panic explicitly
 
 import hint
-import ../transform/fixed { Shift, narrow, one }
+import ../transform/fixed { Peak, Shift, Wide, fits, is_within, narrow, one }
+import ../transform/opening { Place }
 import ../transform/rows { Row, lanes }
 import ./trim { Note }
 
@@ -11,19 +12,37 @@ import ./trim { Note }
 // that a quiet note loses no more to rounding than a loud one. That's by factor / 2^shift.
 pub type Window { samples: [i32], factor: i32, shift: Shift, step: Int }
   where samples.size >= 1 and step == (1 << 61) / samples.size
-  claim every sample in @samples {
-    i32.min_value() <= Int(sample) * Int(@factor) <= i32.max_value()
-  }
+  claim every sample in @samples { has_room(Int(sample) * Int(@factor), @shift) }
+
+spec fn has_room(scaled: Int, shift: Shift) -> Bool {
+  i32.min_value() <= scaled <= i32.max_value() and (shift >= 1 or is_within(scaled, 1 << 30))
+}
 
 pub fn Window.new(note: Note) -> Window {
   require note.samples.size >= 1
   proved require fixed.all_within(note.samples, note.peak)
 
-  // A sample times the boost may be 2^31, but only if the boost is even. So halving an even boost
-  // keeps every product in a word, and loses nothing.
-  boost = (1 << 31) / max(note.peak, 1)
-  (factor, shift) = if boost % 2 == 0 { (boost / 2, 0) } else { (boost, 1) }
-  Window { samples: note.samples, factor: i32(factor), shift, step: (1 << 61) / note.samples.size }
+  (factor, shift) = scale_for(max(note.peak, 1))
+  prove every sample in note.samples { has_room(Int(sample) * Int(factor), shift) } by {
+    every_sample_has_room(sample, max(note.peak, 1), factor, shift)
+  }
+
+  Window { samples: note.samples, factor, shift, step: (1 << 61) / note.samples.size }
+}
+
+fn scale_for(peak: Peak) -> (i32, Shift) {
+  require peak >= 1
+  claim result.0 >= 0 and (has_room(peak * Int(result.0), result.1) or result == (1, 1))
+
+  // If the boost would take the peak to 2^31, it's a power of two, so halving it loses nothing.
+  boost = (1 << 31) / peak
+  if boost > 1 and peak * boost == 1 << 31 { (i32(boost / 2), 0) } else { (i32(boost), 1) }
+}
+
+proof fn every_sample_has_room(sample: i32, peak: Peak, factor: i32, shift: Shift) {
+  require is_within(sample, peak), factor >= 0
+  require has_room(peak * Int(factor), shift) or (factor == 1 and shift == 1)
+  claim has_room(Int(sample) * Int(factor), shift)
 }
 
 // Returns what a step of 1 in every sample adds up to, once it's scaled and tapered.
@@ -35,9 +54,7 @@ pub fn Window.sample_step(self) -> F64 {
 const row_size = 2 * lanes
 
 // Fills some tiles, so that row r of tile t has the samples of row first + r * stride + t.
-pub simd fn Window.fill(self, edit tiles: [Row], first: Size, stride: Size) {
-  require first <= 1 << 52, stride <= 1 << 52
-
+pub simd fn Window.fill(self, edit tiles: [Row], first: Place, stride: Place) {
   (size, count) = (@samples.size, tiles.size / lanes)
   (middle, last) = (size / 2 / row_size, size / row_size)
   for slot in 0..lanes {
@@ -70,14 +87,26 @@ inline fn Window.whole_row(self, start: Size, distance: Distance, change: Int, a
 
   @samples.prefetch(start + ahead * row_size)
   from = @samples[start..start + row_size]
-  var scaled = rows.zeros, row = rows.zeros, even = [0; lanes], odd = [0; lanes]
-  for k in 0..row_size { scaled[k] = fixed.to_word(Int(from[k]) * Int(@factor)) }
-  for k in 0..lanes {
-    even[k] = Int(scaled[2 * k]) * weight(distance + 2 * k * change)
+  var scaled = rows.zeros
+  var row = rows.zeros
+  var even: [Wide; lanes] = [0; lanes]
+  var odd: [Wide; lanes] = [0; lanes]
+  for k in 0..row_size {
+    invariant every word in scaled { has_room(word, @shift) }
+
+    scaled[k] = fixed.to_word(Int(from[k]) * Int(@factor))
   }
 
   for k in 0..lanes {
-    odd[k] = Int(scaled[2 * k + 1]) * weight(distance + (2 * k + 1) * change)
+    invariant every wide in even { fits(wide.abs(), @shift) }
+
+    even[k] = taper(scaled[2 * k], weight(distance + 2 * k * change), @shift)
+  }
+
+  for k in 0..lanes {
+    invariant every wide in odd { fits(wide.abs(), @shift) }
+
+    odd[k] = taper(scaled[2 * k + 1], weight(distance + (2 * k + 1) * change), @shift)
   }
 
   for k in 0..lanes {
@@ -87,13 +116,20 @@ inline fn Window.whole_row(self, start: Size, distance: Distance, change: Int, a
   row
 }
 
+inline fn taper(scaled: i32, share: Weight, shift: Shift) -> Wide {
+  proved require has_room(scaled, shift)
+  claim fits(result.abs(), shift)
+
+  Int(scaled) * share
+}
+
 // This is for the row that has the note's middle, and the one that has its end.
 fn Window.awkward_row(self, start: Size) -> Row {
   hint.no_inline()
   var row = rows.zeros
   for at in start..min(start + row_size, @samples.size) {
     distance = (2 * at + 1 - @samples.size).abs() * @step
-    row[at - start] = narrow(Int(@samples[at] * @factor) * weight(distance), @shift)
+    row[at - start] = narrow(taper(@samples[at] * @factor, weight(distance), @shift), @shift)
   }
 
   row

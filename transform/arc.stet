@@ -18,10 +18,13 @@ data Points { re: [F64; lanes], im: [F64; lanes] }
 fn Point.at(angle: F64) -> Point { Point { re: angle.cos(), im: angle.sin() } }
 
 // The points at the angles 0, step, 2 step… around a circle, for up to a turn.
-pub type Arc { coarse: List<Point>, fine: [Points; fine_rows] }
+pub type Arc { pub readonly size: Size, coarse: List<Point>, fine: [Points; fine_rows] }
+  where size <= coarse.size * fine_rows
 
 // Makes an arc with this many rows, after skipping the `first` of them.
 pub fn Arc.new(radius: Fraction, step: F64, rows: Size, first: Size = 0) -> Arc {
+  claim result.size == rows
+
   var fine = [Points { re: [0.0; lanes], im: [0.0; lanes] }; fine_rows]
   for at in 0..min(rows, fine_rows) * lanes {
     point = Point.at(step * F64(at))
@@ -33,12 +36,12 @@ pub fn Arc.new(radius: Fraction, step: F64, rows: Size, first: Size = 0) -> Arc 
     rows.ceil_div(fine_rows),
     at => Point.at(step * F64((first + at * fine_rows) * lanes)),
   )
-  Arc { coarse, fine }
+  Arc { size: rows, coarse, fine }
 }
 
 // Returns eight of the points, rounded. About once in 1,500 rows, one is too close to call.
 pub inline fn Arc.row(self, at: Size) -> Twiddles? {
-  require at / fine_rows < @coarse.size
+  require at < @size
 
   (turn, points) = (@coarse[at / fine_rows], @fine[at % fine_rows])
   var row: Twiddles = [0; 2 * lanes], doubts = 0

@@ -7,13 +7,17 @@ must only panic explicitly
 
 import math { pi }
 import ./arc { Arc }
-import ./fixed { Shift, Twiddle, narrow, one }
+import ./fixed { Peak, Twiddle, all_within, both_within, narrow, one }
 import ./order
-import ./rows { Row, Twiddles, lanes }
+import ./rows { Row, Scaling, lanes, rows_within }
+
+// Half of each lane's cosine, and then half of its sine.
+type Halves = [Half; 2 * lanes]
+type Half = i32 where -one / 2 <= it <= one / 2
 
 // The twiddles that unpack a transform of the latest size, as far up as they've been needed.
 // They're the first `known` rows of the table, and the rest is left from other sizes.
-pub type Turns { size: Size, known: Size, table: List<Twiddles> } where known <= table.size
+pub type Turns { size: Size, known: Size, table: List<Halves> } where known <= table.size
 
 pub fn Turns.new() -> Turns { Turns { size: 0, known: 0, table: [] } }
 
@@ -21,6 +25,8 @@ const batch_size = 256
 
 // Makes sure that there are twiddles for this many bins, of a transform of `size` rows.
 pub fn Turns.reach(edit self, size: Size, bins: Size) {
+  require size <= 1 << 52
+
   if size != @size { (@size, @known) = (size, 0) }
   (first, end) = (@known, min(bins.ceil_div(lanes).round_up(4 * batch_size), size))
   if end <= first { return }
@@ -34,14 +40,23 @@ pub fn Turns.reach(edit self, size: Size, bins: Size) {
   @known = end
 }
 
-simd fn fill(edit table: [Twiddles], first: Size, start: Size, arc: Arc, size: Size) {
+simd fn fill(edit table: [Halves], first: Size, start: Size, arc: Arc, size: Size) {
+  require start + table.size <= arc.size, first + arc.size <= size <= 1 << 52
+
   for at in 0..table.size {
-    table[at] = arc.row(start + at) else exact_row(first + start + at, size)
+    twiddles = arc.row(start + at) else exact_row(first + start + at, size)
+    if not twiddles.all(part => -one / 2 <= part <= one / 2) {
+      panic("a sine or a cosine is from -1 to 1")
+    }
+
+    for k in 0..2 * lanes { table[at][k] = twiddles[k] }
   }
 }
 
 // The upper half of the bins have the twiddles of the lower half, reflected.
-fn exact_row(row: Size, size: Size) -> Twiddles {
+fn exact_row(row: Size, size: Size) -> rows.Twiddles {
+  require row < size <= 1 << 52
+
   rows.twiddles_by(k => {
     (bin, bins) = (row * lanes + k, size * lanes)
     angle = pi / F64(bins) * F64(min(bin, bins - bin))
@@ -56,29 +71,40 @@ fn exact_row(row: Size, size: Size) -> Twiddles {
 // The first of the strongest bins in a stretch of the spectrum.
 pub data Top { bin: Size, power: F64 }
 
-pub type Bins { packed: [Row], table: [Twiddles], shift: Shift }
+pub type Bins { packed: [Row], table: [Halves], pub readonly scaling: Scaling }
+  where packed.size.is_power_of_two()
+  claim rows_within(@packed, @scaling.peak) and @scaling.gain == 2 * one
 
-pub fn Bins.new(packed: [Row], turns: Turns, shift: Shift) -> Bins {
-  Bins { packed, table: turns.table[..turns.known], shift }
+pub fn Bins.new(packed: [Row], peak: Peak, turns: Turns) -> Bins {
+  require packed.size.is_power_of_two()
+  proved require rows_within(packed, peak)
+
+  Bins { packed, table: turns.table[..turns.known], scaling: Scaling.new(peak, 2 * one) }
 }
 
 pub fn Bins.size(self) -> Size { @packed.size * lanes }
 
 pub inline fn Bins.power_at(self, bin: Size) -> F64 {
+  if bin >= @size() or bin / lanes >= @table.size {
+    panic("only the bins that were asked for are read")
+  }
+
   (re, im) = @packed_bin(bin)
   if bin == 0 {
-    return power_of(
-      narrow((Int(re) + Int(im)) * one, @shift),
-      narrow((Int(re) - Int(im)) * one, @shift),
-    )
+    (sum, difference) = ((Int(re) + Int(im)) * one, (Int(re) - Int(im)) * one)
+    return power_of(narrow(sum, @scaling.shift), narrow(difference, @scaling.shift))
   }
 
   (mirror_re, mirror_im) = @packed_bin(@size() - bin)
-  turn = rows.twiddle_in(@table[bin / lanes], bin % lanes)
-  mixed_power(re, im, mirror_re, mirror_im, turn.re, one / 2 - turn.im, one / 2 + turn.im, @shift)
+  (cosine, sine) =
+    (@table[bin / lanes][2 * (bin % lanes)], @table[bin / lanes][2 * (bin % lanes) + 1])
+  mixed_power(re, im, mirror_re, mirror_im, cosine, one / 2 - sine, one / 2 + sine, @scaling)
 }
 
 inline fn Bins.packed_bin(self, bin: Size) -> (i32, i32) {
+  require bin < @size()
+  claim both_within(result.0, result.1, @scaling.peak)
+
   at = order.reversed(bin / lanes, @packed.size)
   (@packed[at][2 * (bin % lanes)], @packed[at][2 * (bin % lanes) + 1])
 }
@@ -87,22 +113,29 @@ inline fn Bins.packed_bin(self, bin: Size) -> (i32, i32) {
 const rows_ahead = 12
 
 pub simd fn Bins.strongest(self, start: Size, end: Size) -> Top {
-  require 1 <= start < end
+  require 1 <= start < end <= @size()
 
   (first, last, size) = (start / lanes, (end - 1) / lanes, @packed.size)
+  if last >= @table.size { panic("only the bins that were asked for are read") }
+  (at, facing) =
+    (order.reversed(first, size), order.reversed(if first == 0 { 0 } else { size - first }, size))
   var walk = Walk {
-    number: first,
-    at: order.reversed(first, size),
+    at,
     later: order.reversed((first + rows_ahead) & (size - 1), size),
-    before: @packed[order.reversed((size - first) & (size - 1), size)],
+    before: @packed[facing],
   }
 
   // Only the first and last rows have bins that are outside the stretch.
   var best = Best { powers: [0.0; lanes], rows: [0; lanes] }
-  best.see(first, only(@step(edit walk), start - first * lanes, end - first * lanes))
-  for number in first + 1..last { best.see(number, @step(edit walk)) }
+  best.see(first, only(@step(first, edit walk), start - first * lanes, end - first * lanes))
+  for number in first + 1..last {
+    invariant walk.at < size and walk.later < size and all_within(walk.before, @scaling.peak)
+
+    best.see(number, @step(number, edit walk))
+  }
+
   if last > first {
-    best.see(last, only(@step(edit walk), 0, end - last * lanes))
+    best.see(last, only(@step(last, edit walk), 0, end - last * lanes))
   }
 
   best.top()
@@ -110,37 +143,46 @@ pub simd fn Bins.strongest(self, start: Size, end: Size) -> Top {
 
 type Lanes = [F64; lanes]
 
-// A place in a walk up the spectrum. `at` and `later` are the indexes of the row with that number,
-// and of one further on. The first lane of `before` mirrors the row's own first lane.
-data Walk { number: Size, at: Size, later: Size, before: Row }
+// A place in a walk up the spectrum. `at` and `later` are the indexes of the next row and of
+// one further on. The first lane of `before` mirrors the row's own first lane.
+data Walk { at: Size, later: Size, before: Row }
 
 // Returns the powers of a row's bins, and moves on to the next.
-inline fn Bins.step(self, edit walk: Walk) -> Lanes {
+inline fn Bins.step(self, number: Size, edit walk: Walk) -> Lanes {
+  require number < @table.size, walk.at < @packed.size, walk.later < @packed.size
+  proved require all_within(walk.before, @scaling.peak)
+  claim walk.at < @packed.size and walk.later < @packed.size
+  claim all_within(walk.before, @scaling.peak)
+
   size = @packed.size
   @packed.prefetch(walk.later)
   @packed.prefetch(size - 1 - walk.later)
 
-  (own, facing, turns) = (@packed[walk.at], @packed[size - 1 - walk.at], @table[walk.number])
-  var mirror = rows.zeros, less = rows.zeros, more = rows.zeros, powers = [0.0; lanes]
+  (own, facing, turns) = (@packed[walk.at], @packed[size - 1 - walk.at], @table[number])
+  var less: [Share; 2 * lanes] = [0; 2 * lanes], more: [Share; 2 * lanes] = [0; 2 * lanes]
+  var mirror = rows.zeros, powers = [0.0; lanes]
   for k in 0..lanes {
+    invariant all_within(mirror, @scaling.peak)
+
     mirror[2 * k] = if k == 0 { walk.before[0] } else { facing[2 * (lanes - k)] }
     mirror[2 * k + 1] = if k == 0 { walk.before[1] } else { facing[2 * (lanes - k) + 1] }
   }
 
   for k in 0..2 * lanes {
+    invariant every done in 0..k { less[done] + more[done] == one }
+
     (less[k], more[k]) = (one / 2 - turns[k], one / 2 + turns[k])
   }
 
   for k in 0..lanes {
     (re, im) = (2 * k, 2 * k + 1)
     powers[k] =
-      mixed_power(own[re], own[im], mirror[re], mirror[im], turns[re], less[im], more[im], @shift)
+      mixed_power(own[re], own[im], mirror[re], mirror[im], turns[re], less[im], more[im], @scaling)
   }
 
   walk.before = facing
-  walk.number += 1
-  walk.at = order.next_reversed(walk.at, walk.number, size)
-  walk.later = order.next_reversed(walk.later, walk.number + rows_ahead, size)
+  walk.at = order.next_reversed(walk.at, number + 1, size)
+  walk.later = order.next_reversed(walk.later, number + 1 + rows_ahead, size)
   powers
 }
 
@@ -154,9 +196,10 @@ inline fn only(powers: Lanes, start: Int, end: Int) -> Lanes {
 }
 
 // The first of the strongest bins so far in each lane.
-data Best { powers: Lanes, rows: [Size; lanes] }
+data Best { powers: Lanes, rows: [RowNumber; lanes] }
+type RowNumber = Size where it < 1 << 52
 
-inline fn Best.see(edit self, row: Size, powers: Lanes) {
+inline fn Best.see(edit self, row: RowNumber, powers: Lanes) {
   for k in 0..lanes {
     is_best = powers[k] > @powers[k]
     @rows[k] = if is_best { row } else { @rows[k] }
@@ -166,42 +209,41 @@ inline fn Best.see(edit self, row: Size, powers: Lanes) {
 
 inline fn Best.top(self) -> Top {
   // Floats that aren't negative are in the same order as their bits.
-  var bits = u64(0), bin = Int.max_value()
+  var bits = u64(0), bin: Size = 1 << 56
   for k in 0..lanes { bits = max(bits, @powers[k].bits()) }
   power = F64.from_bits(bits)
   for k in 0..lanes {
-    bin = min(bin, if @powers[k] == power { @rows[k] * lanes + k } else { Int.max_value() })
+    bin = min(bin, if @powers[k] == power { @rows[k] * lanes + k } else { 1 << 56 })
   }
 
   Top { bin, power }
 }
 
+// A half, less or more half of a sine.
+type Share = i32 where 0 <= it <= one
+
+// Works out a bin's power from its own value and its mirror's.
 inline fn mixed_power(
   re: i32,
   im: i32,
   mirror_re: i32,
   mirror_im: i32,
-  cosine: i32,
-  less: i32,
-  more: i32,
-  shift: Shift,
+  cosine: Half,
+  less: Share,
+  more: Share,
+  scaling: Scaling,
 ) -> F64 {
-  power_of(
-    narrow(
-      Int(re) * Int(less)
-        + Int(im) * Int(cosine)
-        + Int(mirror_re) * Int(more)
-        + Int(mirror_im) * Int(cosine),
-      shift,
-    ),
-    narrow(
-      Int(im) * Int(less)
-        - Int(re) * Int(cosine)
-        - Int(mirror_im) * Int(more)
-        + Int(mirror_re) * Int(cosine),
-      shift,
-    ),
-  )
+  proved require both_within(re, im, scaling.peak), both_within(mirror_re, mirror_im, scaling.peak)
+  proved require less + more == one, scaling.gain == 2 * one
+
+  // Swapping a value's parts, before and after, multiplies it by a twiddle's conjugate.
+  (a, b) = (Twiddle { re: less, im: cosine }, Twiddle { re: more, im: cosine })
+  (own, mirrored) = (a.times(im, re), b.times(mirror_im, mirror_re))
+
+  proof fixed.product_is_within(a, im, re, scaling.peak)
+  proof fixed.product_is_within(b, mirror_im, mirror_re, scaling.peak)
+  prove scaling.peak * a.gain() + scaling.peak * b.gain() <= scaling.peak * 2 * one
+  power_of(narrow(own.1 + mirrored.1, scaling.shift), narrow(own.0 - mirrored.0, scaling.shift))
 }
 
 // The 1 stands for the transform's rounding, and keeps a logarithm finite.

@@ -2,7 +2,7 @@ import random
 import ./unpack { Unpacker }
 
 // Returns every bin's power, by the plain stage, and that stage's shift.
-fn plain_powers(packed: [Row]) -> (List<F64>, Shift) {
+fn plain_powers(packed: [Row]) -> (List<F64>, fixed.Shift) {
   size = packed.size * lanes
   var re =
     List.filled_by(size, k => packed[order.reversed(k / lanes, packed.size)][2 * (k % lanes)])
@@ -24,7 +24,8 @@ test "powers and tops are those of the plain stage, however loud the bins are" (
   (powers, shift) = plain_powers(packed)
   var turns = Turns.new()
   turns.reach(packed.size, powers.size)
-  bins = Bins.new(packed, turns, shift)
+  bins = Bins.new(packed, rows.peak_of(packed), turns)
+  expect bins.scaling.shift == shift
   expect List.filled_by(powers.size, bin => bins.power_at(bin)) == powers
   for _ in 0..20 {
     start = rng.between(1, powers.size - 1)
@@ -40,5 +41,8 @@ test "the twiddles are exactly those that a sine and a cosine give, after any ot
   size = 1 << each(0..=16)
   turns.reach(64, 500)
   for bins in [3, 10_000, 9, size * lanes] { turns.reach(size, bins) }
-  expect turns.table[..turns.known] == List.filled_by(size, row => exact_row(row, size))
+  expect turns.known == size
+  for row in 0..size {
+    expect turns.table[row].map(part => Int(part)) == exact_row(row, size).map(part => Int(part))
+  }
 }

@@ -9,9 +9,13 @@ must only panic explicitly
 
 import math { pi }
 import parallel
-import ./fixed { Gain, Peak, Shift, Twiddle, narrow, one, to_word }
-import ./parts
-import ./rows { Four, Meter, Powers, Row, lanes }
+import ./butterflies
+import ./fixed { Gain, Peak, Shift, Twiddle, all_within, narrow, one, to_word }
+import ./parts { is_under_way }
+import ./rows {
+  Four, Meter, Powers, Premise, Row, Scaling, four_within, is_metered, lanes, quarters_within,
+  rows_within,
+}
 
 // How many times some stages halved the values, and the peak that they left.
 pub data Progress { exponent: Size, peak: Peak }
@@ -22,139 +26,206 @@ pub fn groups_for(rows: Size) -> Size {
 
 // source(edit tiles, first, stride) has to put row first + r * stride + t of the input in row r of
 // each tile t.
-pub fn run(edit buffer: [Row], source: pure fn(edit [Row], Size, Size)) -> Progress {
+pub fn run(edit buffer: [Row], source: pure fn(edit [Row], Place, Place)) -> Progress {
   require buffer.size.is_power_of_two(), buffer.size >= 2 * lanes
+  claim rows_within(buffer, result.peak) and result.exponent <= 6
 
-  half = buffer.size / groups_for(buffer.size)
+  half = if groups_for(buffer.size) == 1 { buffer.size } else { buffer.size / 2 }
   run_on_halves(edit buffer[..half], edit buffer[half..], source)
 }
+
+// A row's number, or a count of rows.
+pub type Place = Size where it <= 1 << 52
 
 // `high` is empty if there's one group.
 fn run_on_halves(
   edit low: [Row],
   edit high: [Row],
-  source: pure fn(edit [Row], Size, Size),
+  source: pure fn(edit [Row], Place, Place),
 ) -> Progress {
-  var peaks = parts.peaks_for(low.size + high.size, at_most: low.size / lanes)
-  (low_size, high_size, tiles) = (low.size / peaks.size, high.size / peaks.size, low.size / lanes)
+  require low.size.is_power_of_two(), low.size >= lanes, high.is_empty() or high.size == low.size
+  claim rows_within(low, result.peak) and rows_within(high, result.peak) and result.exponent <= 6
 
   // The input's peak isn't known until it has all been made. So the first stage is tried with no
   // scaling, and starts again if it comes to values that need some.
-  var first: Shift = 0, needs = List<Shift>.filled(peaks.size, 0)
+  var shift: Shift = 0
   loop {
-    shift = first
-    parallel.each_index(peaks.size, k => {
-      (needs[k], peaks[k]) = first_stage(
-        edit low.chunk(k, low_size),
-        edit high.chunk(k, high_size),
-        k * low_size / lanes,
-        tiles,
-        shift,
-        source,
-      )
-    })
+    decreases 3 - shift
 
-    first = needs.max() else panic("a pass has a part")
-    if first == shift { break }
+    first = share_first_stage(edit low, edit high, shift, source)
+    if first.shift > shift {
+      shift = first.shift
+      continue
+    }
+
+    scaling = Scaling.new(first.peak, second_gain(high.is_empty()))
+    return Progress {
+      exponent: shift + scaling.shift,
+      peak: share_second_stage(edit low, edit high, scaling),
+    }
   }
-
-  peak = parts.highest(peaks)
-  second = fixed.shift_for(peak, if high.is_empty() { gain_of_two } else { gain_of_four })
-  parallel.each_index(peaks.size, k => {
-    peaks[k] =
-      second_stage(edit low.chunk(k, low_size), edit high.chunk(k, high_size), peak, second)
-  })
-
-  Progress { exponent: first + second, peak: parts.highest(peaks) }
 }
 
-// This many tiles are filled and then combined, while they're still in the nearest cache.
-const batch_tiles = 16
+// The shift that the first stage needs. If it had that much, it finished and left this peak.
+data Attempt { shift: Shift, peak: Peak }
 
-// Returns `shift` and the new peak, or else stops early and returns a larger shift that it needs.
+fn share_first_stage(
+  edit low: [Row],
+  edit high: [Row],
+  shift: Shift,
+  source: pure fn(edit [Row], Place, Place),
+) -> Attempt {
+  require low.size.is_power_of_two(), low.size >= lanes, high.is_empty() or high.size == low.size
+  claim result.shift > shift or (rows_within(low, result.peak) and rows_within(high, result.peak))
+
+  tiles = parts.share(low.size, lanes)
+  var peaks = parts.peaks_for(low.size + high.size, at_most: tiles)
+  var needs = List<Shift>.filled(peaks.size, 0)
+  count = parts.share(tiles, peaks.size)
+  (low_size, high_size) = (count * lanes, if high.is_empty() { 0 } else { count * lanes })
+  parallel.each_index(peaks.size, k => {
+    invariant (any done in 0..k { needs[done] > shift })
+      or (is_under_way(low, k * low_size, 1 << 31, peaks, k)
+        and is_under_way(high, k * high_size, 1 << 31, peaks, k))
+
+    attempt = first_stage(
+      edit low.chunk(k, low_size),
+      edit high.chunk(k, high_size),
+      k * count,
+      tiles,
+      shift,
+      source,
+    )
+    (needs[k], peaks[k]) = (attempt.shift, attempt.peak)
+  })
+
+  Attempt { shift: needs.max() else panic("a pass has a part"), peak: parts.highest(peaks) }
+}
+
+// This many rows are filled and then combined, while they're still in the nearest cache.
+const batch_size = 16 * lanes
+
 simd fn first_stage(
   edit low: [Row],
   edit high: [Row],
   first_tile: Size,
   tiles: Size,
   shift: Shift,
-  source: pure fn(edit [Row], Size, Size),
-) -> (Shift, Peak) {
-  var after = Meter.new()
-  for start in 0..low.size by batch_tiles * lanes {
-    end = min(start + batch_tiles * lanes, low.size)
-    var before = Meter.new()
+  source: pure fn(edit [Row], Place, Place),
+) -> Attempt {
+  require low.size % lanes == 0, high.is_empty() or high.size == low.size
+  require first_tile <= tiles <= 1 << 48
+  claim result.shift > shift or (rows_within(low, result.peak) and rows_within(high, result.peak))
+
+  var meter = Meter.new()
+  for batch in 0..low.size.ceil_div(batch_size) {
+    invariant is_metered(low, batch * batch_size, 1 << 31, meter)
+    invariant is_metered(high, batch * batch_size, 1 << 31, meter)
+
+    (start, end) = (batch * batch_size, min((batch + 1) * batch_size, low.size))
     source(edit low[start..end], first_tile + start / lanes, tiles)
-    for row in low[start..end] { before.see(row) }
-    if not high.is_empty() {
-      source(edit high[start..end], lanes * tiles + first_tile + start / lanes, tiles)
-      for row in high[start..end] { before.see(row) }
-    }
-
-    peak = before.peak()
-    needed = fixed.shift_for(peak, if high.is_empty() { 2 * one } else { 4 * one })
-    if needed > shift { return (needed, 0) }
-    if high.is_empty() {
-      split_in_two(edit low[start..end], shift, edit after)
+    needed = if high.is_empty() {
+      try_in_two(edit low[start..end], shift, edit meter)
     } else {
-      split_in_four(edit low[start..end], edit high[start..end], peak, shift, edit after)
+      source(edit high[start..end], lanes * tiles + first_tile + start / lanes, tiles)
+      try_in_four(edit low[start..end], edit high[start..end], shift, edit meter)
     }
+
+    if needed > shift { return Attempt { shift: needed, peak: 0 } }
   }
 
-  (shift, after.peak())
+  Attempt { shift, peak: meter.peak() }
 }
 
-inline fn split_in_two(edit batch: [Row], shift: Shift, edit meter: Meter) {
+// Does a radix-2 stage on some tiles, unless they need a larger shift. Returns the one they need.
+inline fn try_in_two(edit batch: [Row], shift: Shift, edit meter: Meter) -> Shift {
+  require batch.size % lanes == 0
+  claim result > shift or (rows_within(batch, meter.peak()) and meter.peak() >= (old meter).peak())
+
+  scaling = Scaling.new(rows.peak_of(batch), 2 * one, at_least: shift)
+  if scaling.shift > shift { return scaling.shift }
   for tile in 0..batch.size / lanes {
-    for at in tile * lanes..tile * lanes + 4 {
-      (a, b) = (batch[at], batch[at + 4])
-      var sum = rows.zeros, difference = rows.zeros
-      if shift == 0 {
-        for k in 0..2 * lanes {
-          (sum[k], difference[k]) = (to_word(Int(a[k]) + Int(b[k])), to_word(Int(a[k]) - Int(b[k])))
-        }
-      } else {
-        for k in 0..2 * lanes {
-          (sum[k], difference[k]) = (
-            narrow((Int(a[k]) + Int(b[k])) * one, shift),
-            narrow((Int(a[k]) - Int(b[k])) * one, shift),
-          )
-        }
-      }
+    invariant is_metered(batch, tile * lanes, scaling.peak, meter)
+      and meter.peak() >= (old meter).peak()
 
-      (batch[at], batch[at + 4]) = (sum, difference)
-      meter.see(sum)
-      meter.see(difference)
-    }
+    start = tile * lanes
+    pair_up(edit batch[start..start + 4], edit batch[start + 4..start + 8], scaling, edit meter)
+  }
+
+  shift
+}
+
+inline fn pair_up(edit a: [Row], edit b: [Row], scaling: Scaling, edit meter: Meter) {
+  require a.size == 4, b.size == 4
+  proved require rows_within(a, scaling.peak), rows_within(b, scaling.peak), scaling.gain == 2 * one
+  claim rows_within(a, meter.peak()) and rows_within(b, meter.peak())
+  claim meter.peak() >= (old meter).peak()
+
+  for at in 0..4 {
+    invariant is_metered(a, at, scaling.peak, meter) and is_metered(b, at, scaling.peak, meter)
+    invariant meter.peak() >= (old meter).peak()
+
+    (sum, difference) = butterflies.radix2(a[at], b[at], scaling)
+    (a[at], b[at]) = (sum, difference)
+    meter.see(sum)
+    meter.see(difference)
   }
 }
 
-inline fn split_in_four(
-  edit low: [Row],
-  edit high: [Row],
-  peak: Peak,
-  shift: Shift,
+// Does the same for a radix-4 stage.
+inline fn try_in_four(edit low: [Row], edit high: [Row], shift: Shift, edit meter: Meter) -> Shift {
+  require low.size % lanes == 0, high.size == low.size
+  claim result > shift
+    or (rows_within(low, meter.peak())
+      and rows_within(high, meter.peak())
+      and meter.peak() >= (old meter).peak())
+
+  scaling = Scaling.new(max(rows.peak_of(low), rows.peak_of(high)), 4 * one, at_least: shift)
+  if scaling.shift > shift { return scaling.shift }
+  for tile in 0..low.size / lanes {
+    invariant is_metered(low, tile * lanes, scaling.peak, meter)
+      and is_metered(high, tile * lanes, scaling.peak, meter)
+    invariant meter.peak() >= (old meter).peak()
+
+    (start, middle, end) = (tile * lanes, tile * lanes + 4, tile * lanes + 8)
+    group_up(
+      edit low[start..middle],
+      edit low[middle..end],
+      edit high[start..middle],
+      edit high[middle..end],
+      scaling,
+      edit meter,
+    )
+  }
+
+  shift
+}
+
+inline fn group_up(
+  edit a: [Row],
+  edit b: [Row],
+  edit c: [Row],
+  edit d: [Row],
+  scaling: Scaling,
   edit meter: Meter,
 ) {
-  for tile in 0..low.size / lanes {
-    for at in tile * lanes..tile * lanes + 4 {
-      (a, b, c, d) = (low[at], low[at + 4], high[at], high[at + 4])
-      four = if shift == 0 {
-        sums(a, b, c, d)
-      } else {
-        rows.butterflies(a, b, c, d, Powers {}, peak, shift)
-      }
+  require a.size == 4, b.size == 4, c.size == 4, d.size == 4
+  proved require quarters_within(a, b, c, d, scaling.peak), scaling.gain == 4 * one
+  claim quarters_within(a, b, c, d, meter.peak()) and meter.peak() >= (old meter).peak()
 
-      (low[at], low[at + 4], high[at], high[at + 4]) = four
-      meter.see_four(four)
-    }
+  for at in 0..4 {
+    invariant is_metered(a, at, scaling.peak, meter) and is_metered(b, at, scaling.peak, meter)
+    invariant is_metered(c, at, scaling.peak, meter) and is_metered(d, at, scaling.peak, meter)
+    invariant meter.peak() >= (old meter).peak()
+
+    four = butterflies.without_twiddles((a[at], b[at], c[at], d[at]), scaling)
+    (a[at], b[at], c[at], d[at]) = four
+    meter.see_four(four)
   }
 }
 
 // The second stage's twiddles. If it has two blocks, they have the first two of these.
 const block_powers = [powers_at(0.0), powers_at(0.5), powers_at(0.25), powers_at(0.75)]
-const gain_of_two: Gain = max(block_powers[0].gain(), block_powers[1].gain())
-const gain_of_four: Gain = max(gain_of_two, max(block_powers[2].gain(), block_powers[3].gain()))
 
 fn powers_at(quarter_turns: F64) -> Powers {
   angle = -pi / 2.0 * quarter_turns
@@ -165,73 +236,122 @@ fn powers_at(quarter_turns: F64) -> Powers {
   }
 }
 
-simd fn second_stage(edit low: [Row], edit high: [Row], peak: Peak, shift: Shift) -> Peak {
-  var meter = Meter.new()
-  for number in 0..low.size / lanes {
-    edit tile = low.chunk(number, lanes)
-    (a, b) =
-      (split(tile[..4], 0, peak, shift, edit meter), split(tile[4..], 1, peak, shift, edit meter))
+spec fn is_second_gain(gain: Int, has_two_blocks: Bool) -> Bool {
+  block_powers[0].has_gain(gain)
+    and block_powers[1].has_gain(gain)
+    and (has_two_blocks or (block_powers[2].has_gain(gain) and block_powers[3].has_gain(gain)))
+}
 
-    // A block's lane is its number in reverse. With two groups, the last bit chooses the group.
+fn second_gain(has_two_blocks: Bool) -> Gain {
+  claim is_second_gain(result, has_two_blocks)
+
+  gain = max(block_powers[0].gain(), block_powers[1].gain())
+  if has_two_blocks {
+    gain
+  } else {
+    max(gain, max(block_powers[2].gain(), block_powers[3].gain()))
+  }
+}
+
+fn share_second_stage(edit low: [Row], edit high: [Row], scaling: Scaling) -> Peak {
+  require low.size.is_power_of_two(), low.size >= lanes, high.is_empty() or high.size == low.size
+  proved require rows_within(low, scaling.peak), rows_within(high, scaling.peak)
+  proved require is_second_gain(scaling.gain, high.is_empty())
+  claim rows_within(low, result) and rows_within(high, result)
+
+  tiles = parts.share(low.size, lanes)
+  var peaks = parts.peaks_for(low.size + high.size, at_most: tiles)
+  count = parts.share(tiles, peaks.size)
+  (low_size, high_size) = (count * lanes, if high.is_empty() { 0 } else { count * lanes })
+  parallel.each_index(peaks.size, k => {
+    invariant is_under_way(low, k * low_size, scaling.peak, peaks, k)
+    invariant is_under_way(high, k * high_size, scaling.peak, peaks, k)
+
+    // This is the premise that second_stage is proved from.
+    prove rows_within(low.chunk(k, low_size), scaling.peak)
+    prove rows_within(high.chunk(k, high_size), scaling.peak)
+    peaks[k] = second_stage(edit low.chunk(k, low_size), edit high.chunk(k, high_size), scaling)
+  })
+
+  parts.highest(peaks)
+}
+
+simd fn second_stage(edit low: [Row], edit high: [Row], scaling: Scaling) -> Peak {
+  require low.size % lanes == 0, high.is_empty() or high.size == low.size
+  proved require is_second_gain(scaling.gain, high.is_empty())
+  claim rows_within(low, result) and rows_within(high, result)
+
+  spec holds = rows_within(low, scaling.peak) and rows_within(high, scaling.peak)
+  premise = Premise { scaling, holds: proof_only(holds) }
+  var meter = Meter.new()
+  for tile in 0..low.size / lanes {
+    invariant is_metered(low, tile * lanes, premise.peak(), meter)
+      and is_metered(high, tile * lanes, premise.peak(), meter)
+
+    (start, end) = (tile * lanes, tile * lanes + lanes)
     if high.is_empty() {
-      store_transposed(edit tile, [a.0, b.0, a.2, b.2, a.1, b.1, a.3, b.3])
+      finish_tile(edit low[start..end], premise, edit meter)
     } else {
-      edit other = high.chunk(number, lanes)
-      (c, d) = (
-        split(other[..4], 2, peak, shift, edit meter),
-        split(other[4..], 3, peak, shift, edit meter),
-      )
-      store_transposed(edit tile, [a.0, c.0, b.0, d.0, a.2, c.2, b.2, d.2])
-      store_transposed(edit other, [a.1, c.1, b.1, d.1, a.3, c.3, b.3, d.3])
+      finish_tiles(edit low[start..end], edit high[start..end], premise, edit meter)
     }
   }
 
   meter.peak()
 }
 
-inline fn split(quarters: [Row], block: Size, peak: Peak, shift: Shift, edit meter: Meter) -> Four {
-  require quarters.size == 4, block < 4
+// A block's lane is its number in reverse.
+inline fn finish_tile(edit tile: [Row], premise: Premise, edit meter: Meter) {
+  require tile.size == lanes
+  proved require rows_within(tile, premise.peak()), is_second_gain(premise.scaling.gain, true)
+  claim rows_within(tile, meter.peak()) and meter.peak() >= (old meter).peak()
 
-  four = rows.butterflies(
-    quarters[0],
-    quarters[1],
-    quarters[2],
-    quarters[3],
-    block_powers[block],
-    peak,
-    shift,
-  )
+  a = split(tile[..4], block_powers[0], premise, edit meter)
+  b = split(tile[4..], block_powers[1], premise, edit meter)
+  store_transposed(edit tile, [a.0, b.0, a.2, b.2, a.1, b.1, a.3, b.3], proof_only(meter.peak()))
+}
+
+// With two groups, the last bit of a block's number chooses the group.
+inline fn finish_tiles(edit low: [Row], edit high: [Row], premise: Premise, edit meter: Meter) {
+  require low.size == lanes, high.size == lanes
+  proved require rows_within(low, premise.peak()),
+    rows_within(high, premise.peak()),
+    is_second_gain(premise.scaling.gain, false)
+  claim rows_within(low, meter.peak()) and rows_within(high, meter.peak())
+  claim meter.peak() >= (old meter).peak()
+
+  a = split(low[..4], block_powers[0], premise, edit meter)
+  b = split(low[4..], block_powers[1], premise, edit meter)
+  c = split(high[..4], block_powers[2], premise, edit meter)
+  d = split(high[4..], block_powers[3], premise, edit meter)
+  store_transposed(edit low, [a.0, c.0, b.0, d.0, a.2, c.2, b.2, d.2], proof_only(meter.peak()))
+  store_transposed(edit high, [a.1, c.1, b.1, d.1, a.3, c.3, b.3, d.3], proof_only(meter.peak()))
+}
+
+inline fn split(quarters: [Row], powers: Powers, premise: Premise, edit meter: Meter) -> Four {
+  require quarters.size == 4
+  proved require rows_within(quarters, premise.peak()), powers.has_gain(premise.scaling.gain)
+  claim four_within(result, meter.peak()) and meter.peak() >= (old meter).peak()
+
+  four = butterflies.radix4((quarters[0], quarters[1], quarters[2], quarters[3]), powers, premise)
   meter.see_four(four)
   four
 }
 
-inline fn store_transposed(edit tile: [Row], blocks: [Row; lanes]) {
+inline fn store_transposed(edit tile: [Row], blocks: [Row; lanes], peak: ProofOnly<Int>) {
   require tile.size == lanes
+  proved require rows_within(blocks, peak)
+  claim rows_within(tile, peak)
 
   for at in 0..lanes {
+    invariant every done in 0..at { all_within(tile[done], peak) }
+
     var row = rows.zeros
     for k in 0..lanes {
+      invariant all_within(row, peak)
+
       (row[2 * k], row[2 * k + 1]) = (blocks[k][2 * at], blocks[k][2 * at + 1])
     }
 
     tile[at] = row
   }
-}
-
-// Does `butterflies` with no twiddles and no scaling, which takes only 32-bit sums.
-inline fn sums(a: Row, b: Row, c: Row, d: Row) -> Four {
-  var gap = rows.zeros, turned = rows.zeros
-  for k in 0..2 * lanes { gap[k] = to_word(Int(b[k]) - Int(d[k])) }
-  for k in 0..lanes {
-    (turned[2 * k], turned[2 * k + 1]) = (gap[2 * k + 1], to_word(-Int(gap[2 * k])))
-  }
-
-  var w = rows.zeros, x = rows.zeros, y = rows.zeros, z = rows.zeros
-  for k in 0..2 * lanes {
-    (even, odd, other) = (Int(a[k]) + Int(c[k]), Int(b[k]) + Int(d[k]), Int(a[k]) - Int(c[k]))
-    (w[k], x[k]) = (to_word(even + odd), to_word(even - odd))
-    (y[k], z[k]) = (to_word(other + Int(turned[k])), to_word(other - Int(turned[k])))
-  }
-
-  (w, x, y, z)
 }

@@ -13,9 +13,17 @@ pub fn reversed(index: Size, size: Size) -> Size {
 // Returns the reverse of an index, given that of the one before. That's quicker than starting
 // afresh.
 pub inline fn next_reversed(before: Size, index: Size, size: Size) -> Size {
-  require index >= 1, size >= 1
+  require index >= 1, size.is_power_of_two(), before < size
+  claim result < size
 
-  before ^ (size - 1 - ((size - 1) >> (index.trailing_zeros() + 1)))
+  flips = size - 1 - ((size - 1) >> (index.trailing_zeros() + 1))
+  proof xor_is_below(before, flips, size)
+  before ^ flips
+}
+
+proof fn xor_is_below(a: Size, b: Size, limit: Size) {
+  require limit.is_power_of_two(), a < limit, b < limit
+  claim 0 <= (a ^ b) < limit by bits
 }
 
 // Moves each word to its reversed index.

@@ -2,7 +2,8 @@
 
 must only panic explicitly
 
-import ./fixed { Peak }
+import ./fixed { Peak, all_within }
+import ./rows { Row }
 
 // With more parts than cores, one that's held up can leave some of its share to the others.
 const most_parts = 32
@@ -12,10 +13,48 @@ const least_rows = 512
 
 // Returns a place for the peak of each part that a pass over so many rows should have.
 pub fn peaks_for(rows: Size, at_most: Size) -> List<Peak> {
-  require at_most >= 1
-  claim 1 <= result.size <= at_most
+  require at_most.is_power_of_two()
+  claim result.size.is_power_of_two() and result.size <= min(at_most, most_parts)
 
-  List<Peak>.filled((rows / least_rows).clamp(1, min(most_parts, at_most)), 0)
+  var count = 1
+  while count < min(at_most, most_parts) and count * least_rows < rows {
+    invariant count.is_power_of_two() and count <= min(at_most, most_parts)
+
+    count *= 2
+  }
+
+  List<Peak>.filled(count, 0)
 }
 
-pub fn highest(peaks: [Peak]) -> Peak { peaks.max() else panic("a pass has a part") }
+// Returns each part's equal share.
+pub fn share(total: Size, parts: Size) -> Size {
+  require total.is_power_of_two(), parts.is_power_of_two(), parts <= total
+  claim result * parts == total and result.is_power_of_two()
+
+  each_part = total / parts
+  if each_part * parts != total or not each_part.is_power_of_two() {
+    panic("powers of two divide evenly")
+  }
+
+  each_part
+}
+
+// Whether the rows that are done are each within the peak of a part that's done, and the rest are
+// still within the old one.
+pub spec fn is_under_way(rows: [Row], done: Int, before: Int, peaks: [Peak], parts: Int) -> Bool {
+  every at in 0..rows.size {
+    if at < done {
+      any k in 0..min(parts, peaks.size) { all_within(rows[at], peaks[k]) }
+    } else {
+      all_within(rows[at], before)
+    }
+  }
+}
+
+pub fn highest(peaks: [Peak]) -> Peak {
+  claim every peak in peaks { peak <= result }
+
+  var most: Peak = 0
+  for peak in peaks { most = max(most, peak) }
+  most
+}

@@ -9,46 +9,63 @@ must only panic explicitly
 import math { pi }
 import parallel
 import ./arc { Arc }
-import ./fixed { Gain, Peak, Shift, Twiddle, one }
+import ./butterflies { Boost }
+import ./fixed { Gain, Peak, Twiddle, all_within, one }
 import ./order
-import ./parts
-import ./rows { Meter, Powers, Row, Scale, Twiddles, lanes }
+import ./parts { is_under_way }
+import ./rows {
+  Meter, Powers, Premise, Row, Scaling, Twiddles, is_metered, lanes, quarters_within, rows_within,
+}
 
 // The twiddles for a stage with some number of groups. They suit a buffer of any size.
-pub type Sweep { pub readonly gain: Gain, powers: List<Powers> } where powers.size.is_power_of_two()
+pub type Sweep { pub readonly groups: Size, pub readonly gain: Gain, powers: List<Powers> }
+  where groups.is_power_of_two() and powers.size == groups
+  claim all_have_gain(@powers, @gain)
 
-pub fn Sweep.groups(self) -> Size { @powers.size }
+spec fn all_have_gain(all: [Powers], gain: Int) -> Bool {
+  every powers in all { powers.has_gain(gain) }
+}
 
 // A core works out the twiddles of this many groups at a time.
 const batch_size = 256
 
 pub fn Sweep.new(groups: Size) -> Sweep {
   require groups.is_power_of_two(), groups <= 1 << 48
+  claim result.groups == groups
 
   step = -pi / 2.0 / F64(groups * lanes)
-  arcs = [
-    Arc.new(one, step, groups),
-    Arc.new(one, 2.0 * step, groups),
-    Arc.new(one, 3.0 * step, groups),
-  ]
+  arcs =
+    (Arc.new(one, step, groups), Arc.new(one, 2.0 * step, groups), Arc.new(one, 3.0 * step, groups))
   var powers = List.filled(groups, Powers {})
   var gains = List<Gain>.filled(groups.ceil_div(batch_size), 0)
   parallel.each_index(gains.size, k => {
+    invariant every at in 0..min(k * batch_size, groups) {
+      powers[at].has_gain(gains[at / batch_size])
+    }
+
     gains[k] = fill(edit powers.chunk_up_to(k, batch_size), k * batch_size, groups, arcs)
   })
 
-  Sweep { gain: gains.max() else panic("there's a group"), powers }
+  gain = gains.max() else panic("there's a group")
+  prove every at in 0..groups { gains[at / batch_size] <= gain }
+  Sweep { groups, gain, powers }
 }
 
 // Works out the twiddles of some groups, from the first, and returns their gain.
-simd fn fill(edit powers: [Powers], first: Size, groups: Size, arcs: [Arc; 3]) -> Gain {
+simd fn fill(edit powers: [Powers], first: Size, groups: Size, arcs: (Arc, Arc, Arc)) -> Gain {
+  require groups.is_power_of_two(), first + powers.size <= groups <= 1 << 48
+  require arcs.0.size == groups, arcs.1.size == groups, arcs.2.size == groups
+  claim all_have_gain(powers, result)
+
   var gain: Gain = 0
   for at in 0..powers.size {
+    invariant every done in 0..at { powers[done].has_gain(gain) }
+
     row = order.reversed(first + at, groups)
     made = Powers {
-      first: arcs[0].row(row) else exact_row(1.0, row, groups),
-      second: arcs[1].row(row) else exact_row(2.0, row, groups),
-      third: arcs[2].row(row) else exact_row(3.0, row, groups),
+      first: arcs.0.row(row) else exact_row(1.0, row, groups),
+      second: arcs.1.row(row) else exact_row(2.0, row, groups),
+      third: arcs.2.row(row) else exact_row(3.0, row, groups),
     }
 
     powers[at] = made
@@ -65,61 +82,82 @@ fn exact_row(power: F64, row: Size, groups: Size) -> Twiddles {
 }
 
 // Splits each block in four, and returns the new peak.
-pub fn Sweep.run(self, edit buffer: [Row], peak: Peak, shift: Shift) -> Peak {
-  require buffer.size.is_power_of_two(), buffer.size >= 4 * @powers.size
+pub fn Sweep.run(self, edit buffer: [Row], scaling: Scaling) -> Peak {
+  require buffer.size.is_power_of_two(), buffer.size >= 4 * @groups, scaling.gain == @gain
+  proved require rows_within(buffer, scaling.peak)
+  claim rows_within(buffer, result)
 
   // Until there's a group for each core, the cores share each group.
-  if @powers.size < 4 {
-    var highest: Peak = 0
-    for number, powers in @powers {
-      edit group = buffer.chunk(number, buffer.size / @powers.size)
-      q = group.size / 4
-      highest = max(
-        highest,
-        split_group(
-          edit group[..q],
-          edit group[q..2 * q],
-          edit group[2 * q..3 * q],
-          edit group[3 * q..4 * q],
-          powers,
-          peak,
-          shift,
-        ),
-      )
-    }
-
-    return highest
+  if @groups == 1 { return share_group(edit buffer, @powers[0], scaling) }
+  if @groups == 2 {
+    half = buffer.size / 2
+    low = share_group(edit buffer[..half], @powers[0], scaling)
+    return max(low, share_group(edit buffer[half..], @powers[1], scaling))
   }
 
-  var peaks = parts.peaks_for(buffer.size, at_most: @powers.size)
-  (size, groups) = (buffer.size / peaks.size, @powers.size / peaks.size)
+  var peaks = parts.peaks_for(buffer.size, at_most: @groups)
+  (quarter, groups) = (parts.share(buffer.size, 4 * @groups), parts.share(@groups, peaks.size))
+  size = 4 * quarter * groups
+  prove size * peaks.size == buffer.size
   parallel.each_index(peaks.size, k => {
-    peaks[k] = split_groups(edit buffer.chunk(k, size), @powers.chunk(k, groups), peak, shift)
+    invariant is_under_way(buffer, k * size, scaling.peak, peaks, k)
+
+    // This is the premise that split_groups is proved from.
+    prove rows_within(buffer.chunk(k, size), scaling.peak)
+    peaks[k] = split_groups(edit buffer.chunk(k, size), quarter, @powers.chunk(k, groups), scaling)
   })
 
   parts.highest(peaks)
 }
 
-fn split_group(
+fn share_group(edit group: [Row], powers: Powers, scaling: Scaling) -> Peak {
+  require group.size.is_power_of_two(), group.size >= 4
+  proved require rows_within(group, scaling.peak), powers.has_gain(scaling.gain)
+  claim rows_within(group, result)
+
+  q = parts.share(group.size, 4)
+  share_columns(
+    edit group[..q],
+    edit group[q..2 * q],
+    edit group[2 * q..3 * q],
+    edit group[3 * q..],
+    powers,
+    scaling,
+  )
+}
+
+fn share_columns(
   edit a: [Row],
   edit b: [Row],
   edit c: [Row],
   edit d: [Row],
   powers: Powers,
-  peak: Peak,
-  shift: Shift,
+  scaling: Scaling,
 ) -> Peak {
+  require a.size.is_power_of_two(), b.size == a.size, c.size == a.size, d.size == a.size
+  proved require quarters_within(a, b, c, d, scaling.peak), powers.has_gain(scaling.gain)
+  claim quarters_within(a, b, c, d, result)
+
   var peaks = parts.peaks_for(4 * a.size, at_most: a.size)
-  size = a.size / peaks.size
+  size = parts.share(a.size, peaks.size)
   parallel.each_index(peaks.size, k => {
+    invariant is_under_way(a, k * size, scaling.peak, peaks, k)
+    invariant is_under_way(b, k * size, scaling.peak, peaks, k)
+    invariant is_under_way(c, k * size, scaling.peak, peaks, k)
+    invariant is_under_way(d, k * size, scaling.peak, peaks, k)
+
+    // This is the premise that split_columns is proved from.
+    prove rows_within(a.chunk(k, size), scaling.peak)
+    prove rows_within(b.chunk(k, size), scaling.peak)
+    prove rows_within(c.chunk(k, size), scaling.peak)
+    prove rows_within(d.chunk(k, size), scaling.peak)
     peaks[k] = split_columns(
       edit a.chunk(k, size),
       edit b.chunk(k, size),
       edit c.chunk(k, size),
       edit d.chunk(k, size),
       powers,
-      peak,
-      shift,
+      scaling,
     )
   })
 
@@ -132,29 +170,34 @@ simd fn split_columns(
   edit c: [Row],
   edit d: [Row],
   powers: Powers,
-  peak: Peak,
-  shift: Shift,
+  scaling: Scaling,
 ) -> Peak {
+  require b.size == a.size, c.size == a.size, d.size == a.size
+  proved require powers.has_gain(scaling.gain)
+  claim quarters_within(a, b, c, d, result)
+
+  premise = Premise { scaling, holds: proof_only(quarters_within(a, b, c, d, scaling.peak)) }
   var meter = Meter.new()
-  if shift == 2 {
-    split(edit a, edit b, edit c, edit d, powers, peak, shift, 2, edit meter)
+  if scaling.shift == 2 {
+    split(edit a, edit b, edit c, edit d, powers, premise, 2, edit meter)
   } else {
-    split(edit a, edit b, edit c, edit d, powers, peak, shift, 1, edit meter)
+    split(edit a, edit b, edit c, edit d, powers, premise, 1, edit meter)
   }
 
   meter.peak()
 }
 
-simd fn split_groups(edit part: [Row], powers: [Powers], peak: Peak, shift: Shift) -> Peak {
-  q = part.size / powers.size / 4
-  if shift != 2 { return split_each(edit part, q, powers, peak, shift, 1) }
+simd fn split_groups(edit part: [Row], quarter: Size, powers: [Powers], scaling: Scaling) -> Peak {
+  require part.size == 4 * quarter * powers.size
+  proved require all_have_gain(powers, scaling.gain)
+  claim rows_within(part, result)
+
+  premise = Premise { scaling, holds: proof_only(rows_within(part, scaling.peak)) }
+  if scaling.shift != 2 { return split_each(edit part, quarter, powers, premise, 1) }
 
   // The last stage's groups are tiny, and it's quicker with their size as a constant.
-  if q == 1 {
-    split_each(edit part, 1, powers, peak, shift, 2)
-  } else {
-    split_each(edit part, q, powers, peak, shift, 2)
-  }
+  if quarter == 1 { return split_each(edit part, 1, powers, premise, 2) }
+  split_each(edit part, quarter, powers, premise, 2)
 }
 
 // The last stage's twiddles are nearly as large as the buffer, and seldom in a near cache.
@@ -164,30 +207,47 @@ inline fn split_each(
   edit part: [Row],
   q: Size,
   powers: [Powers],
-  peak: Peak,
-  shift: Shift,
-  scale: Scale,
+  premise: Premise,
+  boost: Boost,
 ) -> Peak {
-  require part.size == 4 * q * powers.size
+  require part.size == 4 * q * powers.size, boost == 1 or premise.scaling.shift == 2
+  proved require rows_within(part, premise.peak()), all_have_gain(powers, premise.scaling.gain)
+  claim rows_within(part, result)
 
   var meter = Meter.new()
   for number in 0..powers.size {
+    invariant is_metered(part, 4 * q * number, premise.peak(), meter)
+
     powers.prefetch(number + groups_ahead)
-    edit group = part.chunk(number, 4 * q)
-    split(
-      edit group[..q],
-      edit group[q..2 * q],
-      edit group[2 * q..3 * q],
-      edit group[3 * q..4 * q],
-      powers[number],
-      peak,
-      shift,
-      scale,
-      edit meter,
-    )
+    start = 4 * q * number
+    split_group(edit part[start..start + 4 * q], q, powers[number], premise, boost, edit meter)
   }
 
   meter.peak()
+}
+
+inline fn split_group(
+  edit group: [Row],
+  q: Size,
+  powers: Powers,
+  premise: Premise,
+  boost: Boost,
+  edit meter: Meter,
+) {
+  require group.size == 4 * q, boost == 1 or premise.scaling.shift == 2
+  proved require rows_within(group, premise.peak()), powers.has_gain(premise.scaling.gain)
+  claim rows_within(group, meter.peak()) and meter.peak() >= (old meter).peak()
+
+  split(
+    edit group[..q],
+    edit group[q..2 * q],
+    edit group[2 * q..3 * q],
+    edit group[3 * q..],
+    powers,
+    premise,
+    boost,
+    edit meter,
+  )
 }
 
 inline fn split(
@@ -196,16 +256,24 @@ inline fn split(
   edit c: [Row],
   edit d: [Row],
   powers: Powers,
-  peak: Peak,
-  shift: Shift,
-  scale: Scale,
+  premise: Premise,
+  boost: Boost,
   edit meter: Meter,
 ) {
-  require b.size == a.size, c.size == a.size, d.size == a.size
+  require b.size == a.size,
+    c.size == a.size,
+    d.size == a.size,
+    boost == 1 or premise.scaling.shift == 2
+  proved require quarters_within(a, b, c, d, premise.peak()), powers.has_gain(premise.scaling.gain)
+  claim quarters_within(a, b, c, d, meter.peak()) and meter.peak() >= (old meter).peak()
 
   local = copy powers
   for at in 0..a.size {
-    four = rows.butterflies(a[at], b[at], c[at], d[at], local, peak, shift, scale)
+    invariant is_metered(a, at, premise.peak(), meter) and is_metered(b, at, premise.peak(), meter)
+    invariant is_metered(c, at, premise.peak(), meter) and is_metered(d, at, premise.peak(), meter)
+    invariant meter.peak() >= (old meter).peak()
+
+    four = butterflies.radix4((a[at], b[at], c[at], d[at]), local, premise, boost)
     (a[at], b[at], c[at], d[at]) = four
     meter.see_four(four)
   }

@@ -19,12 +19,11 @@ fn agrees_with_plain(groups: Size, quarter: Size, quieter: Int, seed: u32) -> Bo
 
   var re = in_plain_order(buffer, groups, 0), im = in_plain_order(buffer, groups, 1)
   sweep = Sweep.new(groups)
-  before = fixed.peak_of(re + im)
-  shift = fixed.shift_for(before, sweep.gain)
-  peak = sweep.run(edit buffer, before, shift)
+  scaling = Scaling.new(fixed.peak_of(re + im), sweep.gain)
+  peak = sweep.run(edit buffer, scaling)
 
   // A plain stage leaves a block's four parts side by side, and so does a sweep within each lane.
-  shift == Radix4.new(groups * lanes, quarter).run(edit re, edit im)
+  scaling.shift == Radix4.new(groups * lanes, quarter).run(edit re, edit im)
     and peak == fixed.peak_of(re + im)
     and in_plain_order(buffer, groups, 0) == re
     and in_plain_order(buffer, groups, 1) == im

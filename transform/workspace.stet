@@ -7,10 +7,10 @@ must only panic explicitly
 import parallel
 import ../fft { Length, Plan }
 import ./bins { Bins, Turns }
-import ./fixed { one }
-import ./opening { Progress }
+import ./fixed { all_within }
+import ./opening { Place, Progress }
 import ./order
-import ./rows { Row, lanes }
+import ./rows { Row, Scaling, lanes, rows_within }
 import ./sweep { Sweep }
 
 // One buffer, which grows to fit the largest transform, and the twiddles that have been needed.
@@ -23,28 +23,15 @@ pub type Workspace {
 pub fn Workspace.new() -> Workspace { Workspace {} }
 
 // Transforms `size` rows of real samples, and passes their spectrum and its exponent to `look`,
-// which may only read the lowest `needed` bins.
+// which may only read the lowest `needed` bins. opening.stet says what the source has to do.
 pub fn Workspace.with_spectrum<R: Owned>(
   edit self,
   size: Length,
   needed: Size,
-  source: pure fn(edit [Row], Size, Size),
-  look: fn(Bins, Size) -> R,
+  source: pure fn(edit [Row], Place, Place),
+  look: fn(Bins, Int) -> R,
 ) -> R {
-  claim @buffer.size == max(size, (old @buffer).size)
-
-  @turns.reach(size, needed)
-  progress = @transform(size, source)
-  shift = fixed.shift_for(progress.peak, 2 * one)
-  look(Bins.new(@buffer[..size], @turns, shift), progress.exponent + shift)
-}
-
-// Fills the first `size` rows of the buffer from the source, and transforms them in place.
-fn Workspace.transform(
-  edit self,
-  size: Length,
-  source: pure fn(edit [Row], Size, Size),
-) -> Progress {
+  require size <= 1 << 48
   claim @buffer.size == max(size, (old @buffer).size)
 
   if @buffer.size < size {
@@ -53,16 +40,34 @@ fn Workspace.transform(
     @buffer = parallel.filled_by(size, _ => rows.zeros)
   }
 
-  if size < 2 * lanes { return transform_plainly(edit @buffer[..size], source) }
+  @turns.reach(size, needed)
+  progress = transform(edit @buffer[..size], edit @sweeps, source)
+  bins = Bins.new(@buffer[..size], progress.peak, @turns)
+  look(bins, progress.exponent + bins.scaling.shift)
+}
 
-  var progress = opening.run(edit @buffer[..size], source), groups = opening.groups_for(size)
-  while groups < size {
-    if not @sweeps.any(known => known.groups() == groups) { @sweeps.push(Sweep.new(groups)) }
-    stage = @sweeps.first_where(known => known.groups() == groups) else panic("it was just added")
-    shift = fixed.shift_for(progress.peak, stage.gain)
+// Fills the buffer from the source, and transforms it in place. Adds any sweeps that are missing.
+fn transform(
+  edit buffer: [Row],
+  edit sweeps: List<Sweep>,
+  source: pure fn(edit [Row], Place, Place),
+) -> Progress {
+  require buffer.size.is_power_of_two()
+  claim rows_within(buffer, result.peak)
+
+  if buffer.size < 2 * lanes { return transform_plainly(edit buffer, source) }
+
+  var progress = opening.run(edit buffer, source), groups = opening.groups_for(buffer.size)
+  while 4 * groups <= buffer.size {
+    invariant groups.is_power_of_two() and rows_within(buffer, progress.peak)
+    decreases buffer.size - groups
+
+    if not sweeps.any(known => known.groups == groups) { sweeps.push(Sweep.new(groups)) }
+    stage = sweeps.first_where(known => known.groups == groups) else panic("it was just added")
+    scaling = Scaling.new(progress.peak, stage.gain)
     progress = Progress {
-      exponent: progress.exponent + shift,
-      peak: stage.run(edit @buffer[..size], progress.peak, shift),
+      exponent: progress.exponent + scaling.shift,
+      peak: stage.run(edit buffer, scaling),
     }
 
     groups *= 4
@@ -72,8 +77,9 @@ fn Workspace.transform(
 }
 
 // This is for a size that's too small to make tiles of.
-fn transform_plainly(edit buffer: [Row], source: pure fn(edit [Row], Size, Size)) -> Progress {
-  require buffer.size.is_power_of_two(), buffer.size < 2 * lanes
+fn transform_plainly(edit buffer: [Row], source: pure fn(edit [Row], Place, Place)) -> Progress {
+  require buffer.size.is_power_of_two(), buffer.size <= lanes
+  claim rows_within(buffer, result.peak)
 
   size = buffer.size * lanes
   var tile = [rows.zeros; lanes]
@@ -81,10 +87,12 @@ fn transform_plainly(edit buffer: [Row], source: pure fn(edit [Row], Size, Size)
   var re = List.filled_by(size, n => tile[n / lanes][2 * (n % lanes)])
   var im = List.filled_by(size, n => tile[n / lanes][2 * (n % lanes) + 1])
   exponent = Plan.new(size).transform(edit re, edit im)
-  for bin in 0..size {
-    edit row = buffer[order.reversed(bin / lanes, buffer.size)]
-    (row[2 * (bin % lanes)], row[2 * (bin % lanes) + 1]) = (re[bin], im[bin])
+  for at in 0..buffer.size {
+    first = order.reversed(at, buffer.size) * lanes
+    for k in 0..lanes {
+      (buffer[at][2 * k], buffer[at][2 * k + 1]) = (re[first + k], im[first + k])
+    }
   }
 
-  Progress { exponent, peak: max(fixed.peak_of(re), fixed.peak_of(im)) }
+  Progress { exponent, peak: rows.peak_of(buffer) }
 }

@@ -6,18 +6,20 @@ fn deal(input: [Row], edit tiles: [Row], first: Size, stride: Size) {
   }
 }
 
-fn agrees_with_plain(edit workspace: Workspace, input: [Row]) -> Bool {
+fn agrees_with_plain(edit sweeps: List<Sweep>, input: [Row]) -> Bool {
   size = input.size * lanes
   var re = List.filled_by(size, n => input[n / lanes][2 * (n % lanes)])
   var im = List.filled_by(size, n => input[n / lanes][2 * (n % lanes) + 1])
   exponent = Plan.new(size).transform(edit re, edit im)
 
-  workspace.transform(
-    input.size,
+  var buffer = List.filled(input.size, [i32(7); 2 * lanes])
+  transform(
+    edit buffer,
+    edit sweeps,
     (edit tiles, first, stride) => deal(input, edit tiles, first, stride),
   ) == Progress { exponent, peak: fixed.peak_of(re + im) }
     and size.all_below(bin => {
-      row = workspace.buffer[order.reversed(bin / lanes, input.size)]
+      row = buffer[order.reversed(bin / lanes, input.size)]
       row[2 * (bin % lanes)] == re[bin] and row[2 * (bin % lanes) + 1] == im[bin]
     })
 }
@@ -32,22 +34,22 @@ fn noise(edit rng: random.Rng, size: Size, quieter: Int) -> List<Row> {
 }
 
 test "noise of any size and loudness gets the plain transform's values" (seed: u32) {
-  var rng = random.new(seed), workspace = Workspace.new()
+  var rng = random.new(seed), sweeps = List<Sweep>()
   for _ in 0..3 {
     quieter = if rng.chance(0.7) { rng.below(5) } else { rng.below(32) }
-    expect agrees_with_plain(edit workspace, noise(edit rng, 1 << rng.below(9), quieter))
+    expect agrees_with_plain(edit sweeps, noise(edit rng, 1 << rng.below(9), quieter))
   }
 }
 
 test "so do full-scale constants" {
-  var workspace = Workspace.new()
+  var sweeps = List<Sweep>()
   word = each(i32.min_value(), i32.max_value(), 1 << 30, -1 << 30, (1 << 29) - 1, 1 << 29)
-  expect agrees_with_plain(edit workspace, List.filled(1 << each(0..8), [word; 2 * lanes]))
+  expect agrees_with_plain(edit sweeps, List.filled(1 << each(0..8), [word; 2 * lanes]))
 }
 
 test "the first stage starts again if the input turns out to be loud" {
-  var rng = random.new(1), workspace = Workspace.new()
+  var rng = random.new(1), sweeps = List<Sweep>()
   var input = noise(edit rng, each(2048, 4096), 3)
   (input[700][3], input[input.size - 1][15]) = (1 << 30, each(0, i32.min_value()))
-  expect agrees_with_plain(edit workspace, input)
+  expect agrees_with_plain(edit sweeps, input)
 }

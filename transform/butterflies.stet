@@ -1,0 +1,245 @@
+// The butterflies of stages.stet, in each lane of a row.
+
+must only panic explicitly
+
+import ./fixed {
+  Peak, Shift, all_within, both_within, fraction_bits, is_within, narrow, one, to_word,
+}
+import ./rows { Four, Powers, Premise, Row, Scaling, Twiddles, four_within, lanes, zeros }
+
+// What the twiddles are multiplied by. Nine stages in ten have a shift of 2, and doubling then
+// leaves each result in the top half of its wide number, so that nothing has to be shifted.
+pub type Boost = Int where 1 <= it <= 2
+
+type Part = i32 where -2 * one <= it <= 2 * one
+type Factors = [Part; 2 * lanes]
+type Wides = [Int; lanes]
+
+// Returns the results in the order that a stage stores them. The boost doesn't change them.
+pub inline fn radix4(input: Four, powers: Powers, premise: Premise, boost: Boost = 1) -> Four {
+  require boost == 1 or premise.scaling.shift == 2
+  proved require four_within(input, premise.peak()), powers.has_gain(premise.scaling.gain)
+
+  (scaling, holds) = (premise.scaling, premise.holds)
+  (a, b, c, d) = input
+  (first, second, third) =
+    (boosted(powers.first, boost), boosted(powers.second, boost), boosted(powers.third, boost))
+  shift: Shift = if boost == 2 { 3 } else { scaling.shift }
+  var w_re = [0; lanes], w_im = [0; lanes], x_re = [0; lanes], x_im = [0; lanes]
+  var y_re = [0; lanes], y_im = [0; lanes], z_re = [0; lanes], z_im = [0; lanes]
+  for k in 0..lanes {
+    invariant not holds or every done in 0..k {
+      all_fit((w_re[done], x_re[done], y_re[done], z_re[done]), shift)
+        and all_fit((w_im[done], x_im[done], y_im[done], z_im[done]), shift)
+    }
+
+    (re, im) = (2 * k, 2 * k + 1)
+    factors = (factor_in(first, k), factor_in(second, k), factor_in(third, k))
+    proof has_room(scaling, powers.gain_in(k), boost, shift)
+    prove gain_of(factors, boost) == boost * powers.gain_in(k)
+    (new_re, new_im) = butterfly(
+      [a[re], b[re], c[re], d[re]],
+      [a[im], b[im], c[im], d[im]],
+      factors,
+      scaling.peak,
+      shift,
+      boost,
+      holds,
+    )
+    (w_re[k], x_re[k], y_re[k], z_re[k]) = new_re
+    (w_im[k], x_im[k], y_im[k], z_im[k]) = new_im
+  }
+
+  (
+    floors(w_re, w_im, shift, boost, holds),
+    floors(x_re, x_im, shift, boost, holds),
+    floors(y_re, y_im, shift, boost, holds),
+    floors(z_re, z_im, shift, boost, holds),
+  )
+}
+
+proof fn has_room(scaling: Scaling, gain: Size, boost: Boost, shift: Shift) {
+  require gain <= scaling.gain,
+    if boost == 2 { scaling.shift == 2 and shift == 3 } else { shift == scaling.shift }
+  claim floor_fits(scaling.peak * (boost * gain) + ((one / 2) << shift), shift)
+}
+
+inline fn boosted(twiddles: Twiddles, boost: Boost) -> Factors {
+  claim every k in 0..2 * lanes { result[k] == boost * twiddles[k] }
+
+  var row: Factors = [0; 2 * lanes]
+  for k in 0..2 * lanes { row[k] = twiddles[k] * i32(boost) }
+  row
+}
+
+// A twiddle that may have been doubled.
+data Factor { re: Part, im: Part }
+
+inline fn factor_in(factors: Factors, lane: Size) -> Factor {
+  require lane < lanes
+
+  Factor { re: factors[2 * lane], im: factors[2 * lane + 1] }
+}
+
+spec fn Factor.gain(self) -> Int { Int(@re).abs() + Int(@im).abs() }
+
+spec fn gain_of(factors: (Factor, Factor, Factor), boost: Boost) -> Int {
+  boost * one + factors.0.gain() + factors.1.gain() + factors.2.gain()
+}
+
+inline fn Factor.times(self, re: i32, im: i32, peak: Peak) -> (Int, Int) {
+  claim if both_within(re, im, peak) {
+    is_within(result.0, peak * @gain()) and is_within(result.1, peak * @gain())
+  }
+
+  (Int(re) * Int(@re) - Int(im) * Int(@im), Int(re) * Int(@im) + Int(im) * Int(@re))
+}
+
+type Results = (Int, Int, Int, Int)
+
+// Whether a wide number fits in a word, once it's scaled down and its fraction is dropped.
+spec fn floor_fits(wide: Int, shift: Shift) -> Bool {
+  -(1 << 31) * (one << shift) <= wide < (1 << 31) * (one << shift)
+}
+
+spec fn all_fit(wides: Results, shift: Shift) -> Bool {
+  floor_fits(wides.0, shift)
+    and floor_fits(wides.1, shift)
+    and floor_fits(wides.2, shift)
+    and floor_fits(wides.3, shift)
+}
+
+// Returns the real and imaginary parts of one lane's results, ready to be scaled down.
+inline fn butterfly(
+  re: [i32; 4],
+  im: [i32; 4],
+  factors: (Factor, Factor, Factor),
+  peak: Peak,
+  shift: Shift,
+  boost: Boost,
+  holds: ProofOnly<Bool>,
+) -> (Results, Results) {
+  proved require if holds { all_within(re, peak) and all_within(im, peak) }
+  proved require floor_fits(peak * gain_of(factors, boost) + ((one / 2) << shift), shift)
+  claim if holds { all_fit(result.0, shift) and all_fit(result.1, shift) }
+
+  // Every result has `a` in it, so adding a half to that rounds them all.
+  half = (one / 2) << shift
+  a = (Int(re[0]) * (boost * one) + half, Int(im[0]) * (boost * one) + half)
+  b = factors.0.times(re[1], im[1], peak)
+  c = factors.1.times(re[2], im[2], peak)
+  d = factors.2.times(re[3], im[3], peak)
+
+  spec bounds = (peak * factors.0.gain(), peak * factors.1.gain(), peak * factors.2.gain())
+  prove if holds {
+    is_within(a.0 - half, peak * (boost * one)) and is_within(a.1 - half, peak * (boost * one))
+  }
+
+  prove peak * gain_of(factors, boost) == peak * (boost * one) + bounds.0 + bounds.1 + bounds.2
+  ((p_re, m_re), (p_im, m_im)) = (both_ways(a.0, c.0, holds), both_ways(a.1, c.1, holds))
+  ((s_re, t_re), (s_im, t_im)) = (both_ways(b.0, d.0, holds), both_ways(b.1, d.1, holds))
+  ((w_re, x_re), (w_im, x_im)) = (both_ways(p_re, s_re, holds), both_ways(p_im, s_im, holds))
+  ((y_re, z_re), (z_im, y_im)) = (both_ways(m_re, t_im, holds), both_ways(m_im, t_re, holds))
+  ((w_re, x_re, y_re, z_re), (w_im, x_im, y_im, z_im))
+}
+
+// Returns the sum and the difference. Doubled numbers are too large for their types alone to rule
+// out an overflow. So callers prove that these never wrap, as they do for `narrow`.
+inline fn both_ways(a: Int, b: Int, holds: ProofOnly<Bool>) -> (Int, Int) {
+  proved require if holds {
+    is_within(a + b, Int.max_value()) and is_within(a - b, Int.max_value())
+  }
+
+  claim if holds { result.0 == a + b and result.1 == a - b }
+
+  (a +% b, a -% b)
+}
+
+// Scales wide numbers down into a row. Callers prove that they fit, so the conversions lose
+// nothing.
+inline fn floors(re: Wides, im: Wides, shift: Shift, boost: Boost, holds: ProofOnly<Bool>) -> Row {
+  require boost == 1 or shift == 3
+  proved require not holds
+    or every k in 0..lanes { floor_fits(re[k], shift) and floor_fits(im[k], shift) }
+
+  var row = zeros
+  if boost == 2 {
+    (re_halves, im_halves) = (halves(re), halves(im))
+    for k in 0..2 * lanes {
+      row[k] = if k % 2 == 0 { re_halves[k + 1] } else { im_halves[k] }
+    }
+  } else {
+    for k in 0..lanes {
+      (row[2 * k], row[2 * k + 1]) = (floor(re[k], shift), floor(im[k], shift))
+    }
+  }
+
+  row
+}
+
+inline fn floor(wide: Int, shift: Shift) -> i32 {
+  claim if floor_fits(wide, shift) { result == wide.floor_div(one << shift) }
+
+  i32.wrap(u64.wrap(wide) >> (fraction_bits + shift))
+}
+
+// Returns the bottom and top halves of each number, which costs nothing in a vector.
+inline fn halves(wides: Wides) -> Row {
+  var row = zeros
+  for k in 0..lanes {
+    (row[2 * k], row[2 * k + 1]) = (i32.wrap(wides[k]), i32(wides[k] >> 32))
+  }
+
+  row
+}
+
+// Returns the sum and the difference.
+pub inline fn radix2(a: Row, b: Row, scaling: Scaling) -> (Row, Row) {
+  proved require all_within(a, scaling.peak), all_within(b, scaling.peak), scaling.gain == 2 * one
+
+  var sum = zeros, difference = zeros
+  if scaling.shift == 0 {
+    for k in 0..2 * lanes {
+      (sum[k], difference[k]) = (to_word(Int(a[k]) + Int(b[k])), to_word(Int(a[k]) - Int(b[k])))
+    }
+  } else {
+    for k in 0..2 * lanes {
+      sum[k] = narrow((Int(a[k]) + Int(b[k])) * one, scaling.shift)
+      difference[k] = narrow((Int(a[k]) - Int(b[k])) * one, scaling.shift)
+    }
+  }
+
+  (sum, difference)
+}
+
+// Does `radix4` with twiddles of 1. If it doesn't scale either, that takes only 32-bit sums.
+pub inline fn without_twiddles(input: Four, scaling: Scaling) -> Four {
+  proved require four_within(input, scaling.peak), scaling.gain == 4 * one
+
+  if scaling.shift > 0 {
+    return radix4(input, Powers {}, Premise { scaling, holds: proof_only(true) })
+  }
+
+  (a, b, c, d) = input
+  var gap = zeros, turned = zeros
+  for k in 0..2 * lanes {
+    invariant all_within(gap, 2 * scaling.peak)
+
+    gap[k] = to_word(Int(b[k]) - Int(d[k]))
+  }
+
+  for k in 0..lanes {
+    invariant all_within(turned, 2 * scaling.peak)
+
+    (turned[2 * k], turned[2 * k + 1]) = (gap[2 * k + 1], to_word(-Int(gap[2 * k])))
+  }
+
+  var w = zeros, x = zeros, y = zeros, z = zeros
+  for k in 0..2 * lanes {
+    (even, odd, other) = (Int(a[k]) + Int(c[k]), Int(b[k]) + Int(d[k]), Int(a[k]) - Int(c[k]))
+    (w[k], x[k]) = (to_word(even + odd), to_word(even - odd))
+    (y[k], z[k]) = (to_word(other + Int(turned[k])), to_word(other - Int(turned[k])))
+  }
+
+  (w, x, y, z)
+}
