@@ -23,9 +23,6 @@ pub fn Window.new(note: Note) -> Window {
   proved require fixed.all_within(note.samples, note.peak)
 
   (factor, shift) = scale_for(max(note.peak, 1))
-  prove every sample in note.samples { has_room(Int(sample) * Int(factor), shift) } by {
-    every_sample_has_room(sample, max(note.peak, 1), factor, shift)
-  }
 
   Window { samples: note.samples, factor, shift, step: (1 << 61) / note.samples.size }
 }
@@ -37,12 +34,6 @@ fn scale_for(peak: Peak) -> (i32, Shift) {
   // If the boost would take the peak to 2^31, it's a power of two, so halving it loses nothing.
   boost = (1 << 31) / peak
   if boost > 1 and peak * boost == 1 << 31 { (i32(boost / 2), 0) } else { (i32(boost), 1) }
-}
-
-proof fn every_sample_has_room(sample: i32, peak: Peak, factor: i32, shift: Shift) {
-  require is_within(sample, peak), factor >= 0
-  require has_room(peak * Int(factor), shift) or (factor == 1 and shift == 1)
-  claim has_room(Int(sample) * Int(factor), shift)
 }
 
 // Returns what a step of 1 in every sample adds up to, once it's scaled and tapered.
@@ -91,11 +82,7 @@ inline fn Window.whole_row(self, start: Size, distance: Distance, change: Int, a
   var row = rows.zeros
   var even: [Wide; lanes] = [0; lanes]
   var odd: [Wide; lanes] = [0; lanes]
-  for k in 0..row_size {
-    invariant every word in scaled { has_room(word, @shift) }
-
-    scaled[k] = fixed.to_word(Int(from[k]) * Int(@factor))
-  }
+  for k in 0..row_size { scaled[k] = fixed.to_word(Int(from[k]) * Int(@factor)) }
 
   for k in 0..lanes {
     invariant every wide in even { fits(wide.abs(), @shift) }

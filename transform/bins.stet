@@ -128,11 +128,7 @@ pub simd fn Bins.strongest(self, start: Size, end: Size) -> Top {
   // Only the first and last rows have bins that are outside the stretch.
   var best = Best { powers: [0.0; lanes], rows: [0; lanes] }
   best.see(first, only(@step(first, edit walk), start - first * lanes, end - first * lanes))
-  for number in first + 1..last {
-    invariant walk.at < size and walk.later < size and all_within(walk.before, @scaling.peak)
-
-    best.see(number, @step(number, edit walk))
-  }
+  for number in first + 1..last { best.see(number, @step(number, edit walk)) }
 
   if last > first {
     best.see(last, only(@step(last, edit walk), 0, end - last * lanes))
@@ -169,8 +165,6 @@ inline fn Bins.step(self, number: Size, edit walk: Walk) -> Lanes {
   }
 
   for k in 0..2 * lanes {
-    invariant every done in 0..k { less[done] + more[done] == one }
-
     (less[k], more[k]) = (one / 2 - turns[k], one / 2 + turns[k])
   }
 

@@ -28,11 +28,6 @@ pub inline fn radix4(input: Four, powers: Powers, premise: Premise, boost: Boost
   var w_re = [0; lanes], w_im = [0; lanes], x_re = [0; lanes], x_im = [0; lanes]
   var y_re = [0; lanes], y_im = [0; lanes], z_re = [0; lanes], z_im = [0; lanes]
   for k in 0..lanes {
-    invariant not holds or every done in 0..k {
-      all_fit((w_re[done], x_re[done], y_re[done], z_re[done]), shift)
-        and all_fit((w_im[done], x_im[done], y_im[done], z_im[done]), shift)
-    }
-
     (re, im) = (2 * k, 2 * k + 1)
     factors = (factor_in(first, k), factor_in(second, k), factor_in(third, k))
     proof has_room(scaling, powers.gain_in(k), boost, shift)
@@ -130,12 +125,10 @@ inline fn butterfly(
   c = factors.1.times(re[2], im[2], peak)
   d = factors.2.times(re[3], im[3], peak)
 
-  spec bounds = (peak * factors.0.gain(), peak * factors.1.gain(), peak * factors.2.gain())
   prove if holds {
     is_within(a.0 - half, peak * (boost * one)) and is_within(a.1 - half, peak * (boost * one))
   }
 
-  prove peak * gain_of(factors, boost) == peak * (boost * one) + bounds.0 + bounds.1 + bounds.2
   ((p_re, m_re), (p_im, m_im)) = (both_ways(a.0, c.0, holds), both_ways(a.1, c.1, holds))
   ((s_re, t_re), (s_im, t_im)) = (both_ways(b.0, d.0, holds), both_ways(b.1, d.1, holds))
   ((w_re, x_re), (w_im, x_im)) = (both_ways(p_re, s_re, holds), both_ways(p_im, s_im, holds))
@@ -222,11 +215,7 @@ pub inline fn without_twiddles(input: Four, scaling: Scaling) -> Four {
 
   (a, b, c, d) = input
   var gap = zeros, turned = zeros
-  for k in 0..2 * lanes {
-    invariant all_within(gap, 2 * scaling.peak)
-
-    gap[k] = to_word(Int(b[k]) - Int(d[k]))
-  }
+  for k in 0..2 * lanes { gap[k] = to_word(Int(b[k]) - Int(d[k])) }
 
   for k in 0..lanes {
     invariant all_within(turned, 2 * scaling.peak)

@@ -145,9 +145,6 @@ inline fn try_in_two(edit batch: [Row], shift: Shift, edit meter: Meter) -> Shif
   scaling = Scaling.new(rows.peak_of(batch), 2 * one, at_least: shift)
   if scaling.shift > shift { return scaling.shift }
   for tile in 0..batch.size / lanes {
-    invariant is_metered(batch, tile * lanes, scaling.peak, meter)
-      and meter.peak() >= (old meter).peak()
-
     start = tile * lanes
     pair_up(edit batch[start..start + 4], edit batch[start + 4..start + 8], scaling, edit meter)
   }
@@ -163,7 +160,6 @@ inline fn pair_up(edit a: [Row], edit b: [Row], scaling: Scaling, edit meter: Me
 
   for at in 0..4 {
     invariant is_metered(a, at, scaling.peak, meter) and is_metered(b, at, scaling.peak, meter)
-    invariant meter.peak() >= (old meter).peak()
 
     (sum, difference) = butterflies.radix2(a[at], b[at], scaling)
     (a[at], b[at]) = (sum, difference)
@@ -185,7 +181,6 @@ inline fn try_in_four(edit low: [Row], edit high: [Row], shift: Shift, edit mete
   for tile in 0..low.size / lanes {
     invariant is_metered(low, tile * lanes, scaling.peak, meter)
       and is_metered(high, tile * lanes, scaling.peak, meter)
-    invariant meter.peak() >= (old meter).peak()
 
     (start, middle, end) = (tile * lanes, tile * lanes + 4, tile * lanes + 8)
     group_up(
@@ -216,7 +211,6 @@ inline fn group_up(
   for at in 0..4 {
     invariant is_metered(a, at, scaling.peak, meter) and is_metered(b, at, scaling.peak, meter)
     invariant is_metered(c, at, scaling.peak, meter) and is_metered(d, at, scaling.peak, meter)
-    invariant meter.peak() >= (old meter).peak()
 
     four = butterflies.without_twiddles((a[at], b[at], c[at], d[at]), scaling)
     (a[at], b[at], c[at], d[at]) = four
@@ -347,8 +341,6 @@ inline fn store_transposed(edit tile: [Row], blocks: [Row; lanes], peak: ProofOn
 
     var row = rows.zeros
     for k in 0..lanes {
-      invariant all_within(row, peak)
-
       (row[2 * k], row[2 * k + 1]) = (blocks[k][2 * at], blocks[k][2 * at + 1])
     }
 

@@ -17,11 +17,7 @@ pub fn peaks_for(rows: Size, at_most: Size) -> List<Peak> {
   claim result.size.is_power_of_two() and result.size <= min(at_most, most_parts)
 
   var count = 1
-  while count < min(at_most, most_parts) and count * least_rows < rows {
-    invariant count.is_power_of_two() and count <= min(at_most, most_parts)
-
-    count *= 2
-  }
+  while count < min(at_most, most_parts) and count * least_rows < rows { count *= 2 }
 
   List<Peak>.filled(count, 0)
 }

@@ -38,11 +38,7 @@ pub inline fn Powers.gain(self) -> Gain {
   claim @has_gain(result)
 
   var most: Gain = 0
-  for k in 0..lanes {
-    invariant every done in 0..k { @gain_in(done) <= most }
-
-    most = max(most, @gain_in(k))
-  }
+  for k in 0..lanes { most = max(most, @gain_in(k)) }
 
   most
 }
@@ -83,7 +79,7 @@ pub fn Scaling.new(peak: Peak, gain: Gain, at_least: Shift = 0) -> Scaling {
 //
 // They always are. But the prover won't let a pass of a parallel loop meet a `proved require` by
 // what's in its own part of a list. So the work in a pass is proved not to overflow if this holds,
-// and the pass proves separately that it does.
+// and the pass has `prove` steps to show that it does. Keep those, even if they could be pruned.
 pub data Premise { scaling: Scaling, holds: ProofOnly<Bool> }
 
 pub spec fn Premise.peak(self) -> Int {
@@ -123,11 +119,7 @@ pub inline fn peak_of(batch: [Row]) -> Peak {
   claim rows_within(batch, result)
 
   var meter = Meter.new()
-  for at in 0..batch.size {
-    invariant is_metered(batch, at, 1 << 31, meter)
-
-    meter.see(batch[at])
-  }
+  for at in 0..batch.size { meter.see(batch[at]) }
 
   meter.peak()
 }

@@ -47,7 +47,6 @@ pub fn Sweep.new(groups: Size) -> Sweep {
   })
 
   gain = gains.max() else panic("there's a group")
-  prove every at in 0..groups { gains[at / batch_size] <= gain }
   Sweep { groups, gain, powers }
 }
 
@@ -216,8 +215,6 @@ inline fn split_each(
 
   var meter = Meter.new()
   for number in 0..powers.size {
-    invariant is_metered(part, 4 * q * number, premise.peak(), meter)
-
     powers.prefetch(number + groups_ahead)
     start = 4 * q * number
     split_group(edit part[start..start + 4 * q], q, powers[number], premise, boost, edit meter)
@@ -271,7 +268,6 @@ inline fn split(
   for at in 0..a.size {
     invariant is_metered(a, at, premise.peak(), meter) and is_metered(b, at, premise.peak(), meter)
     invariant is_metered(c, at, premise.peak(), meter) and is_metered(d, at, premise.peak(), meter)
-    invariant meter.peak() >= (old meter).peak()
 
     four = butterflies.radix4((a[at], b[at], c[at], d[at]), local, premise, boost)
     (a[at], b[at], c[at], d[at]) = four
