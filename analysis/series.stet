@@ -6,7 +6,6 @@
 
 must only panic explicitly
 
-import arrays
 import ./peaks { Peak }
 import ./string { StiffString, cents }
 
@@ -95,9 +94,14 @@ simd fn plausible_numbers(low: F64, high: F64, high_number: Number) -> u32 {
   plausible
 }
 
-const squares = arrays.map(numbers, number => number * number)
-const inverse_squares = arrays.map(squares, square => 1.0 / square)
-const numbers: [F64; last_partial] = arrays.filled_by(at => F64(at + 1))
+const squares = for_each_number(number => number * number)
+const inverse_squares = for_each_number(number => 1.0 / (number * number))
+
+fn for_each_number(f: fn(F64) -> F64) -> [F64; last_partial] {
+  var values = [0.0; last_partial]
+  for at in 0..last_partial { values[at] = f(F64(at + 1)) }
+  values
+}
 
 // These are a thousandth wider than the real limits, which is far more than rounding could matter.
 const pitch_slack = 1.001 * (2.0 * most_cents_off_pitch / 1200.0).exp2()

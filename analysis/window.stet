@@ -2,7 +2,6 @@
 
 must only panic explicitly
 
-import hint
 import ../transform/fixed { Peak, Shift, Wide, fits, is_within, narrow, one }
 import ../transform/opening { Place }
 import ../transform/rows { Row, lanes }
@@ -112,7 +111,6 @@ inline fn taper(scaled: i32, share: Weight, shift: Shift) -> Wide {
 
 // This is for the row that has the note's middle, and the one that has its end.
 fn Window.awkward_row(self, start: Size) -> Row {
-  hint.no_inline()
   var row = rows.zeros
   for at in start..min(start + row_size, @samples.size) {
     distance = (2 * at + 1 - @samples.size).abs() * @step
