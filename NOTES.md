@@ -17,6 +17,7 @@
 5. An overtone that's missing or too faint is left out. None is made up, and noise gets no stiffness.
 6. A suggested octave is never narrower than a pure one.
 7. Eighty-eight notes take seconds at most, in one working buffer, and no note affects the next.
+8. The answers are the plain version's to the last bit, on any processor and any number of cores.
 
 ## Other rules that a user would notice
 - The quiet that's trimmed from a recording's ends is whatever is 40 dB below its loudest moment. The
