@@ -71,6 +71,11 @@ pub spec fn rounded(wide: Int, shift: Shift) -> Int {
   (wide + (one << shift) / 2).floor_div(one << shift)
 }
 
+// Rounding loses at most half of a result's last place.
+pub proof fn rounding_is_near(wide: Int, shift: Shift) {
+  claim is_within(2 * (rounded(wide, shift) * (one << shift) - wide), one << shift)
+}
+
 // Whether every wide number up to this magnitude fits in a word once it's scaled down.
 pub spec fn fits(magnitude: Int, shift: Shift) -> Bool {
   rounded(magnitude, shift) <= i32.max_value()

@@ -7,13 +7,15 @@
 must only panic explicitly
 
 import math { pi }
-import ./fixed { Gain, Peak, Shift, Twiddle, all_within, both_within, fits, is_within, narrow, one }
+import ./exact { Values, is_radix2, is_radix4 }
+import ./fixed { Gain, Peak, Shift, Twiddle, all_within, fits, narrow, one }
 import ./order
 
 // Splits the buffer in two. It comes first if the size isn't a power of four, and so it needs no
 // twiddles.
 pub simd fn radix2(edit re: [i32], edit im: [i32]) -> Shift {
   require re.size == im.size
+  claim is_halved(old re, re, result) and is_halved(old im, im, result)
 
   peak = max(fixed.peak_of(re), fixed.peak_of(im))
   shift = fixed.shift_for(peak, 2 * one)
@@ -22,13 +24,25 @@ pub simd fn radix2(edit re: [i32], edit im: [i32]) -> Shift {
   shift
 }
 
+spec fn is_halved(before: [i32], after: [i32], shift: Shift) -> Bool {
+  half = before.size / 2
+  after.size == before.size and every k in 0..half {
+    is_radix2(before[k], before[half + k], after[k], after[half + k], shift)
+  }
+}
+
 inline fn add_and_subtract(edit words: [i32], peak: Peak, shift: Shift) {
   proved require all_within(words, peak), fits(peak * 2 * one, shift)
+  claim is_halved(old words, words, shift)
 
   half = words.size / 2
   for k in 0..half {
     invariant every i in k..half {
-      is_within(words[i], peak) and is_within(words[half + i], peak)
+      words[i] == (old words)[i] and words[half + i] == (old words)[half + i]
+    }
+
+    invariant every i in 0..k {
+      is_radix2((old words)[i], (old words)[half + i], words[i], words[half + i], shift)
     }
 
     (a, b) = (Int(words[k]) * one, Int(words[half + k]) * one)
@@ -51,6 +65,8 @@ fn Powers.for_block(block: Size, blocks: Size) -> Powers {
   }
 }
 
+spec fn Powers.twiddles(self) -> (Twiddle, Twiddle, Twiddle) { (@first, @second, @third) }
+
 // A butterfly reaches this gain when its inputs are all at the peak, with the worst signs.
 fn Powers.gain(self) -> Gain { one + @first.gain() + @second.gain() + @third.gain() }
 
@@ -69,8 +85,24 @@ pub fn Radix4.new(blocks: Size, quarter: Size) -> Radix4 {
   Radix4 { size: 4 * quarter * blocks, quarter, powers, gain }
 }
 
+// Whether the first `done` butterflies of a block have their exact results.
+spec fn is_split(before: Values, after: Values, done: Int, powers: Powers, shift: Shift) -> Bool {
+  quarter = before.re.size / 4
+  every at in 0..done {
+    is_radix4(before.quartet(at, quarter), after.quartet(at, quarter), powers.twiddles(), shift)
+  }
+}
+
+// Whether the first `done` blocks have.
+spec fn Radix4.has_split(self, before: Values, after: Values, done: Int, shift: Shift) -> Bool {
+  every at in 0..done {
+    is_split(before.block(at, @quarter), after.block(at, @quarter), @quarter, @powers[at], shift)
+  }
+}
+
 pub simd fn Radix4.run(self, edit re: [i32], edit im: [i32]) -> Shift {
   require re.size == @size, im.size == @size
+  claim @has_split(Values { re: old re, im: old im }, Values { re, im }, @powers.size, result)
 
   peak = max(fixed.peak_of(re), fixed.peak_of(im))
   shift = fixed.shift_for(peak, @gain)
@@ -95,9 +127,16 @@ inline fn Radix4.split_blocks(
 ) {
   require re.size == 4 * quarter * @powers.size, im.size == re.size
   proved require all_within(re, peak), all_within(im, peak), fits(peak * @gain, shift)
+  proved require quarter == @quarter
+  spec before = Values { re: old re, im: old im }
+  claim @has_split(before, Values { re, im }, @powers.size, shift)
 
   for block, powers in @powers {
-    invariant every i in 4 * quarter * block..re.size { both_within(re[i], im[i], peak) }
+    invariant every i in 4 * quarter * block..re.size {
+      re[i] == before.re[i] and im[i] == before.im[i]
+    }
+
+    invariant @has_split(before, Values { re, im }, block, shift)
 
     start = 4 * quarter * block
     end = start + 4 * quarter
@@ -115,14 +154,13 @@ inline fn split_block(
 ) {
   require re.size == 4 * quarter, im.size == re.size
   proved require all_within(re, peak), all_within(im, peak), fits(peak * powers.gain(), shift)
+  spec before = Values { re: old re, im: old im }
+  claim is_split(before, Values { re, im }, quarter, powers, shift)
 
   for a in 0..quarter {
-    // The values that haven't been through a butterfly yet are still within the peak.
+    invariant is_split(before, Values { re, im }, a, powers, shift)
     invariant every i in a..quarter {
-      both_within(re[i], im[i], peak)
-        and both_within(re[i + quarter], im[i + quarter], peak)
-        and both_within(re[i + 2 * quarter], im[i + 2 * quarter], peak)
-        and both_within(re[i + 3 * quarter], im[i + 3 * quarter], peak)
+      Values { re, im }.quartet(i, quarter) == before.quartet(i, quarter)
     }
 
     (b, c, d) = (a + quarter, a + 2 * quarter, a + 3 * quarter)
@@ -143,6 +181,12 @@ inline fn butterfly(
   shift: Shift,
 ) -> (Four, Four) {
   proved require all_within(re, peak), all_within(im, peak), fits(peak * powers.gain(), shift)
+  claim is_radix4(
+    ((re[0], im[0]), (re[1], im[1]), (re[2], im[2]), (re[3], im[3])),
+    exact.paired(result.0, result.1),
+    powers.twiddles(),
+    shift,
+  )
 
   (a_re, a_im) = (Int(re[0]) * one, Int(im[0]) * one)
   (b_re, b_im) = powers.first.times(re[1], im[1])

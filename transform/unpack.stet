@@ -10,6 +10,7 @@
 must only panic explicitly
 
 import math { pi }
+import ./exact { Values, is_radix2, unpacked }
 import ./fixed { Peak, Shift, Twiddle, all_within, both_within, fits, narrow, one }
 
 type Half = i32 where -one / 2 <= it <= one / 2
@@ -35,9 +36,25 @@ fn half_of(x: F64) -> Half {
   Half.of(fixed.to_fraction(x / 2.0)) else panic("a sine or a cosine is from -1 to 1")
 }
 
+// Whether bins k and m - k have their exact values, for each k from 1 up to `done`.
+spec fn Unpacker.has_mixed(self, before: Values, after: Values, done: Int, shift: Shift) -> Bool {
+  every k in 1..done {
+    (low, high, cosine, sine) = (before.at(k), before.at(@size - k), @cosines[k], @sines[k])
+    after.at(k) == unpacked(low, high, cosine, sine, shift)
+      and after.at(@size - k) == unpacked(high, low, -cosine, sine, shift)
+  }
+}
+
 // Returns how many times it halved the values.
 pub simd fn Unpacker.run(self, edit re: [i32], edit im: [i32]) -> Shift {
   require re.size == @size, im.size == @size
+  spec before = Values { re: old re, im: old im }
+  claim is_radix2(before.re[0], before.im[0], re[0], im[0], result)
+  claim @has_mixed(before, Values { re, im }, @size / 2, result)
+  claim if @size > 1 {
+    own = before.at(@size / 2)
+    Values { re, im }.at(@size / 2) == unpacked(own, own, 0, one / 2, result)
+  }
 
   peak = max(fixed.peak_of(re), fixed.peak_of(im))
   shift = fixed.shift_for(peak, 2 * one)
@@ -53,8 +70,9 @@ pub simd fn Unpacker.run(self, edit re: [i32], edit im: [i32]) -> Shift {
   im[middle] = narrow(-Int(im[middle]) * one, shift)
 
   for low in 1..middle {
+    invariant @has_mixed(before, Values { re, im }, low, shift)
     invariant every k in low..middle {
-      both_within(re[k], im[k], peak) and both_within(re[@size - k], im[@size - k], peak)
+      (re[k], im[k]) == before.at(k) and (re[@size - k], im[@size - k]) == before.at(@size - k)
     }
 
     high = @size - low
@@ -80,6 +98,7 @@ inline fn mix(
 ) -> (i32, i32) {
   proved require both_within(re, im, peak), both_within(mirror_re, mirror_im, peak)
   proved require fits(peak * 2 * one, shift)
+  claim result == unpacked((re, im), (mirror_re, mirror_im), cosine, sine, shift)
 
   // The most negative word can't be negated, so B is conjugated instead, and then the product.
   a = Twiddle { re: one / 2 - sine, im: -cosine }
