@@ -23,7 +23,7 @@ pub spec fn Values.block(self, number: Int, quarter: Int) -> Values {
   Values { re: @re[start..end], im: @im[start..end] }
 }
 
-spec data Complex { re: Int, im: Int }
+pub spec data Complex { re: Int, im: Int }
 
 spec fn product(twiddle: Twiddle, value: Value) -> Complex {
   Complex {
@@ -64,7 +64,7 @@ pub spec fn paired(re: (i32, i32, i32, i32), im: (i32, i32, i32, i32)) -> Quarte
 }
 
 // One bin of a transform of four points, all but the first of which have a twiddle.
-spec fn bin_of(input: Quartet, twiddles: (Twiddle, Twiddle, Twiddle), bin: Int) -> Complex {
+pub spec fn bin_of(input: Quartet, twiddles: (Twiddle, Twiddle, Twiddle), bin: Int) -> Complex {
   widened(input.0)
     .plus(product(twiddles.0, input.1).turned(bin))
     .plus(product(twiddles.1, input.2).turned(2 * bin))

@@ -10,11 +10,12 @@ must only panic explicitly
 import math { pi }
 import parallel
 import ./butterflies
+import ./exact
 import ./fixed { Gain, Peak, Shift, Twiddle, all_within, narrow, one, to_word }
 import ./parts { is_under_way }
 import ./rows {
-  Four, Meter, Powers, Premise, Row, Scaling, four_within, is_metered, lanes, quarters_within,
-  rows_within,
+  Four, Meter, Powers, Quarters, is_radix2, is_split, is_radix4, is_untouched, value_in, Row,
+  Scaling, four_within, is_metered, lanes, quarters_within, rows_within,
 }
 
 // How many times some stages halved the values, and the peak that they left.
@@ -137,14 +138,27 @@ simd fn first_stage(
   Attempt { shift, peak: meter.peak() }
 }
 
+// Whether the tiles in the first `done` rows have a radix-2 stage's exact results.
+spec fn are_paired(before: [Row], after: [Row], done: Int, shift: Shift) -> Bool {
+  every at in 0..done {
+    if at % lanes < 4 {
+      is_radix2(before[at], before[at + 4], after[at], after[at + 4], shift)
+    }
+  }
+}
+
 // Does a radix-2 stage on some tiles, unless they need a larger shift. Returns the one they need.
 inline fn try_in_two(edit batch: [Row], shift: Shift, edit meter: Meter) -> Shift {
   require batch.size % lanes == 0
+  claim result > shift or are_paired(old batch, batch, batch.size, shift)
   claim result > shift or (rows_within(batch, meter.peak()) and meter.peak() >= (old meter).peak())
 
   scaling = Scaling.new(rows.peak_of(batch), 2 * one, at_least: shift)
   if scaling.shift > shift { return scaling.shift }
   for tile in 0..batch.size / lanes {
+    invariant is_untouched(old batch, batch, tile * lanes)
+    invariant are_paired(old batch, batch, tile * lanes, shift)
+
     start = tile * lanes
     pair_up(edit batch[start..start + 4], edit batch[start + 4..start + 8], scaling, edit meter)
   }
@@ -155,11 +169,19 @@ inline fn try_in_two(edit batch: [Row], shift: Shift, edit meter: Meter) -> Shif
 inline fn pair_up(edit a: [Row], edit b: [Row], scaling: Scaling, edit meter: Meter) {
   require a.size == 4, b.size == 4
   proved require rows_within(a, scaling.peak), rows_within(b, scaling.peak), scaling.gain == 2 * one
+  claim every at in 0..4 {
+    is_radix2((old a)[at], (old b)[at], a[at], b[at], scaling.shift)
+  }
+
   claim rows_within(a, meter.peak()) and rows_within(b, meter.peak())
   claim meter.peak() >= (old meter).peak()
 
   for at in 0..4 {
     invariant is_metered(a, at, scaling.peak, meter) and is_metered(b, at, scaling.peak, meter)
+    invariant is_untouched(old a, a, at) and is_untouched(old b, b, at)
+    invariant every done in 0..at {
+      is_radix2((old a)[done], (old b)[done], a[done], b[done], scaling.shift)
+    }
 
     (sum, difference) = butterflies.radix2(a[at], b[at], scaling)
     (a[at], b[at]) = (sum, difference)
@@ -168,9 +190,21 @@ inline fn pair_up(edit a: [Row], edit b: [Row], scaling: Scaling, edit meter: Me
   }
 }
 
+spec fn Halves.four_at(self, at: Int) -> Four { (@low[at], @low[at + 4], @high[at], @high[at + 4]) }
+
+spec fn are_grouped(before: Halves, after: Halves, done: Int, shift: Shift) -> Bool {
+  every at in 0..done {
+    if at % lanes < 4 {
+      is_radix4(before.four_at(at), after.four_at(at), Powers {}, shift)
+    }
+  }
+}
+
 // Does the same for a radix-4 stage.
 inline fn try_in_four(edit low: [Row], edit high: [Row], shift: Shift, edit meter: Meter) -> Shift {
   require low.size % lanes == 0, high.size == low.size
+  spec before = Halves { low: old low, high: old high }
+  claim result > shift or are_grouped(before, Halves { low, high }, low.size, shift)
   claim result > shift
     or (rows_within(low, meter.peak())
       and rows_within(high, meter.peak())
@@ -181,6 +215,9 @@ inline fn try_in_four(edit low: [Row], edit high: [Row], shift: Shift, edit mete
   for tile in 0..low.size / lanes {
     invariant is_metered(low, tile * lanes, scaling.peak, meter)
       and is_metered(high, tile * lanes, scaling.peak, meter)
+    invariant is_untouched(old low, low, tile * lanes)
+      and is_untouched(old high, high, tile * lanes)
+    invariant are_grouped(before, Halves { low, high }, tile * lanes, shift)
 
     (start, middle, end) = (tile * lanes, tile * lanes + 4, tile * lanes + 8)
     group_up(
@@ -206,11 +243,16 @@ inline fn group_up(
 ) {
   require a.size == 4, b.size == 4, c.size == 4, d.size == 4
   proved require quarters_within(a, b, c, d, scaling.peak), scaling.gain == 4 * one
+  spec before = Quarters { a: old a, b: old b, c: old c, d: old d }
+  claim is_split(before, Quarters { a, b, c, d }, 4, Powers {}, scaling.shift)
   claim quarters_within(a, b, c, d, meter.peak()) and meter.peak() >= (old meter).peak()
 
   for at in 0..4 {
     invariant is_metered(a, at, scaling.peak, meter) and is_metered(b, at, scaling.peak, meter)
     invariant is_metered(c, at, scaling.peak, meter) and is_metered(d, at, scaling.peak, meter)
+    invariant is_untouched(old a, a, at) and is_untouched(old b, b, at)
+    invariant is_untouched(old c, c, at) and is_untouched(old d, d, at)
+    invariant is_split(before, Quarters { a, b, c, d }, at, Powers {}, scaling.shift)
 
     four = butterflies.without_twiddles((a[at], b[at], c[at], d[at]), scaling)
     (a[at], b[at], c[at], d[at]) = four
@@ -247,10 +289,63 @@ fn second_gain(has_two_blocks: Bool) -> Gain {
   }
 }
 
+// The same rows of both halves of the buffer. `high` is empty if there's one group.
+spec data Halves { low: [Row], high: [Row] }
+
+spec fn Halves.within(self, peak: Int) -> Bool {
+  rows_within(@low, peak) and rows_within(@high, peak)
+}
+
+spec fn Halves.tiles(self, first: Int, count: Int) -> Halves {
+  (start, end) = (first * lanes, first * lanes + count * lanes)
+  Halves { low: @low[start..end], high: if @high.is_empty() { @high } else { @high[start..end] } }
+}
+
+// Whether the first `done` tiles have the second stage's exact results, transposed.
+spec fn are_finished(before: Halves, after: Halves, done: Int, shift: Shift) -> Bool {
+  every at in 0..done { is_finished(before.tiles(at, 1), after.tiles(at, 1), shift) }
+}
+
+spec fn is_finished(before: Halves, after: Halves, shift: Shift) -> Bool {
+  opaque
+
+  is_in_lanes(before.low[..4], block_powers[0], after, 0, shift)
+    and if after.high.is_empty() {
+      is_in_lanes(before.low[4..], block_powers[1], after, 1, shift)
+    } else {
+      is_in_lanes(before.low[4..], block_powers[1], after, 2, shift)
+        and is_in_lanes(before.high[..4], block_powers[2], after, 1, shift)
+        and is_in_lanes(before.high[4..], block_powers[3], after, 3, shift)
+    }
+}
+
+// Whether the four blocks that one is split into are in their lanes, of which this is the first.
+spec fn is_in_lanes(block: [Row], powers: Powers, tile: Halves, lane: Int, shift: Shift) -> Bool {
+  every at in 0..lanes {
+    low = tile.low[at]
+    output = if tile.high.is_empty() {
+      (
+        value_in(low, lane),
+        value_in(low, lane + 4),
+        value_in(low, lane + 2),
+        value_in(low, lane + 6),
+      )
+    } else {
+      high = tile.high[at]
+      (value_in(low, lane), value_in(high, lane), value_in(low, lane + 4), value_in(high, lane + 4))
+    }
+
+    input = rows.quartet_in((block[0], block[1], block[2], block[3]), at)
+    exact.is_radix4(input, output, powers.in_lane(at), shift)
+  }
+}
+
 fn share_second_stage(edit low: [Row], edit high: [Row], scaling: Scaling) -> Peak {
   require low.size.is_power_of_two(), low.size >= lanes, high.is_empty() or high.size == low.size
   proved require rows_within(low, scaling.peak), rows_within(high, scaling.peak)
   proved require is_second_gain(scaling.gain, high.is_empty())
+  spec before = Halves { low: old low, high: old high }
+  claim are_finished(before, Halves { low, high }, low.size / lanes, scaling.shift)
   claim rows_within(low, result) and rows_within(high, result)
 
   tiles = parts.share(low.size, lanes)
@@ -260,33 +355,71 @@ fn share_second_stage(edit low: [Row], edit high: [Row], scaling: Scaling) -> Pe
   parallel.each_index(peaks.size, k => {
     invariant is_under_way(low, k * low_size, scaling.peak, peaks, k)
     invariant is_under_way(high, k * high_size, scaling.peak, peaks, k)
+    invariant is_untouched(old low, low, k * low_size)
+      and is_untouched(old high, high, k * high_size)
+    invariant are_finished(before, Halves { low, high }, k * count, scaling.shift)
 
-    // This is the premise that second_stage is proved from.
+    spec so_far = Halves { low, high }
     prove rows_within(low.chunk(k, low_size), scaling.peak)
     prove rows_within(high.chunk(k, high_size), scaling.peak)
     peaks[k] = second_stage(edit low.chunk(k, low_size), edit high.chunk(k, high_size), scaling)
+    proof part_is_finished(before, so_far, Halves { low, high }, k * count, count, scaling.shift)
   })
 
   parts.highest(peaks)
 }
 
+// Once a part is done, the tiles up to its end are.
+proof fn part_is_finished(
+  start: Halves,
+  before: Halves,
+  after: Halves,
+  first: Int,
+  count: Int,
+  shift: Shift,
+) {
+  require first >= 0, count >= 0, (first + count) * lanes <= start.low.size
+  require start.high.is_empty() or start.high.size == start.low.size
+  require before.low.size == start.low.size, after.low.size == start.low.size
+  require before.high.size == start.high.size, after.high.size == start.high.size
+  require are_finished(start, before, first, shift), after.tiles(0, first) == before.tiles(0, first)
+  require are_finished(start.tiles(first, count), after.tiles(first, count), count, shift)
+  claim are_finished(start, after, first + count, shift)
+
+  prove every at in 0..first { after.tiles(at, 1) == before.tiles(at, 1) }
+  prove every at in first..first + count {
+    is_finished(start.tiles(at, 1), after.tiles(at, 1), shift)
+  } by {
+    prove start.tiles(first, count).tiles(at - first, 1) == start.tiles(at, 1)
+    prove after.tiles(first, count).tiles(at - first, 1) == after.tiles(at, 1)
+  }
+}
+
 simd fn second_stage(edit low: [Row], edit high: [Row], scaling: Scaling) -> Peak {
   require low.size % lanes == 0, high.is_empty() or high.size == low.size
   proved require is_second_gain(scaling.gain, high.is_empty())
+  spec before = Halves { low: old low, high: old high }
+  claim if before.within(scaling.peak) {
+    are_finished(before, Halves { low, high }, low.size / lanes, scaling.shift)
+  }
+
   claim rows_within(low, result) and rows_within(high, result)
 
-  spec holds = rows_within(low, scaling.peak) and rows_within(high, scaling.peak)
-  premise = Premise { scaling, holds: proof_only(holds) }
   var meter = Meter.new()
   for tile in 0..low.size / lanes {
-    invariant is_metered(low, tile * lanes, premise.peak(), meter)
-      and is_metered(high, tile * lanes, premise.peak(), meter)
+    invariant is_metered(low, tile * lanes, 1 << 31, meter)
+      and is_metered(high, tile * lanes, 1 << 31, meter)
+    invariant is_untouched(old low, low, tile * lanes)
+      and is_untouched(old high, high, tile * lanes)
+    invariant if before.within(scaling.peak) {
+      are_finished(before, Halves { low, high }, tile, scaling.shift)
+    }
 
     (start, end) = (tile * lanes, tile * lanes + lanes)
     if high.is_empty() {
-      finish_tile(edit low[start..end], premise, edit meter)
+      finish_tile(edit low[start..end], scaling, edit meter)
     } else {
-      finish_tiles(edit low[start..end], edit high[start..end], premise, edit meter)
+      finish_tiles(edit low[start..end], edit high[start..end], scaling, edit meter)
     }
   }
 
@@ -294,50 +427,65 @@ simd fn second_stage(edit low: [Row], edit high: [Row], scaling: Scaling) -> Pea
 }
 
 // A block's lane is its number in reverse.
-inline fn finish_tile(edit tile: [Row], premise: Premise, edit meter: Meter) {
+inline fn finish_tile(edit tile: [Row], scaling: Scaling, edit meter: Meter) {
   require tile.size == lanes
-  proved require rows_within(tile, premise.peak()), is_second_gain(premise.scaling.gain, true)
+  proved require is_second_gain(scaling.gain, true)
+  claim if rows_within(old tile, scaling.peak) {
+    is_finished(Halves { low: old tile, high: [] }, Halves { low: tile, high: [] }, scaling.shift)
+  }
+
   claim rows_within(tile, meter.peak()) and meter.peak() >= (old meter).peak()
 
-  a = split(tile[..4], block_powers[0], premise, edit meter)
-  b = split(tile[4..], block_powers[1], premise, edit meter)
+  a = split(tile[..4], block_powers[0], scaling, edit meter)
+  b = split(tile[4..], block_powers[1], scaling, edit meter)
   store_transposed(edit tile, [a.0, b.0, a.2, b.2, a.1, b.1, a.3, b.3], proof_only(meter.peak()))
 }
 
 // With two groups, the last bit of a block's number chooses the group.
-inline fn finish_tiles(edit low: [Row], edit high: [Row], premise: Premise, edit meter: Meter) {
+inline fn finish_tiles(edit low: [Row], edit high: [Row], scaling: Scaling, edit meter: Meter) {
   require low.size == lanes, high.size == lanes
-  proved require rows_within(low, premise.peak()),
-    rows_within(high, premise.peak()),
-    is_second_gain(premise.scaling.gain, false)
+  proved require is_second_gain(scaling.gain, false)
+  spec before = Halves { low: old low, high: old high }
+  claim if before.within(scaling.peak) { is_finished(before, Halves { low, high }, scaling.shift) }
   claim rows_within(low, meter.peak()) and rows_within(high, meter.peak())
   claim meter.peak() >= (old meter).peak()
 
-  a = split(low[..4], block_powers[0], premise, edit meter)
-  b = split(low[4..], block_powers[1], premise, edit meter)
-  c = split(high[..4], block_powers[2], premise, edit meter)
-  d = split(high[4..], block_powers[3], premise, edit meter)
+  a = split(low[..4], block_powers[0], scaling, edit meter)
+  b = split(low[4..], block_powers[1], scaling, edit meter)
+  c = split(high[..4], block_powers[2], scaling, edit meter)
+  d = split(high[4..], block_powers[3], scaling, edit meter)
   store_transposed(edit low, [a.0, c.0, b.0, d.0, a.2, c.2, b.2, d.2], proof_only(meter.peak()))
   store_transposed(edit high, [a.1, c.1, b.1, d.1, a.3, c.3, b.3, d.3], proof_only(meter.peak()))
 }
 
-inline fn split(quarters: [Row], powers: Powers, premise: Premise, edit meter: Meter) -> Four {
+inline fn split(quarters: [Row], powers: Powers, scaling: Scaling, edit meter: Meter) -> Four {
   require quarters.size == 4
-  proved require rows_within(quarters, premise.peak()), powers.has_gain(premise.scaling.gain)
+  proved require powers.has_gain(scaling.gain)
+  claim if rows_within(quarters, scaling.peak) {
+    is_radix4((quarters[0], quarters[1], quarters[2], quarters[3]), result, powers, scaling.shift)
+  }
+
   claim four_within(result, meter.peak()) and meter.peak() >= (old meter).peak()
 
-  four = butterflies.radix4((quarters[0], quarters[1], quarters[2], quarters[3]), powers, premise)
+  four = butterflies.radix4((quarters[0], quarters[1], quarters[2], quarters[3]), powers, scaling)
   meter.see_four(four)
   four
+}
+
+spec fn is_column(row: Row, blocks: [Row; lanes], at: Int) -> Bool {
+  every k in 0..lanes { value_in(row, k) == value_in(blocks[k], at) }
 }
 
 inline fn store_transposed(edit tile: [Row], blocks: [Row; lanes], peak: ProofOnly<Int>) {
   require tile.size == lanes
   proved require rows_within(blocks, peak)
+  claim every at in 0..lanes { is_column(tile[at], blocks, at) }
   claim rows_within(tile, peak)
 
   for at in 0..lanes {
-    invariant every done in 0..at { all_within(tile[done], peak) }
+    invariant every done in 0..at {
+      all_within(tile[done], peak) and is_column(tile[done], blocks, done)
+    }
 
     var row = rows.zeros
     for k in 0..lanes {

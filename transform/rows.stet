@@ -2,6 +2,7 @@
 
 must only panic explicitly
 
+import ./exact { Quartet, Value }
 import ./fixed { Fraction, Gain, Peak, Shift, Twiddle, all_within, fits, one }
 
 pub const lanes = 8
@@ -75,17 +76,6 @@ pub fn Scaling.new(peak: Peak, gain: Gain, at_least: Shift = 0) -> Scaling {
   Scaling { peak, gain, shift: max(fixed.shift_for(peak, gain), at_least) }
 }
 
-// A scaling, and whether the rows that it's used on are within its peak.
-//
-// They always are. But the prover won't let a pass of a parallel loop meet a `proved require` by
-// what's in its own part of a list. So the work in a pass is proved not to overflow if this holds,
-// and the pass has `prove` steps to show that it does. Keep those, even if they could be pruned.
-pub data Premise { scaling: Scaling, holds: ProofOnly<Bool> }
-
-pub spec fn Premise.peak(self) -> Int {
-  if @holds { @scaling.peak } else { 1 << 31 }
-}
-
 type Magnitude = u32 where it <= 1 << 31
 
 // The largest magnitude so far in each word of a row.
@@ -131,6 +121,59 @@ pub spec fn four_within(rows: Four, peak: Int) -> Bool {
     and all_within(rows.1, peak)
     and all_within(rows.2, peak)
     and all_within(rows.3, peak)
+}
+
+pub spec fn value_in(row: Row, lane: Int) -> Value { (row[2 * lane], row[2 * lane + 1]) }
+
+pub spec fn quartet_in(rows: Four, lane: Int) -> Quartet {
+  (value_in(rows.0, lane), value_in(rows.1, lane), value_in(rows.2, lane), value_in(rows.3, lane))
+}
+
+pub spec fn Powers.in_lane(self, lane: Size) -> (Twiddle, Twiddle, Twiddle) {
+  (twiddle_in(@first, lane), twiddle_in(@second, lane), twiddle_in(@third, lane))
+}
+
+// Whether each lane has the exact results of its butterfly.
+pub spec fn is_radix4(input: Four, output: Four, powers: Powers, shift: Shift) -> Bool {
+  opaque
+
+  every k in 0..lanes {
+    exact.is_radix4(quartet_in(input, k), quartet_in(output, k), powers.in_lane(k), shift)
+  }
+}
+
+// The rows of a group, whose butterflies each take one from every quarter.
+pub spec data Quarters { a: [Row], b: [Row], c: [Row], d: [Row] }
+
+pub spec fn Quarters.of(group: [Row]) -> Quarters {
+  q = group.size / 4
+  Quarters { a: group[..q], b: group[q..2 * q], c: group[2 * q..3 * q], d: group[3 * q..] }
+}
+
+pub spec fn Quarters.at(self, at: Int) -> Four { (@a[at], @b[at], @c[at], @d[at]) }
+
+pub spec fn Quarters.within(self, peak: Int) -> Bool { quarters_within(@a, @b, @c, @d, peak) }
+
+// Whether the first `done` rows of each quarter have their exact results.
+pub spec fn is_split(
+  before: Quarters,
+  after: Quarters,
+  done: Int,
+  powers: Powers,
+  shift: Shift,
+) -> Bool {
+  every at in 0..done { is_radix4(before.at(at), after.at(at), powers, shift) }
+}
+
+// Whether the rows from `done` on are as they were.
+pub spec fn is_untouched(before: [Row], after: [Row], done: Int) -> Bool {
+  every at in done..before.size { after[at] == before[at] }
+}
+
+pub spec fn is_radix2(a: Row, b: Row, sum: Row, difference: Row, shift: Shift) -> Bool {
+  opaque
+
+  every k in 0..2 * lanes { exact.is_radix2(a[k], b[k], sum[k], difference[k], shift) }
 }
 
 pub inline fn Meter.see_four(edit self, rows: Four) {

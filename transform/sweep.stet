@@ -10,11 +10,12 @@ import math { pi }
 import parallel
 import ./arc { Arc }
 import ./butterflies { Boost }
-import ./fixed { Gain, Peak, Twiddle, all_within, one }
+import ./fixed { Gain, Peak, Shift, Twiddle, all_within, one }
 import ./order
 import ./parts { is_under_way }
 import ./rows {
-  Meter, Powers, Premise, Row, Scaling, Twiddles, is_metered, lanes, quarters_within, rows_within,
+  Meter, Powers, Quarters, is_split, is_untouched, Row, Scaling, Twiddles, is_metered, lanes,
+  quarters_within, rows_within,
 }
 
 // The twiddles for a stage with some number of groups. They suit a buffer of any size.
@@ -80,10 +81,37 @@ fn exact_row(power: F64, row: Size, groups: Size) -> Twiddles {
   )
 }
 
+// Whether the first `done` groups, of `size` rows each, have their exact results.
+spec fn are_split(
+  before: [Row],
+  after: [Row],
+  size: Int,
+  done: Int,
+  powers: [Powers],
+  shift: Shift,
+) -> Bool {
+  every at in 0..done {
+    is_group_split(
+      before[size * at..size * at + size],
+      after[size * at..size * at + size],
+      powers[at],
+      shift,
+    )
+  }
+}
+
+spec fn is_group_split(before: [Row], after: [Row], powers: Powers, shift: Shift) -> Bool {
+  opaque
+
+  after.size == before.size
+    and is_split(Quarters.of(before), Quarters.of(after), before.size / 4, powers, shift)
+}
+
 // Splits each block in four, and returns the new peak.
 pub fn Sweep.run(self, edit buffer: [Row], scaling: Scaling) -> Peak {
   require buffer.size.is_power_of_two(), buffer.size >= 4 * @groups, scaling.gain == @gain
   proved require rows_within(buffer, scaling.peak)
+  claim are_split(old buffer, buffer, buffer.size / @groups, @groups, @powers, scaling.shift)
   claim rows_within(buffer, result)
 
   // Until there's a group for each core, the cores share each group.
@@ -100,18 +128,69 @@ pub fn Sweep.run(self, edit buffer: [Row], scaling: Scaling) -> Peak {
   prove size * peaks.size == buffer.size
   parallel.each_index(peaks.size, k => {
     invariant is_under_way(buffer, k * size, scaling.peak, peaks, k)
+    invariant is_untouched(old buffer, buffer, k * size)
+    invariant are_split(old buffer, buffer, 4 * quarter, k * groups, @powers, scaling.shift)
 
-    // This is the premise that split_groups is proved from.
+    spec before = buffer
     prove rows_within(buffer.chunk(k, size), scaling.peak)
     peaks[k] = split_groups(edit buffer.chunk(k, size), quarter, @powers.chunk(k, groups), scaling)
+    proof part_is_split(old buffer, before, buffer, 4 * quarter, groups, k, @powers, scaling.shift)
   })
 
   parts.highest(peaks)
 }
 
+// Once part k is done, the groups up to its end are.
+proof fn part_is_split(
+  start: [Row],
+  before: [Row],
+  after: [Row],
+  size: Int,
+  groups: Int,
+  k: Int,
+  powers: [Powers],
+  shift: Shift,
+) {
+  require size >= 0, groups >= 0, k >= 0, k * groups + groups <= powers.size
+  require start.size == size * powers.size, before.size == start.size, after.size == start.size
+
+  spec (from, to) = (k * (size * groups), k * (size * groups) + size * groups)
+
+  require are_split(start, before, size, k * groups, powers, shift), after[..from] == before[..from]
+  require are_split(
+    start[from..to],
+    after[from..to],
+    size,
+    groups,
+    powers[k * groups..k * groups + groups],
+    shift,
+  )
+
+  claim are_split(start, after, size, k * groups + groups, powers, shift)
+
+  prove every at in 0..k * groups {
+    after[size * at..size * at + size] == before[size * at..size * at + size]
+  }
+
+  prove every at in k * groups..k * groups + groups {
+    is_group_split(
+      start[size * at..size * at + size],
+      after[size * at..size * at + size],
+      powers[at],
+      shift,
+    )
+  } by {
+    spec own = at - k * groups
+    prove start[from..to][size * own..size * own + size] == start[size * at..size * at + size]
+    prove after[from..to][size * own..size * own + size] == after[size * at..size * at + size]
+    prove powers[k * groups..k * groups + groups][own] == powers[at]
+  }
+}
+
 fn share_group(edit group: [Row], powers: Powers, scaling: Scaling) -> Peak {
   require group.size.is_power_of_two(), group.size >= 4
   proved require rows_within(group, scaling.peak), powers.has_gain(scaling.gain)
+  claim is_group_split(old group, group, powers, scaling.shift)
   claim rows_within(group, result)
 
   q = parts.share(group.size, 4)
@@ -135,6 +214,8 @@ fn share_columns(
 ) -> Peak {
   require a.size.is_power_of_two(), b.size == a.size, c.size == a.size, d.size == a.size
   proved require quarters_within(a, b, c, d, scaling.peak), powers.has_gain(scaling.gain)
+  spec before = Quarters { a: old a, b: old b, c: old c, d: old d }
+  claim is_split(before, Quarters { a, b, c, d }, a.size, powers, scaling.shift)
   claim quarters_within(a, b, c, d, result)
 
   var peaks = parts.peaks_for(4 * a.size, at_most: a.size)
@@ -144,8 +225,10 @@ fn share_columns(
     invariant is_under_way(b, k * size, scaling.peak, peaks, k)
     invariant is_under_way(c, k * size, scaling.peak, peaks, k)
     invariant is_under_way(d, k * size, scaling.peak, peaks, k)
+    invariant is_untouched(old a, a, k * size) and is_untouched(old b, b, k * size)
+    invariant is_untouched(old c, c, k * size) and is_untouched(old d, d, k * size)
+    invariant is_split(before, Quarters { a, b, c, d }, k * size, powers, scaling.shift)
 
-    // This is the premise that split_columns is proved from.
     prove rows_within(a.chunk(k, size), scaling.peak)
     prove rows_within(b.chunk(k, size), scaling.peak)
     prove rows_within(c.chunk(k, size), scaling.peak)
@@ -173,14 +256,18 @@ simd fn split_columns(
 ) -> Peak {
   require b.size == a.size, c.size == a.size, d.size == a.size
   proved require powers.has_gain(scaling.gain)
+  spec before = Quarters { a: old a, b: old b, c: old c, d: old d }
+  claim if before.within(scaling.peak) {
+    is_split(before, Quarters { a, b, c, d }, a.size, powers, scaling.shift)
+  }
+
   claim quarters_within(a, b, c, d, result)
 
-  premise = Premise { scaling, holds: proof_only(quarters_within(a, b, c, d, scaling.peak)) }
   var meter = Meter.new()
   if scaling.shift == 2 {
-    split(edit a, edit b, edit c, edit d, powers, premise, 2, edit meter)
+    split(edit a, edit b, edit c, edit d, powers, scaling, 2, edit meter)
   } else {
-    split(edit a, edit b, edit c, edit d, powers, premise, 1, edit meter)
+    split(edit a, edit b, edit c, edit d, powers, scaling, 1, edit meter)
   }
 
   meter.peak()
@@ -189,14 +276,17 @@ simd fn split_columns(
 simd fn split_groups(edit part: [Row], quarter: Size, powers: [Powers], scaling: Scaling) -> Peak {
   require part.size == 4 * quarter * powers.size
   proved require all_have_gain(powers, scaling.gain)
+  claim if rows_within(old part, scaling.peak) {
+    are_split(old part, part, 4 * quarter, powers.size, powers, scaling.shift)
+  }
+
   claim rows_within(part, result)
 
-  premise = Premise { scaling, holds: proof_only(rows_within(part, scaling.peak)) }
-  if scaling.shift != 2 { return split_each(edit part, quarter, powers, premise, 1) }
+  if scaling.shift != 2 { return split_each(edit part, quarter, powers, scaling, 1) }
 
   // The last stage's groups are tiny, and it's quicker with their size as a constant.
-  if quarter == 1 { return split_each(edit part, 1, powers, premise, 2) }
-  split_each(edit part, quarter, powers, premise, 2)
+  if quarter == 1 { return split_each(edit part, 1, powers, scaling, 2) }
+  split_each(edit part, quarter, powers, scaling, 2)
 }
 
 // The last stage's twiddles are nearly as large as the buffer, and seldom in a near cache.
@@ -206,18 +296,27 @@ inline fn split_each(
   edit part: [Row],
   q: Size,
   powers: [Powers],
-  premise: Premise,
+  scaling: Scaling,
   boost: Boost,
 ) -> Peak {
-  require part.size == 4 * q * powers.size, boost == 1 or premise.scaling.shift == 2
-  proved require rows_within(part, premise.peak()), all_have_gain(powers, premise.scaling.gain)
+  require part.size == 4 * q * powers.size, boost == 1 or scaling.shift == 2
+  proved require all_have_gain(powers, scaling.gain)
+  claim if rows_within(old part, scaling.peak) {
+    are_split(old part, part, 4 * q, powers.size, powers, scaling.shift)
+  }
+
   claim rows_within(part, result)
 
   var meter = Meter.new()
   for number in 0..powers.size {
+    invariant is_untouched(old part, part, 4 * q * number)
+    invariant if rows_within(old part, scaling.peak) {
+      are_split(old part, part, 4 * q, number, powers, scaling.shift)
+    }
+
     powers.prefetch(number + groups_ahead)
     start = 4 * q * number
-    split_group(edit part[start..start + 4 * q], q, powers[number], premise, boost, edit meter)
+    split_group(edit part[start..start + 4 * q], q, powers[number], scaling, boost, edit meter)
   }
 
   meter.peak()
@@ -227,12 +326,16 @@ inline fn split_group(
   edit group: [Row],
   q: Size,
   powers: Powers,
-  premise: Premise,
+  scaling: Scaling,
   boost: Boost,
   edit meter: Meter,
 ) {
-  require group.size == 4 * q, boost == 1 or premise.scaling.shift == 2
-  proved require rows_within(group, premise.peak()), powers.has_gain(premise.scaling.gain)
+  require group.size == 4 * q, boost == 1 or scaling.shift == 2
+  proved require powers.has_gain(scaling.gain)
+  claim if rows_within(old group, scaling.peak) {
+    is_group_split(old group, group, powers, scaling.shift)
+  }
+
   claim rows_within(group, meter.peak()) and meter.peak() >= (old meter).peak()
 
   split(
@@ -241,7 +344,7 @@ inline fn split_group(
     edit group[2 * q..3 * q],
     edit group[3 * q..],
     powers,
-    premise,
+    scaling,
     boost,
     edit meter,
   )
@@ -253,23 +356,30 @@ inline fn split(
   edit c: [Row],
   edit d: [Row],
   powers: Powers,
-  premise: Premise,
+  scaling: Scaling,
   boost: Boost,
   edit meter: Meter,
 ) {
-  require b.size == a.size,
-    c.size == a.size,
-    d.size == a.size,
-    boost == 1 or premise.scaling.shift == 2
-  proved require quarters_within(a, b, c, d, premise.peak()), powers.has_gain(premise.scaling.gain)
+  require b.size == a.size, c.size == a.size, d.size == a.size, boost == 1 or scaling.shift == 2
+  proved require powers.has_gain(scaling.gain)
+  spec before = Quarters { a: old a, b: old b, c: old c, d: old d }
+  claim if before.within(scaling.peak) {
+    is_split(before, Quarters { a, b, c, d }, a.size, powers, scaling.shift)
+  }
+
   claim quarters_within(a, b, c, d, meter.peak()) and meter.peak() >= (old meter).peak()
 
   local = copy powers
   for at in 0..a.size {
-    invariant is_metered(a, at, premise.peak(), meter) and is_metered(b, at, premise.peak(), meter)
-    invariant is_metered(c, at, premise.peak(), meter) and is_metered(d, at, premise.peak(), meter)
+    invariant is_metered(a, at, 1 << 31, meter) and is_metered(b, at, 1 << 31, meter)
+    invariant is_metered(c, at, 1 << 31, meter) and is_metered(d, at, 1 << 31, meter)
+    invariant is_untouched(old a, a, at) and is_untouched(old b, b, at)
+    invariant is_untouched(old c, c, at) and is_untouched(old d, d, at)
+    invariant if before.within(scaling.peak) {
+      is_split(before, Quarters { a, b, c, d }, at, powers, scaling.shift)
+    }
 
-    four = butterflies.radix4((a[at], b[at], c[at], d[at]), local, premise, boost)
+    four = butterflies.radix4((a[at], b[at], c[at], d[at]), local, scaling, boost)
     (a[at], b[at], c[at], d[at]) = four
     meter.see_four(four)
   }
