@@ -8,6 +8,7 @@ must only panic explicitly
 import math { pi }
 import ./arc { Arc }
 import ./fixed { Peak, Twiddle, all_within, both_within, narrow, one }
+import ./loudest { true_peak }
 import ./order
 import ./rows { Row, Scaling, lanes, rows_within }
 
@@ -77,7 +78,8 @@ pub type Bins { packed: [Row], table: [Halves], pub readonly scaling: Scaling }
 
 pub fn Bins.new(packed: [Row], peak: Peak, turns: Turns) -> Bins {
   require packed.size.is_power_of_two()
-  proved require rows_within(packed, peak)
+  proved require peak == true_peak(packed)
+  claim result.scaling.peak == peak and result.scaling.is_least()
 
   Bins { packed, table: turns.table[..turns.known], scaling: Scaling.new(peak, 2 * one) }
 }

@@ -13,6 +13,11 @@ pub spec data Values { re: [i32], im: [i32] }
 
 pub spec fn Values.at(self, index: Int) -> Value { (@re[index], @im[index]) }
 
+// Whether a stage with this gain has scaled by the least that makes room for these values' peak.
+pub spec fn Values.need(self, shift: Shift, gain: Int) -> Bool {
+  fixed.is_least_shift(max(fixed.peak_of(@re), fixed.peak_of(@im)), gain, shift)
+}
+
 // The four values that go into one butterfly.
 pub spec fn Values.quartet(self, first: Int, quarter: Int) -> Quartet {
   (@at(first), @at(first + quarter), @at(first + 2 * quarter), @at(first + 3 * quarter))

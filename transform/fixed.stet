@@ -81,10 +81,14 @@ pub spec fn fits(magnitude: Int, shift: Shift) -> Bool {
   rounded(magnitude, shift) <= i32.max_value()
 }
 
+// Whether a shift makes room for the peak times the gain, and no smaller one would.
+pub spec fn is_least_shift(peak: Int, gain: Int, shift: Shift) -> Bool {
+  fits(peak * gain, shift) and every less in 0..shift { not fits(peak * gain, less) }
+}
+
 // Returns the least scaling that makes room for anything that a stage could produce.
 pub fn shift_for(peak: Peak, gain: Gain) -> Shift {
-  claim fits(peak * gain, result)
-  claim every less in 0..result { not fits(peak * gain, less) }
+  claim is_least_shift(peak, gain, result)
 
   // The half allows for a result that would only overflow by being rounded up.
   room = (1 << 31) * one - one / 2

@@ -11,11 +11,12 @@ import math { pi }
 import parallel
 import ./butterflies
 import ./exact
-import ./fixed { Gain, Peak, Shift, Twiddle, all_within, narrow, one, to_word }
-import ./parts { is_under_way }
+import ./fixed { Gain, Peak, Shift, Twiddle, all_within, is_least_shift, narrow, one, to_word }
+import ./loudest { four_peak, greatest, true_peak }
+import ./parts
 import ./rows {
   Four, Meter, Powers, Quarters, is_radix2, is_split, is_radix4, is_untouched, value_in, Row,
-  Scaling, four_within, is_metered, lanes, quarters_within, rows_within,
+  Scaling, four_within, lanes, quarters_within, rows_within,
 }
 
 // How many times some stages halved the values, and the peak that they left.
@@ -29,10 +30,12 @@ pub fn groups_for(rows: Size) -> Size {
 // each tile t.
 pub fn run(edit buffer: [Row], source: pure fn(edit [Row], Place, Place)) -> Progress {
   require buffer.size.is_power_of_two(), buffer.size >= 2 * lanes
-  claim rows_within(buffer, result.peak) and result.exponent <= 6
+  claim result.peak == true_peak(buffer) and result.exponent <= 6
 
   half = if groups_for(buffer.size) == 1 { buffer.size } else { buffer.size / 2 }
-  run_on_halves(edit buffer[..half], edit buffer[half..], source)
+  progress = run_on_halves(edit buffer[..half], edit buffer[half..], source)
+  proof loudest.of_parts(buffer, half)
+  progress
 }
 
 // A row's number, or a count of rows.
@@ -45,7 +48,7 @@ fn run_on_halves(
   source: pure fn(edit [Row], Place, Place),
 ) -> Progress {
   require low.size.is_power_of_two(), low.size >= lanes, high.is_empty() or high.size == low.size
-  claim rows_within(low, result.peak) and rows_within(high, result.peak) and result.exponent <= 6
+  claim result.peak == peak_of_both(low, high) and result.exponent <= 6
 
   // The input's peak isn't known until it has all been made. So the first stage is tried with no
   // scaling, and starts again if it comes to values that need some.
@@ -77,7 +80,7 @@ fn share_first_stage(
   source: pure fn(edit [Row], Place, Place),
 ) -> Attempt {
   require low.size.is_power_of_two(), low.size >= lanes, high.is_empty() or high.size == low.size
-  claim result.shift > shift or (rows_within(low, result.peak) and rows_within(high, result.peak))
+  claim result.shift > shift or result.peak == peak_of_both(low, high)
 
   tiles = parts.share(low.size, lanes)
   var peaks = parts.peaks_for(low.size + high.size, at_most: tiles)
@@ -86,9 +89,9 @@ fn share_first_stage(
   (low_size, high_size) = (count * lanes, if high.is_empty() { 0 } else { count * lanes })
   parallel.each_index(peaks.size, k => {
     invariant (any done in 0..k { needs[done] > shift })
-      or (is_under_way(low, k * low_size, 1 << 31, peaks, k)
-        and is_under_way(high, k * high_size, 1 << 31, peaks, k))
+      or greatest(peaks[..k]) == Halves { low, high }.peak(k * low_size)
 
+    spec (so_far, earlier) = (Halves { low, high }, peaks)
     attempt = first_stage(
       edit low.chunk(k, low_size),
       edit high.chunk(k, high_size),
@@ -98,6 +101,8 @@ fn share_first_stage(
       source,
     )
     (needs[k], peaks[k]) = (attempt.shift, attempt.peak)
+    proof with_parts(so_far, Halves { low, high }, k * low_size, k * low_size + low_size)
+    proof loudest.with_peak(earlier, peaks, k)
   })
 
   Attempt { shift: needs.max() else panic("a pass has a part"), peak: parts.highest(peaks) }
@@ -116,14 +121,14 @@ simd fn first_stage(
 ) -> Attempt {
   require low.size % lanes == 0, high.is_empty() or high.size == low.size
   require first_tile <= tiles <= 1 << 48
-  claim result.shift > shift or (rows_within(low, result.peak) and rows_within(high, result.peak))
+  claim result.shift > shift or result.peak == peak_of_both(low, high)
 
   var meter = Meter.new()
   for batch in 0..low.size.ceil_div(batch_size) {
-    invariant is_metered(low, batch * batch_size, 1 << 31, meter)
-    invariant is_metered(high, batch * batch_size, 1 << 31, meter)
+    invariant meter.peak() == Halves { low, high }.peak(min(batch * batch_size, low.size))
 
     (start, end) = (batch * batch_size, min((batch + 1) * batch_size, low.size))
+    spec so_far = Halves { low, high }
     source(edit low[start..end], first_tile + start / lanes, tiles)
     needed = if high.is_empty() {
       try_in_two(edit low[start..end], shift, edit meter)
@@ -133,6 +138,7 @@ simd fn first_stage(
     }
 
     if needed > shift { return Attempt { shift: needed, peak: 0 } }
+    proof with_parts(so_far, Halves { low, high }, start, end)
   }
 
   Attempt { shift, peak: meter.peak() }
@@ -151,16 +157,20 @@ spec fn are_paired(before: [Row], after: [Row], done: Int, shift: Shift) -> Bool
 inline fn try_in_two(edit batch: [Row], shift: Shift, edit meter: Meter) -> Shift {
   require batch.size % lanes == 0
   claim result > shift or are_paired(old batch, batch, batch.size, shift)
-  claim result > shift or (rows_within(batch, meter.peak()) and meter.peak() >= (old meter).peak())
+  claim result > shift or meter.peak() == max((old meter).peak(), true_peak(batch))
+  claim result <= shift or is_least_shift(true_peak(old batch), 2 * one, result)
 
   scaling = Scaling.new(rows.peak_of(batch), 2 * one, at_least: shift)
   if scaling.shift > shift { return scaling.shift }
   for tile in 0..batch.size / lanes {
+    invariant meter.peak() == max((old meter).peak(), true_peak(batch[..tile * lanes]))
     invariant is_untouched(old batch, batch, tile * lanes)
     invariant are_paired(old batch, batch, tile * lanes, shift)
 
     start = tile * lanes
+    spec so_far = batch
     pair_up(edit batch[start..start + 4], edit batch[start + 4..start + 8], scaling, edit meter)
+    proof with_tile(so_far, batch, start)
   }
 
   shift
@@ -173,20 +183,22 @@ inline fn pair_up(edit a: [Row], edit b: [Row], scaling: Scaling, edit meter: Me
     is_radix2((old a)[at], (old b)[at], a[at], b[at], scaling.shift)
   }
 
-  claim rows_within(a, meter.peak()) and rows_within(b, meter.peak())
-  claim meter.peak() >= (old meter).peak()
+  claim meter.peak() == max((old meter).peak(), peak_of_both(a, b))
 
   for at in 0..4 {
-    invariant is_metered(a, at, scaling.peak, meter) and is_metered(b, at, scaling.peak, meter)
     invariant is_untouched(old a, a, at) and is_untouched(old b, b, at)
+    invariant meter.peak() == max((old meter).peak(), peak_of_both(a[..at], b[..at]))
     invariant every done in 0..at {
       is_radix2((old a)[done], (old b)[done], a[done], b[done], scaling.shift)
     }
 
+    spec so_far = (a, b)
     (sum, difference) = butterflies.radix2(a[at], b[at], scaling)
     (a[at], b[at]) = (sum, difference)
     meter.see(sum)
     meter.see(difference)
+    proof loudest.with_row(so_far.0, a, at)
+    proof loudest.with_row(so_far.1, b, at)
   }
 }
 
@@ -205,21 +217,19 @@ inline fn try_in_four(edit low: [Row], edit high: [Row], shift: Shift, edit mete
   require low.size % lanes == 0, high.size == low.size
   spec before = Halves { low: old low, high: old high }
   claim result > shift or are_grouped(before, Halves { low, high }, low.size, shift)
-  claim result > shift
-    or (rows_within(low, meter.peak())
-      and rows_within(high, meter.peak())
-      and meter.peak() >= (old meter).peak())
+  claim result > shift or meter.peak() == max((old meter).peak(), peak_of_both(low, high))
+  claim result <= shift or is_least_shift(peak_of_both(old low, old high), 4 * one, result)
 
   scaling = Scaling.new(max(rows.peak_of(low), rows.peak_of(high)), 4 * one, at_least: shift)
   if scaling.shift > shift { return scaling.shift }
   for tile in 0..low.size / lanes {
-    invariant is_metered(low, tile * lanes, scaling.peak, meter)
-      and is_metered(high, tile * lanes, scaling.peak, meter)
     invariant is_untouched(old low, low, tile * lanes)
       and is_untouched(old high, high, tile * lanes)
+    invariant meter.peak() == max((old meter).peak(), Halves { low, high }.peak(tile * lanes))
     invariant are_grouped(before, Halves { low, high }, tile * lanes, shift)
 
     (start, middle, end) = (tile * lanes, tile * lanes + 4, tile * lanes + 8)
+    spec so_far = (low, high)
     group_up(
       edit low[start..middle],
       edit low[middle..end],
@@ -228,6 +238,8 @@ inline fn try_in_four(edit low: [Row], edit high: [Row], shift: Shift, edit mete
       scaling,
       edit meter,
     )
+    proof with_tile(so_far.0, low, start)
+    proof with_tile(so_far.1, high, start)
   }
 
   shift
@@ -245,18 +257,19 @@ inline fn group_up(
   proved require quarters_within(a, b, c, d, scaling.peak), scaling.gain == 4 * one
   spec before = Quarters { a: old a, b: old b, c: old c, d: old d }
   claim is_split(before, Quarters { a, b, c, d }, 4, Powers {}, scaling.shift)
-  claim quarters_within(a, b, c, d, meter.peak()) and meter.peak() >= (old meter).peak()
+  claim meter.peak() == max((old meter).peak(), Quarters { a, b, c, d }.peak(4))
 
   for at in 0..4 {
-    invariant is_metered(a, at, scaling.peak, meter) and is_metered(b, at, scaling.peak, meter)
-    invariant is_metered(c, at, scaling.peak, meter) and is_metered(d, at, scaling.peak, meter)
     invariant is_untouched(old a, a, at) and is_untouched(old b, b, at)
     invariant is_untouched(old c, c, at) and is_untouched(old d, d, at)
+    invariant meter.peak() == max((old meter).peak(), Quarters { a, b, c, d }.peak(at))
     invariant is_split(before, Quarters { a, b, c, d }, at, Powers {}, scaling.shift)
 
+    spec so_far = Quarters { a, b, c, d }
     four = butterflies.without_twiddles((a[at], b[at], c[at], d[at]), scaling)
     (a[at], b[at], c[at], d[at]) = four
     meter.see_four(four)
+    proof rows.with_four(so_far, Quarters { a, b, c, d }, at)
   }
 }
 
@@ -279,7 +292,7 @@ spec fn is_second_gain(gain: Int, has_two_blocks: Bool) -> Bool {
 }
 
 fn second_gain(has_two_blocks: Bool) -> Gain {
-  claim is_second_gain(result, has_two_blocks)
+  claim is_second_gain(result, has_two_blocks) and not is_second_gain(result - 1, has_two_blocks)
 
   gain = max(block_powers[0].gain(), block_powers[1].gain())
   if has_two_blocks {
@@ -294,6 +307,46 @@ spec data Halves { low: [Row], high: [Row] }
 
 spec fn Halves.within(self, peak: Int) -> Bool {
   rows_within(@low, peak) and rows_within(@high, peak)
+}
+
+spec fn peak_of_both(low: [Row], high: [Row]) -> Int { max(true_peak(low), true_peak(high)) }
+
+// The true peak of the first `done` rows of each half.
+spec fn Halves.peak(self, done: Int) -> Int {
+  if @high.is_empty() { true_peak(@low[..done]) } else { peak_of_both(@low[..done], @high[..done]) }
+}
+
+// This is for a loop that has just written the rows from `done` up to `end`, in each half.
+proof fn with_parts(before: Halves, after: Halves, done: Int, end: Int) {
+  require 0 <= done <= end <= after.low.size, before.low.size == after.low.size
+  require before.high.size == after.high.size, after.low[..done] == before.low[..done]
+  require after.high.is_empty()
+    or (after.high.size == after.low.size and after.high[..done] == before.high[..done])
+  claim after.peak(end) == max(
+    before.peak(done),
+    if after.high.is_empty() {
+      true_peak(after.low[done..end])
+    } else {
+      peak_of_both(after.low[done..end], after.high[done..end])
+    },
+  )
+
+  loudest.with_part(before.low, after.low, done, end)
+  if not after.high.is_empty() { loudest.with_part(before.high, after.high, done, end) }
+}
+
+// This is for one that has just written a tile, four rows at a time.
+proof fn with_tile(before: [Row], after: [Row], start: Int) {
+  require 0 <= start <= after.size - lanes,
+    before.size == after.size,
+    after[..start] == before[..start]
+  claim true_peak(after[..start + lanes]) == max(
+    true_peak(before[..start]),
+    peak_of_both(after[start..start + 4], after[start + 4..start + 8]),
+  )
+
+  loudest.with_part(before, after, start, start + 4)
+  loudest.with_part(after, after, start + 4, start + 8)
 }
 
 spec fn Halves.tiles(self, first: Int, count: Int) -> Halves {
@@ -342,27 +395,29 @@ spec fn is_in_lanes(block: [Row], powers: Powers, tile: Halves, lane: Int, shift
 
 fn share_second_stage(edit low: [Row], edit high: [Row], scaling: Scaling) -> Peak {
   require low.size.is_power_of_two(), low.size >= lanes, high.is_empty() or high.size == low.size
-  proved require rows_within(low, scaling.peak), rows_within(high, scaling.peak)
-  proved require is_second_gain(scaling.gain, high.is_empty())
+  proved require scaling.peak == peak_of_both(low, high), scaling.is_least()
+  proved require is_second_gain(scaling.gain, high.is_empty()),
+    not is_second_gain(scaling.gain - 1, high.is_empty())
   spec before = Halves { low: old low, high: old high }
   claim are_finished(before, Halves { low, high }, low.size / lanes, scaling.shift)
-  claim rows_within(low, result) and rows_within(high, result)
+  claim result == peak_of_both(low, high)
 
   tiles = parts.share(low.size, lanes)
   var peaks = parts.peaks_for(low.size + high.size, at_most: tiles)
   count = parts.share(tiles, peaks.size)
   (low_size, high_size) = (count * lanes, if high.is_empty() { 0 } else { count * lanes })
   parallel.each_index(peaks.size, k => {
-    invariant is_under_way(low, k * low_size, scaling.peak, peaks, k)
-    invariant is_under_way(high, k * high_size, scaling.peak, peaks, k)
     invariant is_untouched(old low, low, k * low_size)
       and is_untouched(old high, high, k * high_size)
+    invariant greatest(peaks[..k]) == Halves { low, high }.peak(k * low_size)
     invariant are_finished(before, Halves { low, high }, k * count, scaling.shift)
 
-    spec so_far = Halves { low, high }
+    spec (so_far, earlier) = (Halves { low, high }, peaks)
     prove rows_within(low.chunk(k, low_size), scaling.peak)
     prove rows_within(high.chunk(k, high_size), scaling.peak)
     peaks[k] = second_stage(edit low.chunk(k, low_size), edit high.chunk(k, high_size), scaling)
+    proof with_parts(so_far, Halves { low, high }, k * low_size, k * low_size + low_size)
+    proof loudest.with_peak(earlier, peaks, k)
     proof part_is_finished(before, so_far, Halves { low, high }, k * count, count, scaling.shift)
   })
 
@@ -403,24 +458,26 @@ simd fn second_stage(edit low: [Row], edit high: [Row], scaling: Scaling) -> Pea
     are_finished(before, Halves { low, high }, low.size / lanes, scaling.shift)
   }
 
-  claim rows_within(low, result) and rows_within(high, result)
+  claim result == peak_of_both(low, high)
 
   var meter = Meter.new()
   for tile in 0..low.size / lanes {
-    invariant is_metered(low, tile * lanes, 1 << 31, meter)
-      and is_metered(high, tile * lanes, 1 << 31, meter)
     invariant is_untouched(old low, low, tile * lanes)
       and is_untouched(old high, high, tile * lanes)
+    invariant meter.peak() == Halves { low, high }.peak(tile * lanes)
     invariant if before.within(scaling.peak) {
       are_finished(before, Halves { low, high }, tile, scaling.shift)
     }
 
     (start, end) = (tile * lanes, tile * lanes + lanes)
+    spec so_far = Halves { low, high }
     if high.is_empty() {
       finish_tile(edit low[start..end], scaling, edit meter)
     } else {
       finish_tiles(edit low[start..end], edit high[start..end], scaling, edit meter)
     }
+
+    proof with_parts(so_far, Halves { low, high }, start, end)
   }
 
   meter.peak()
@@ -434,11 +491,11 @@ inline fn finish_tile(edit tile: [Row], scaling: Scaling, edit meter: Meter) {
     is_finished(Halves { low: old tile, high: [] }, Halves { low: tile, high: [] }, scaling.shift)
   }
 
-  claim rows_within(tile, meter.peak()) and meter.peak() >= (old meter).peak()
+  claim meter.peak() == max((old meter).peak(), true_peak(tile))
 
   a = split(tile[..4], block_powers[0], scaling, edit meter)
   b = split(tile[4..], block_powers[1], scaling, edit meter)
-  store_transposed(edit tile, [a.0, b.0, a.2, b.2, a.1, b.1, a.3, b.3], proof_only(meter.peak()))
+  store_transposed(edit tile, [a.0, b.0, a.2, b.2, a.1, b.1, a.3, b.3])
 }
 
 // With two groups, the last bit of a block's number chooses the group.
@@ -447,15 +504,14 @@ inline fn finish_tiles(edit low: [Row], edit high: [Row], scaling: Scaling, edit
   proved require is_second_gain(scaling.gain, false)
   spec before = Halves { low: old low, high: old high }
   claim if before.within(scaling.peak) { is_finished(before, Halves { low, high }, scaling.shift) }
-  claim rows_within(low, meter.peak()) and rows_within(high, meter.peak())
-  claim meter.peak() >= (old meter).peak()
+  claim meter.peak() == max((old meter).peak(), peak_of_both(low, high))
 
   a = split(low[..4], block_powers[0], scaling, edit meter)
   b = split(low[4..], block_powers[1], scaling, edit meter)
   c = split(high[..4], block_powers[2], scaling, edit meter)
   d = split(high[4..], block_powers[3], scaling, edit meter)
-  store_transposed(edit low, [a.0, c.0, b.0, d.0, a.2, c.2, b.2, d.2], proof_only(meter.peak()))
-  store_transposed(edit high, [a.1, c.1, b.1, d.1, a.3, c.3, b.3, d.3], proof_only(meter.peak()))
+  store_transposed(edit low, [a.0, c.0, b.0, d.0, a.2, c.2, b.2, d.2])
+  store_transposed(edit high, [a.1, c.1, b.1, d.1, a.3, c.3, b.3, d.3])
 }
 
 inline fn split(quarters: [Row], powers: Powers, scaling: Scaling, edit meter: Meter) -> Four {
@@ -465,7 +521,7 @@ inline fn split(quarters: [Row], powers: Powers, scaling: Scaling, edit meter: M
     is_radix4((quarters[0], quarters[1], quarters[2], quarters[3]), result, powers, scaling.shift)
   }
 
-  claim four_within(result, meter.peak()) and meter.peak() >= (old meter).peak()
+  claim meter.peak() == max((old meter).peak(), four_peak(result))
 
   four = butterflies.radix4((quarters[0], quarters[1], quarters[2], quarters[3]), powers, scaling)
   meter.see_four(four)
@@ -476,16 +532,36 @@ spec fn is_column(row: Row, blocks: [Row; lanes], at: Int) -> Bool {
   every k in 0..lanes { value_in(row, k) == value_in(blocks[k], at) }
 }
 
-inline fn store_transposed(edit tile: [Row], blocks: [Row; lanes], peak: ProofOnly<Int>) {
+spec fn peak_of_eight(rows: [Row; lanes]) -> Int {
+  max(
+    four_peak((rows[0], rows[1], rows[2], rows[3])),
+    four_peak((rows[4], rows[5], rows[6], rows[7])),
+  )
+}
+
+proof fn transposing_keeps_peak(blocks: [Row; lanes], tile: [Row]) {
+  require tile.size == lanes, every at in 0..lanes { is_column(tile[at], blocks, at) }
+  claim true_peak(tile) == peak_of_eight(blocks)
+
+  prove every at in 0..lanes {
+    every k in 0..2 * lanes {
+      tile[at][k] == blocks[k / 2][2 * at + k % 2] and blocks[at][k] == tile[k / 2][2 * at + k % 2]
+    }
+  }
+
+  prove rows_within(blocks, peak_of_eight(blocks))
+
+  loudest.is_least(tile, peak_of_eight(blocks))
+  prove rows_within(blocks, true_peak(tile))
+}
+
+inline fn store_transposed(edit tile: [Row], blocks: [Row; lanes]) {
   require tile.size == lanes
-  proved require rows_within(blocks, peak)
   claim every at in 0..lanes { is_column(tile[at], blocks, at) }
-  claim rows_within(tile, peak)
+  claim true_peak(tile) == peak_of_eight(blocks)
 
   for at in 0..lanes {
-    invariant every done in 0..at {
-      all_within(tile[done], peak) and is_column(tile[done], blocks, done)
-    }
+    invariant every done in 0..at { is_column(tile[done], blocks, done) }
 
     var row = rows.zeros
     for k in 0..lanes {
@@ -494,4 +570,6 @@ inline fn store_transposed(edit tile: [Row], blocks: [Row; lanes], peak: ProofOn
 
     tile[at] = row
   }
+
+  proof transposing_keeps_peak(blocks, tile)
 }

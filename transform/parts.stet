@@ -2,8 +2,8 @@
 
 must only panic explicitly
 
-import ./fixed { Peak, all_within }
-import ./rows { Row }
+import ./fixed { Peak }
+import ./loudest { greatest }
 
 // With more parts than cores, one that's held up can leave some of its share to the others.
 const most_parts = 32
@@ -35,22 +35,15 @@ pub fn share(total: Size, parts: Size) -> Size {
   each_part
 }
 
-// Whether the rows that are done are each within the peak of a part that's done, and the rest are
-// still within the old one.
-pub spec fn is_under_way(rows: [Row], done: Int, before: Int, peaks: [Peak], parts: Int) -> Bool {
-  every at in 0..rows.size {
-    if at < done {
-      any k in 0..min(parts, peaks.size) { all_within(rows[at], peaks[k]) }
-    } else {
-      all_within(rows[at], before)
-    }
-  }
-}
-
 pub fn highest(peaks: [Peak]) -> Peak {
-  claim every peak in peaks { peak <= result }
+  claim result == greatest(peaks)
 
   var most: Peak = 0
-  for peak in peaks { most = max(most, peak) }
+  for at, peak in peaks {
+    invariant most == greatest(peaks[..at])
+
+    most = max(most, peak)
+  }
+
   most
 }

@@ -4,6 +4,7 @@ must only panic explicitly
 
 import ./exact { Quartet, Value }
 import ./fixed { Fraction, Gain, Peak, Shift, Twiddle, all_within, fits, one }
+import ./loudest { four_peak, row_peak, true_peak }
 
 pub const lanes = 8
 
@@ -36,7 +37,7 @@ const ones = twiddles_by(_ => Twiddle { re: one, im: 0 })
 
 // The most that a butterfly can multiply the peak by, in any lane.
 pub inline fn Powers.gain(self) -> Gain {
-  claim @has_gain(result)
+  claim @has_gain(result) and not @has_gain(result - 1)
 
   var most: Gain = 0
   for k in 0..lanes { most = max(most, @gain_in(k)) }
@@ -69,9 +70,12 @@ pub spec fn quarters_within(a: [Row], b: [Row], c: [Row], d: [Row], peak: Int) -
 pub type Scaling { pub readonly peak: Peak, pub readonly gain: Gain, pub readonly shift: Shift }
   claim fits(@peak * @gain, @shift)
 
+pub spec fn Scaling.is_least(self) -> Bool { fixed.is_least_shift(@peak, @gain, @shift) }
+
 // Chooses the least shift that will do, or `at_least` if that's more.
 pub fn Scaling.new(peak: Peak, gain: Gain, at_least: Shift = 0) -> Scaling {
   claim result.peak == peak and result.gain == gain and result.shift >= at_least
+  claim result.is_least() or (at_least > 0 and result.shift == at_least)
 
   Scaling { peak, gain, shift: max(fixed.shift_for(peak, gain), at_least) }
 }
@@ -84,7 +88,7 @@ pub type Meter { peaks: [Magnitude; 2 * lanes] }
 pub inline fn Meter.new() -> Meter { Meter { peaks: [0; 2 * lanes] } }
 
 pub inline fn Meter.see(edit self, row: Row) {
-  claim all_within(row, @peak()) and @peak() >= (old self).peak()
+  claim @peak() == max((old self).peak(), row_peak(row))
 
   for k in 0..2 * lanes { @peaks[k] = max(@peaks[k], row[k].abs()) }
 }
@@ -98,18 +102,15 @@ pub inline fn Meter.peak(self) -> Peak {
   Int(peak)
 }
 
-// Whether the meter has seen the rows that are done, and the rest are still within the old peak.
-pub spec fn is_metered(rows: [Row], done: Int, before: Int, meter: Meter) -> Bool {
-  every at in 0..rows.size {
-    all_within(rows[at], if at < done { meter.peak() } else { before })
-  }
-}
-
 pub inline fn peak_of(batch: [Row]) -> Peak {
-  claim rows_within(batch, result)
+  claim result == true_peak(batch)
 
   var meter = Meter.new()
-  for at in 0..batch.size { meter.see(batch[at]) }
+  for at in 0..batch.size {
+    invariant meter.peak() == true_peak(batch[..at])
+
+    meter.see(batch[at])
+  }
 
   meter.peak()
 }
@@ -152,7 +153,46 @@ pub spec fn Quarters.of(group: [Row]) -> Quarters {
 
 pub spec fn Quarters.at(self, at: Int) -> Four { (@a[at], @b[at], @c[at], @d[at]) }
 
+pub spec fn Quarters.part(self, from: Int, to: Int) -> Quarters {
+  Quarters { a: @a[from..to], b: @b[from..to], c: @c[from..to], d: @d[from..to] }
+}
+
 pub spec fn Quarters.within(self, peak: Int) -> Bool { quarters_within(@a, @b, @c, @d, peak) }
+
+// The true peak of the first `done` rows of each quarter.
+pub spec fn Quarters.peak(self, done: Int) -> Int {
+  max(
+    max(true_peak(@a[..done]), true_peak(@b[..done])),
+    max(true_peak(@c[..done]), true_peak(@d[..done])),
+  )
+}
+
+// This is for a loop that has just written one row of each.
+pub proof fn with_four(before: Quarters, after: Quarters, at: Int) {
+  require before.match_up_to(after, at), at < after.a.size
+  claim after.peak(at + 1) == max(before.peak(at), four_peak(after.at(at)))
+
+  loudest.with_row(before.a, after.a, at)
+  loudest.with_row(before.b, after.b, at)
+  loudest.with_row(before.c, after.c, at)
+  loudest.with_row(before.d, after.d, at)
+}
+
+pub spec fn Quarters.match_up_to(self, other: Quarters, done: Int) -> Bool {
+  size = @a.size
+  0 <= done <= size
+    and @b.size == size
+    and @c.size == size
+    and @d.size == size
+    and other.a.size == size
+    and other.b.size == size
+    and other.c.size == size
+    and other.d.size == size
+    and other.a[..done] == @a[..done]
+    and other.b[..done] == @b[..done]
+    and other.c[..done] == @c[..done]
+    and other.d[..done] == @d[..done]
+}
 
 // Whether the first `done` rows of each quarter have their exact results.
 pub spec fn is_split(
@@ -177,7 +217,7 @@ pub spec fn is_radix2(a: Row, b: Row, sum: Row, difference: Row, shift: Shift) -
 }
 
 pub inline fn Meter.see_four(edit self, rows: Four) {
-  claim four_within(rows, @peak()) and @peak() >= (old self).peak()
+  claim @peak() == max((old self).peak(), four_peak(rows))
 
   @see(rows.0)
   @see(rows.1)

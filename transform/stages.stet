@@ -16,6 +16,7 @@ import ./order
 pub simd fn radix2(edit re: [i32], edit im: [i32]) -> Shift {
   require re.size == im.size
   claim is_halved(old re, re, result) and is_halved(old im, im, result)
+  claim Values { re: old re, im: old im }.need(result, 2 * one)
 
   peak = max(fixed.peak_of(re), fixed.peak_of(im))
   shift = fixed.shift_for(peak, 2 * one)
@@ -74,6 +75,7 @@ fn Powers.gain(self) -> Gain { one + @first.gain() + @second.gain() + @third.gai
 pub type Radix4 { pub readonly size: Size, quarter: Size, powers: List<Powers>, gain: Gain }
   where size == 4 * quarter * powers.size
   claim every powers in @powers { powers.gain() <= @gain }
+  claim any powers in @powers { powers.gain() == @gain }
 
 pub fn Radix4.new(blocks: Size, quarter: Size) -> Radix4 {
   require blocks.is_power_of_two(), 4 * quarter * blocks <= 1 << 56
@@ -81,7 +83,17 @@ pub fn Radix4.new(blocks: Size, quarter: Size) -> Radix4 {
 
   powers = List.filled_by(blocks, block => Powers.for_block(block, blocks))
   var gain: Gain = 0
-  for each_block in powers { gain = max(gain, each_block.gain()) }
+  for at, each_block in powers {
+    invariant every done in 0..at { powers[done].gain() <= gain }
+    invariant if at == 0 {
+      gain == 0
+    } else {
+      any done in 0..at { powers[done].gain() == gain }
+    }
+
+    gain = max(gain, each_block.gain())
+  }
+
   Radix4 { size: 4 * quarter * blocks, quarter, powers, gain }
 }
 
@@ -103,6 +115,7 @@ spec fn Radix4.has_split(self, before: Values, after: Values, done: Int, shift: 
 pub simd fn Radix4.run(self, edit re: [i32], edit im: [i32]) -> Shift {
   require re.size == @size, im.size == @size
   claim @has_split(Values { re: old re, im: old im }, Values { re, im }, @powers.size, result)
+  claim Values { re: old re, im: old im }.need(result, @gain)
 
   peak = max(fixed.peak_of(re), fixed.peak_of(im))
   shift = fixed.shift_for(peak, @gain)

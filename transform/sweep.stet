@@ -12,19 +12,27 @@ import ./arc { Arc }
 import ./butterflies { Boost }
 import ./fixed { Gain, Peak, Shift, Twiddle, all_within, one }
 import ./order
-import ./parts { is_under_way }
+import ./loudest { greatest, true_peak }
+import ./parts
 import ./rows {
-  Meter, Powers, Quarters, is_split, is_untouched, Row, Scaling, Twiddles, is_metered, lanes,
-  quarters_within, rows_within,
+  Meter, Powers, Quarters, is_split, is_untouched, Row, Scaling, Twiddles, lanes, quarters_within,
+  rows_within,
 }
 
 // The twiddles for a stage with some number of groups. They suit a buffer of any size.
 pub type Sweep { pub readonly groups: Size, pub readonly gain: Gain, powers: List<Powers> }
   where groups.is_power_of_two() and powers.size == groups
-  claim all_have_gain(@powers, @gain)
+  claim all_have_gain(@powers, @gain) and not all_have_gain(@powers, @gain - 1)
 
 spec fn all_have_gain(all: [Powers], gain: Int) -> Bool {
   every powers in all { powers.has_gain(gain) }
+}
+
+// Whether some butterfly has this much gain.
+spec fn is_needed(all: [Powers], gain: Int) -> Bool {
+  opaque
+
+  not all_have_gain(all, gain - 1)
 }
 
 // A core works out the twiddles of this many groups at a time.
@@ -44,7 +52,13 @@ pub fn Sweep.new(groups: Size) -> Sweep {
       powers[at].has_gain(gains[at / batch_size])
     }
 
+    invariant every done in 0..k { is_needed(powers.chunk_up_to(done, batch_size), gains[done]) }
+
+    spec so_far = powers
     gains[k] = fill(edit powers.chunk_up_to(k, batch_size), k * batch_size, groups, arcs)
+    prove every done in 0..k {
+      powers.chunk_up_to(done, batch_size) == so_far.chunk_up_to(done, batch_size)
+    }
   })
 
   gain = gains.max() else panic("there's a group")
@@ -55,11 +69,16 @@ pub fn Sweep.new(groups: Size) -> Sweep {
 simd fn fill(edit powers: [Powers], first: Size, groups: Size, arcs: (Arc, Arc, Arc)) -> Gain {
   require groups.is_power_of_two(), first + powers.size <= groups <= 1 << 48
   require arcs.0.size == groups, arcs.1.size == groups, arcs.2.size == groups
-  claim all_have_gain(powers, result)
+  claim all_have_gain(powers, result) and (powers.is_empty() or is_needed(powers, result))
 
   var gain: Gain = 0
   for at in 0..powers.size {
     invariant every done in 0..at { powers[done].has_gain(gain) }
+    invariant if at == 0 {
+      gain == 0
+    } else {
+      any done in 0..at { not powers[done].has_gain(gain - 1) }
+    }
 
     row = order.reversed(first + at, groups)
     made = Powers {
@@ -110,16 +129,18 @@ spec fn is_group_split(before: [Row], after: [Row], powers: Powers, shift: Shift
 // Splits each block in four, and returns the new peak.
 pub fn Sweep.run(self, edit buffer: [Row], scaling: Scaling) -> Peak {
   require buffer.size.is_power_of_two(), buffer.size >= 4 * @groups, scaling.gain == @gain
-  proved require rows_within(buffer, scaling.peak)
+  proved require scaling.peak == true_peak(buffer), scaling.is_least()
   claim are_split(old buffer, buffer, buffer.size / @groups, @groups, @powers, scaling.shift)
-  claim rows_within(buffer, result)
+  claim result == true_peak(buffer)
 
   // Until there's a group for each core, the cores share each group.
   if @groups == 1 { return share_group(edit buffer, @powers[0], scaling) }
   if @groups == 2 {
     half = buffer.size / 2
     low = share_group(edit buffer[..half], @powers[0], scaling)
-    return max(low, share_group(edit buffer[half..], @powers[1], scaling))
+    high = share_group(edit buffer[half..], @powers[1], scaling)
+    proof loudest.of_parts(buffer, half)
+    return max(low, high)
   }
 
   var peaks = parts.peaks_for(buffer.size, at_most: @groups)
@@ -127,13 +148,15 @@ pub fn Sweep.run(self, edit buffer: [Row], scaling: Scaling) -> Peak {
   size = 4 * quarter * groups
   prove size * peaks.size == buffer.size
   parallel.each_index(peaks.size, k => {
-    invariant is_under_way(buffer, k * size, scaling.peak, peaks, k)
+    invariant greatest(peaks[..k]) == true_peak(buffer[..k * size])
     invariant is_untouched(old buffer, buffer, k * size)
     invariant are_split(old buffer, buffer, 4 * quarter, k * groups, @powers, scaling.shift)
 
-    spec before = buffer
+    spec (before, earlier) = (buffer, peaks)
     prove rows_within(buffer.chunk(k, size), scaling.peak)
     peaks[k] = split_groups(edit buffer.chunk(k, size), quarter, @powers.chunk(k, groups), scaling)
+    proof loudest.with_part(before, buffer, k * size, k * size + size)
+    proof loudest.with_peak(earlier, peaks, k)
     proof part_is_split(old buffer, before, buffer, 4 * quarter, groups, k, @powers, scaling.shift)
   })
 
@@ -191,10 +214,10 @@ fn share_group(edit group: [Row], powers: Powers, scaling: Scaling) -> Peak {
   require group.size.is_power_of_two(), group.size >= 4
   proved require rows_within(group, scaling.peak), powers.has_gain(scaling.gain)
   claim is_group_split(old group, group, powers, scaling.shift)
-  claim rows_within(group, result)
+  claim result == true_peak(group)
 
   q = parts.share(group.size, 4)
-  share_columns(
+  peak = share_columns(
     edit group[..q],
     edit group[q..2 * q],
     edit group[2 * q..3 * q],
@@ -202,6 +225,8 @@ fn share_group(edit group: [Row], powers: Powers, scaling: Scaling) -> Peak {
     powers,
     scaling,
   )
+  proof loudest.of_quarters(group, q)
+  peak
 }
 
 fn share_columns(
@@ -216,19 +241,17 @@ fn share_columns(
   proved require quarters_within(a, b, c, d, scaling.peak), powers.has_gain(scaling.gain)
   spec before = Quarters { a: old a, b: old b, c: old c, d: old d }
   claim is_split(before, Quarters { a, b, c, d }, a.size, powers, scaling.shift)
-  claim quarters_within(a, b, c, d, result)
+  claim result == Quarters { a, b, c, d }.peak(a.size)
 
   var peaks = parts.peaks_for(4 * a.size, at_most: a.size)
   size = parts.share(a.size, peaks.size)
   parallel.each_index(peaks.size, k => {
-    invariant is_under_way(a, k * size, scaling.peak, peaks, k)
-    invariant is_under_way(b, k * size, scaling.peak, peaks, k)
-    invariant is_under_way(c, k * size, scaling.peak, peaks, k)
-    invariant is_under_way(d, k * size, scaling.peak, peaks, k)
+    invariant greatest(peaks[..k]) == Quarters { a, b, c, d }.peak(k * size)
     invariant is_untouched(old a, a, k * size) and is_untouched(old b, b, k * size)
     invariant is_untouched(old c, c, k * size) and is_untouched(old d, d, k * size)
     invariant is_split(before, Quarters { a, b, c, d }, k * size, powers, scaling.shift)
 
+    spec (so_far, earlier) = (Quarters { a, b, c, d }, peaks)
     prove rows_within(a.chunk(k, size), scaling.peak)
     prove rows_within(b.chunk(k, size), scaling.peak)
     prove rows_within(c.chunk(k, size), scaling.peak)
@@ -241,9 +264,45 @@ fn share_columns(
       powers,
       scaling,
     )
+    spec (from, to, after) = (k * size, k * size + size, Quarters { a, b, c, d })
+    prove so_far.match_up_to(after, from) and so_far.part(from, to) == before.part(from, to)
+    proof columns_are_split(before, so_far, after, from, to, powers, scaling.shift)
+    proof loudest.with_peak(earlier, peaks, k)
+    prove peaks[k] == after.part(from, to).peak(to - from)
+    prove greatest(earlier[..k]) == so_far.peak(from)
+    prove greatest(peaks[..k + 1]) == after.peak(to)
+    prove after.peak(to) == after.peak((k + 1) * size)
   })
 
   parts.highest(peaks)
+}
+
+// Once some columns are done, all those up to their end are, and their peak counts.
+proof fn columns_are_split(
+  start: Quarters,
+  before: Quarters,
+  after: Quarters,
+  from: Int,
+  to: Int,
+  powers: Powers,
+  shift: Shift,
+) {
+  require start.match_up_to(before, 0), before.match_up_to(after, from), from <= to <= after.a.size
+  require is_split(start, before, from, powers, shift)
+  require is_split(start.part(from, to), after.part(from, to), to - from, powers, shift)
+  claim is_split(start, after, to, powers, shift)
+  claim after.peak(to) == max(before.peak(from), after.part(from, to).peak(to - from))
+
+  prove every at in 0..from { after.at(at) == before.at(at) }
+  prove every at in from..to { rows.is_radix4(start.at(at), after.at(at), powers, shift) } by {
+    prove start.part(from, to).at(at - from) == start.at(at)
+    prove after.part(from, to).at(at - from) == after.at(at)
+  }
+
+  loudest.with_part(before.a, after.a, from, to)
+  loudest.with_part(before.b, after.b, from, to)
+  loudest.with_part(before.c, after.c, from, to)
+  loudest.with_part(before.d, after.d, from, to)
 }
 
 simd fn split_columns(
@@ -261,7 +320,7 @@ simd fn split_columns(
     is_split(before, Quarters { a, b, c, d }, a.size, powers, scaling.shift)
   }
 
-  claim quarters_within(a, b, c, d, result)
+  claim result == Quarters { a, b, c, d }.peak(a.size)
 
   var meter = Meter.new()
   if scaling.shift == 2 {
@@ -280,7 +339,7 @@ simd fn split_groups(edit part: [Row], quarter: Size, powers: [Powers], scaling:
     are_split(old part, part, 4 * quarter, powers.size, powers, scaling.shift)
   }
 
-  claim rows_within(part, result)
+  claim result == true_peak(part)
 
   if scaling.shift != 2 { return split_each(edit part, quarter, powers, scaling, 1) }
 
@@ -305,10 +364,11 @@ inline fn split_each(
     are_split(old part, part, 4 * q, powers.size, powers, scaling.shift)
   }
 
-  claim rows_within(part, result)
+  claim result == true_peak(part)
 
   var meter = Meter.new()
   for number in 0..powers.size {
+    invariant meter.peak() == true_peak(part[..4 * q * number])
     invariant is_untouched(old part, part, 4 * q * number)
     invariant if rows_within(old part, scaling.peak) {
       are_split(old part, part, 4 * q, number, powers, scaling.shift)
@@ -316,7 +376,9 @@ inline fn split_each(
 
     powers.prefetch(number + groups_ahead)
     start = 4 * q * number
+    spec so_far = part
     split_group(edit part[start..start + 4 * q], q, powers[number], scaling, boost, edit meter)
+    proof loudest.with_part(so_far, part, start, start + 4 * q)
   }
 
   meter.peak()
@@ -336,7 +398,7 @@ inline fn split_group(
     is_group_split(old group, group, powers, scaling.shift)
   }
 
-  claim rows_within(group, meter.peak()) and meter.peak() >= (old meter).peak()
+  claim meter.peak() == max((old meter).peak(), true_peak(group))
 
   split(
     edit group[..q],
@@ -348,6 +410,7 @@ inline fn split_group(
     boost,
     edit meter,
   )
+  proof loudest.of_quarters(group, q)
 }
 
 inline fn split(
@@ -367,20 +430,21 @@ inline fn split(
     is_split(before, Quarters { a, b, c, d }, a.size, powers, scaling.shift)
   }
 
-  claim quarters_within(a, b, c, d, meter.peak()) and meter.peak() >= (old meter).peak()
+  claim meter.peak() == max((old meter).peak(), Quarters { a, b, c, d }.peak(a.size))
 
   local = copy powers
   for at in 0..a.size {
-    invariant is_metered(a, at, 1 << 31, meter) and is_metered(b, at, 1 << 31, meter)
-    invariant is_metered(c, at, 1 << 31, meter) and is_metered(d, at, 1 << 31, meter)
+    invariant meter.peak() == max((old meter).peak(), Quarters { a, b, c, d }.peak(at))
     invariant is_untouched(old a, a, at) and is_untouched(old b, b, at)
     invariant is_untouched(old c, c, at) and is_untouched(old d, d, at)
     invariant if before.within(scaling.peak) {
       is_split(before, Quarters { a, b, c, d }, at, powers, scaling.shift)
     }
 
+    spec so_far = Quarters { a, b, c, d }
     four = butterflies.radix4((a[at], b[at], c[at], d[at]), local, scaling, boost)
     (a[at], b[at], c[at], d[at]) = four
     meter.see_four(four)
+    proof rows.with_four(so_far, Quarters { a, b, c, d }, at)
   }
 }

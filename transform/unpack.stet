@@ -49,6 +49,7 @@ spec fn Unpacker.has_mixed(self, before: Values, after: Values, done: Int, shift
 pub simd fn Unpacker.run(self, edit re: [i32], edit im: [i32]) -> Shift {
   require re.size == @size, im.size == @size
   spec before = Values { re: old re, im: old im }
+  claim before.need(result, 2 * one)
   claim is_radix2(before.re[0], before.im[0], re[0], im[0], result)
   claim @has_mixed(before, Values { re, im }, @size / 2, result)
   claim if @size > 1 {

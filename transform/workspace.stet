@@ -8,9 +8,10 @@ import parallel
 import ../fft { Length, Plan }
 import ./bins { Bins, Turns }
 import ./fixed { all_within }
+import ./loudest { true_peak }
 import ./opening { Place, Progress }
 import ./order
-import ./rows { Row, Scaling, lanes, rows_within }
+import ./rows { Row, Scaling, lanes }
 import ./sweep { Sweep }
 
 // One buffer, which grows to fit the largest transform, and the twiddles that have been needed.
@@ -53,13 +54,13 @@ fn transform(
   source: pure fn(edit [Row], Place, Place),
 ) -> Progress {
   require buffer.size.is_power_of_two()
-  claim rows_within(buffer, result.peak)
+  claim result.peak == true_peak(buffer)
 
   if buffer.size < 2 * lanes { return transform_plainly(edit buffer, source) }
 
   var progress = opening.run(edit buffer, source), groups = opening.groups_for(buffer.size)
   while 4 * groups <= buffer.size {
-    invariant groups.is_power_of_two() and rows_within(buffer, progress.peak)
+    invariant groups.is_power_of_two() and progress.peak == true_peak(buffer)
     decreases buffer.size - groups
 
     if not sweeps.any(known => known.groups == groups) { sweeps.push(Sweep.new(groups)) }
@@ -79,7 +80,7 @@ fn transform(
 // This is for a size that's too small to make tiles of.
 fn transform_plainly(edit buffer: [Row], source: pure fn(edit [Row], Place, Place)) -> Progress {
   require buffer.size.is_power_of_two(), buffer.size <= lanes
-  claim rows_within(buffer, result.peak)
+  claim result.peak == true_peak(buffer)
 
   size = buffer.size * lanes
   var tile = [rows.zeros; lanes]
