@@ -5,7 +5,7 @@
 
 pub module
 
-must only panic explicitly
+must not panic
 
 import ./transform/order
 import ./transform/stages { Radix4 }

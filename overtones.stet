@@ -11,6 +11,7 @@ import ./analysis/string
 import ./analysis/trim
 import ./analysis/window { Window }
 import ./fft { Length }
+import ./transform/parts
 import ./transform/rows { lanes }
 import ./transform/workspace { Workspace }
 
@@ -71,6 +72,9 @@ fn Analyser.buffer_size(self) -> Int { @workspace.buffer.size * 2 * lanes }
 // Measures a recording of one string, whose pitch is within a semitone of `pitch` hertz. The
 // samples may be of any width up to 32 bits.
 pub fn Analyser.measure(edit self, samples: [i32], pitch: F64) -> Measurement fails Problem {
+  claim never panics
+  claim terminates
+
   // A buffer that's large enough is used again, and one that isn't grows no more than it has to.
   claim @buffer_size() == (old self).buffer_size()
     or (old self).buffer_size() < @buffer_size() <= 2 * samples.size
@@ -81,21 +85,21 @@ pub fn Analyser.measure(edit self, samples: [i32], pitch: F64) -> Measurement fa
   if note.samples.is_empty() { fail :silent }
   if F64(note.samples.size) / rate * pitch < F64(least_periods) { fail :too_short }
 
+  prove note.samples.size >= 2 * lanes  // Sixteen periods fill a row.
   size = transform_size(note.samples.size)
   bin_width = rate / F64(size)
   (low, high) = series.band(pitch)
   needed = peaks.bins_needed(high, pitch, bin_width, size / 2)
-  rows = Length.of(size / (2 * lanes)) else panic("sixteen periods fill a row")
+  rows = parts.share(size, 2 * lanes)
   tapered = Window.new(note)
-  found = @workspace.with_spectrum(
+  progress = @workspace.run(
     rows,
     needed,
     (edit tiles, first, stride) => tapered.fill(edit tiles, first, stride),
-    (bins, exponent) => {
-      rounding = (tapered.sample_step() / 2.0).ldexp(-exponent)
-      Spectrum { bins, bin_width, rounding }.peaks(low, high, pitch)
-    },
   )
+  bins = @workspace.bins(rows, progress)
+  rounding = (tapered.sample_step() / 2.0).ldexp(-(progress.exponent + bins.scaling.shift))
+  found = Spectrum { bins, bin_width, rounding }.peaks(low, high, pitch)
 
   describe(series.identify(found, pitch, bin_width) else fail :no_string_found, bin_width)
 }

@@ -5,20 +5,25 @@ must only panic explicitly
 import parallel
 import ../transform/bins { Bins, Top }
 
-// The bins from 0 up to half the sample rate. Each has a power of at least 1.
+// The bins from 0 up to half the sample rate. Each has a power of at least 1. Only the lowest
+// `readable` of them have been worked out.
 pub trait Powers {
   pure count(self) -> Size
+  pure readable(self) -> Size
+
   pure power(self, bin: Size) -> F64
+    require bin < @readable()
+
   pure top_of(self, start: Size, end: Size) -> Top
+    require 1 <= start < end <= @readable()
+    claim start <= result.bin < end
 }
 
 pub Bins is Powers {
   fn count(self) -> Size { @size() }
+  fn readable(self) -> Size { @known() }
   fn power(self, bin: Size) -> F64 { @power_at(bin) }
-  fn top_of(self, start: Size, end: Size) -> Top {
-    if not (1 <= start < end <= @size()) { panic("a stretch is within the spectrum") }
-    @strongest(start, end)
-  }
+  fn top_of(self, start: Size, end: Size) -> Top { @strongest(start, end) }
 }
 
 pub data Spectrum<P: Powers> {
@@ -43,12 +48,15 @@ const mirror_bins = 16
 
 // Returns how many of the lowest bins `peaks` may look at.
 pub fn bins_needed(high: F64, spacing: F64, bin_width: F64, count: Size) -> Size {
-  ((high + 1.5 * spacing) / bin_width + 2.0).to_int_clamped(0, count)
+  end = span_in_bins(high + spacing, bin_width, count)
+  min(end + span_in_bins(spacing / 2.0, bin_width, count) + 1, count)
 }
 
 // Returns the peaks from low to high hertz, in order. spacing is about how far apart the note's
 // partials are. Of peaks much closer than that only the strongest is kept, which drops side lobes.
 pub fn Spectrum.peaks(self, low: F64, high: F64, spacing: F64) -> List<Peak> {
+  require bins_needed(high, spacing, @bin_width, @bins.count()) <= @bins.readable()
+
   cell_size = max(@bins_in(spacing / 8.0), 1)
   end = min(@bins_in(high + spacing), @bins.count() - mirror_bins)
   tops = parallel.filled_by(max(end - 1, 0).ceil_div(cell_size), cell => {
@@ -56,6 +64,7 @@ pub fn Spectrum.peaks(self, low: F64, high: F64, spacing: F64) -> List<Peak> {
     @bins.top_of(start, min(start + cell_size, end))
   })
 
+  prove every top in tops { top.bin < end }
   placed = parallel.filled_by(tops.size, at => {
     top = tops[at]
     if tops.get(at - 1) is some(before) and before.power >= top.power { return none }
@@ -64,14 +73,20 @@ pub fn Spectrum.peaks(self, low: F64, high: F64, spacing: F64) -> List<Peak> {
     if low <= peak.frequency <= high { Candidate { bin: top.bin, peak } } else { none }
   })
 
+  prove every place in placed {
+    if place is some(candidate) { candidate.bin < end }
+  }
+
   // Judging the noise is slow, so it's left until last. The strongest is nearly always clear of it.
   var candidates = placed.filter_map(candidate => candidate)
+  prove every candidate in candidates { candidate.bin < end }
   var least = @rounding * @rounding
   if candidates.max_by(candidate => candidate.peak.power) is some(top) and @is_clear(top, spacing) {
     least = max(least, least_of_strongest * top.peak.power)
   }
 
   candidates.retain(candidate => candidate.peak.power > least)
+  prove every candidate in candidates { candidate.bin < end }
   clear = parallel.map(candidates, candidate => @is_clear(candidate, spacing))
   var found = List<Peak>()
   for at, candidate in candidates {
@@ -85,15 +100,19 @@ pub fn Spectrum.peaks(self, low: F64, high: F64, spacing: F64) -> List<Peak> {
 data Candidate { bin: Size, peak: Peak }
 
 // Returns how many bins a span of frequencies covers, up to all of them.
-fn Spectrum.bins_in(self, hertz: F64) -> Size {
-  claim result <= @bins.count()
+fn Spectrum.bins_in(self, hertz: F64) -> Size { span_in_bins(hertz, @bin_width, @bins.count()) }
 
-  (hertz / @bin_width).to_int_clamped(0, @bins.count())
+fn span_in_bins(hertz: F64, bin_width: F64, count: Size) -> Size {
+  claim result <= count
+
+  (hertz / bin_width).to_int_clamped(0, count)
 }
 
 // Fits a parabola to the logarithms of a bin's power and its neighbours'. That's exact for a
 // Gaussian peak. Returns none unless the bin is the highest of the three.
 fn Spectrum.peak_at(self, bin: Size) -> Peak? {
+  require min(bin + 2, @bins.count()) <= @bins.readable()
+
   if not (1 <= bin < @bins.count() - 1) { return none }
 
   power = @bins.power(bin)
@@ -110,6 +129,8 @@ fn Spectrum.peak_at(self, bin: Size) -> Peak? {
 // Whether a peak is far enough above the median power of some bins, spread from halfway to one
 // partial to halfway to the next. It is if it's that far above more than half of them.
 fn Spectrum.is_clear(self, candidate: Candidate, spacing: F64) -> Bool {
+  require min(candidate.bin + @bins_in(spacing / 2.0) + 1, @bins.count()) <= @bins.readable()
+
   reach = @bins_in(spacing / 2.0)
   (first, end) = (max(candidate.bin - reach, 1), min(candidate.bin + reach + 1, @bins.count()))
   stride = reach / 16 + 1

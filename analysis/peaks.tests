@@ -7,6 +7,8 @@ data Given { re: [i32], im: [i32] }
 Given is Powers {
   fn count(self) -> Size { @re.size }
 
+  fn readable(self) -> Size { @im.size }
+
   fn power(self, bin: Size) -> F64 {
     F64(@re[bin]) * F64(@re[bin]) + F64(@im[bin]) * F64(@im[bin]) + 1.0
   }

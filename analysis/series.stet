@@ -27,7 +27,7 @@ pub type Number = Int where 1 <= it <= last_partial
 
 pub data Partial { number: Number, peak: Peak }
 
-pub data Series { string: StiffString, partials: List<Partial> }
+pub data Series { string: StiffString, partials: List<Partial> } where partials.size >= 2
 
 // Returns the frequencies between which peaks matter. That includes the octave below, since a tone
 // there shows that a different note was played.

@@ -7,6 +7,7 @@ must only panic explicitly
 
 import math { pi }
 import ./arc { Arc }
+import ./exact
 import ./fixed { Peak, Twiddle, all_within, both_within, narrow, one }
 import ./loudest { true_peak }
 import ./order
@@ -18,7 +19,8 @@ type Half = i32 where -one / 2 <= it <= one / 2
 
 // The twiddles that unpack a transform of the latest size, as far up as they've been needed.
 // They're the first `known` rows of the table, and the rest is left from other sizes.
-pub type Turns { size: Size, known: Size, table: List<Halves> } where known <= table.size
+pub type Turns { pub readonly size: Size, pub readonly known: Size, table: List<Halves> }
+  where known <= table.size
 
 pub fn Turns.new() -> Turns { Turns { size: 0, known: 0, table: [] } }
 
@@ -27,6 +29,7 @@ const batch_size = 256
 // Makes sure that there are twiddles for this many bins, of a transform of `size` rows.
 pub fn Turns.reach(edit self, size: Size, bins: Size) {
   require size <= 1 << 52
+  claim @size == size and @known * lanes >= min(bins, size * lanes)
 
   if size != @size { (@size, @known) = (size, 0) }
   (first, end) = (@known, min(bins.ceil_div(lanes).round_up(4 * batch_size), size))
@@ -42,14 +45,10 @@ pub fn Turns.reach(edit self, size: Size, bins: Size) {
 }
 
 simd fn fill(edit table: [Halves], first: Size, start: Size, arc: Arc, size: Size) {
-  require start + table.size <= arc.size, first + arc.size <= size <= 1 << 52
+  require start + table.size <= arc.size, first + arc.size <= size <= 1 << 52, arc.radius == one / 2
 
   for at in 0..table.size {
     twiddles = arc.row(start + at) else exact_row(first + start + at, size)
-    if not twiddles.all(part => -one / 2 <= part <= one / 2) {
-      panic("a sine or a cosine is from -1 to 1")
-    }
-
     for k in 0..2 * lanes { table[at][k] = twiddles[k] }
   }
 }
@@ -57,14 +56,15 @@ simd fn fill(edit table: [Halves], first: Size, start: Size, arc: Arc, size: Siz
 // The upper half of the bins have the twiddles of the lower half, reflected.
 fn exact_row(row: Size, size: Size) -> rows.Twiddles {
   require row < size <= 1 << 52
+  claim every part in result { fixed.is_within(part, one / 2) }
 
   rows.twiddles_by(k => {
     (bin, bins) = (row * lanes + k, size * lanes)
     angle = pi / F64(bins) * F64(min(bin, bins - bin))
-    cosine = fixed.to_fraction(angle.cos() / 2.0)
+    cosine = fixed.to_fraction(angle.cos(), one / 2)
     Twiddle {
       re: if 2 * bin > bins { -cosine } else { cosine },
-      im: fixed.to_fraction(angle.sin() / 2.0),
+      im: fixed.to_fraction(angle.sin(), one / 2),
     }
   })
 }
@@ -80,16 +80,19 @@ pub fn Bins.new(packed: [Row], peak: Peak, turns: Turns) -> Bins {
   require packed.size.is_power_of_two()
   proved require peak == true_peak(packed)
   claim result.scaling.peak == peak and result.scaling.is_least()
+  claim result.size() == packed.size * lanes
+    and result.known() == min(packed.size, turns.known) * lanes
 
   Bins { packed, table: turns.table[..turns.known], scaling: Scaling.new(peak, 2 * one) }
 }
 
 pub fn Bins.size(self) -> Size { @packed.size * lanes }
 
+// How many of the lowest bins have their twiddles, and so can be read.
+pub fn Bins.known(self) -> Size { min(@packed.size, @table.size) * lanes }
+
 pub inline fn Bins.power_at(self, bin: Size) -> F64 {
-  if bin >= @size() or bin / lanes >= @table.size {
-    panic("only the bins that were asked for are read")
-  }
+  require bin < @known()
 
   (re, im) = @packed_bin(bin)
   if bin == 0 {
@@ -115,10 +118,10 @@ inline fn Bins.packed_bin(self, bin: Size) -> (i32, i32) {
 const rows_ahead = 12
 
 pub simd fn Bins.strongest(self, start: Size, end: Size) -> Top {
-  require 1 <= start < end <= @size()
+  require 1 <= start < end <= @known()
+  claim start <= result.bin < end
 
   (first, last, size) = (start / lanes, (end - 1) / lanes, @packed.size)
-  if last >= @table.size { panic("only the bins that were asked for are read") }
   (at, facing) =
     (order.reversed(first, size), order.reversed(if first == 0 { 0 } else { size - first }, size))
   var walk = Walk {
@@ -130,12 +133,17 @@ pub simd fn Bins.strongest(self, start: Size, end: Size) -> Top {
   // Only the first and last rows have bins that are outside the stretch.
   var best = Best { powers: [0.0; lanes], rows: [0; lanes] }
   best.see(first, only(@step(first, edit walk), start - first * lanes, end - first * lanes))
-  for number in first + 1..last { best.see(number, @step(number, edit walk)) }
+  for number in first + 1..last {
+    invariant best.is_between(start, end) and best.powers[start % lanes] >= 1.0
+
+    best.see(number, @step(number, edit walk))
+  }
 
   if last > first {
     best.see(last, only(@step(last, edit walk), 0, end - last * lanes))
   }
 
+  prove best.is_between(start, end) and best.powers[start % lanes] >= 1.0
   best.top()
 }
 
@@ -151,6 +159,7 @@ inline fn Bins.step(self, number: Size, edit walk: Walk) -> Lanes {
   proved require all_within(walk.before, @scaling.peak)
   claim walk.at < @packed.size and walk.later < @packed.size
   claim all_within(walk.before, @scaling.peak)
+  claim every k in 0..lanes { is_power(result[k]) }
 
   size = @packed.size
   @packed.prefetch(walk.later)
@@ -183,6 +192,10 @@ inline fn Bins.step(self, number: Size, edit walk: Walk) -> Lanes {
 }
 
 inline fn only(powers: Lanes, start: Int, end: Int) -> Lanes {
+  claim every k in 0..lanes {
+    identical(result[k], if start <= k < end { powers[k] } else { 0.0 })
+  }
+
   var kept = [0.0; lanes]
   for k in 0..lanes {
     kept[k] = if (start <= k) & (k < end) { powers[k] } else { 0.0 }
@@ -195,7 +208,22 @@ inline fn only(powers: Lanes, start: Int, end: Int) -> Lanes {
 data Best { powers: Lanes, rows: [RowNumber; lanes] }
 type RowNumber = Size where it < 1 << 52
 
+// Whether each lane has either seen no bin, or has one from this stretch.
+spec fn Best.is_between(self, start: Int, end: Int) -> Bool {
+  every k in 0..lanes {
+    identical(@powers[k], 0.0) or (is_power(@powers[k]) and start <= @rows[k] * lanes + k < end)
+  }
+}
+
 inline fn Best.see(edit self, row: RowNumber, powers: Lanes) {
+  claim every k in 0..lanes {
+    if powers[k] > (old @powers)[k] {
+      identical(@powers[k], powers[k]) and @rows[k] == row
+    } else {
+      identical(@powers[k], (old @powers)[k]) and @rows[k] == (old @rows)[k]
+    }
+  }
+
   for k in 0..lanes {
     is_best = powers[k] > @powers[k]
     @rows[k] = if is_best { row } else { @rows[k] }
@@ -204,6 +232,11 @@ inline fn Best.see(edit self, row: RowNumber, powers: Lanes) {
 }
 
 inline fn Best.top(self) -> Top {
+  proved require every k in 0..lanes { identical(@powers[k], 0.0) or is_power(@powers[k]) }
+  claim every k in 0..lanes { @powers[k] <= result.power }
+  claim @powers[result.bin % lanes] == result.power
+  claim @rows[result.bin % lanes] == result.bin / lanes
+
   // Floats that aren't negative are in the same order as their bits.
   var bits = u64(0), bin: Size = 1 << 56
   for k in 0..lanes { bits = max(bits, @powers[k].bits()) }
@@ -231,6 +264,11 @@ inline fn mixed_power(
 ) -> F64 {
   proved require both_within(re, im, scaling.peak), both_within(mirror_re, mirror_im, scaling.peak)
   proved require less + more == one, scaling.gain == 2 * one
+  claim is_power(result)
+  claim is_power_of(
+    result,
+    exact.unpacked((re, im), (mirror_re, mirror_im), cosine, more - one / 2, scaling.shift),
+  )
 
   // Swapping a value's parts, before and after, multiplies it by a twiddle's conjugate.
   (a, b) = (Twiddle { re: less, im: cosine }, Twiddle { re: more, im: cosine })
@@ -243,4 +281,16 @@ inline fn mixed_power(
 }
 
 // The 1 stands for the transform's rounding, and keeps a logarithm finite.
-inline fn power_of(re: i32, im: i32) -> F64 { F64(re) * F64(re) + F64(im) * F64(im) + 1.0 }
+inline fn power_of(re: i32, im: i32) -> F64 {
+  claim is_power(result)
+
+  F64(re) * F64(re) + F64(im) * F64(im) + 1.0
+}
+
+spec fn is_power(power: F64) -> Bool { 1.0 <= power <= 1e20 }
+
+spec fn is_power_of(power: F64, bin: (Int, Int)) -> Bool {
+  i32.min_value() <= bin.0 <= i32.max_value()
+    and i32.min_value() <= bin.1 <= i32.max_value()
+    and identical(power, power_of(i32(bin.0), i32(bin.1)))
+}

@@ -25,9 +25,14 @@ pub type Wide = Int where -7 * one * (1 << 31) <= it <= 7 * one * (1 << 31)
 // A complex factor.
 pub data Twiddle { re: Fraction, im: Fraction }
 
-// Rounds a number from -1 to 1.
-pub fn to_fraction(x: F64) -> Fraction {
-  i32((x * F64(one)).round().to_int(-one, one) else panic("a fraction is from -1 to 1"))
+pub type Radius = Fraction where it >= 0
+
+// Rounds a sine or a cosine, on a circle of that radius. The limits never come into play. They're
+// for the prover, which can't follow `sin` and `cos`, and can't allow a panic in a parallel loop.
+pub fn to_fraction(x: F64, radius: Radius = one) -> Fraction {
+  claim is_within(result, radius)
+
+  i32((x * F64(radius)).round().to_int_clamped(-radius, radius))
 }
 
 pub fn Twiddle.at_angle(radians: F64) -> Twiddle {

@@ -28,3 +28,13 @@ test narrow {
 test "a quarter turn is exact" {
   expect Twiddle.at_angle(-pi / 2.0).times(3, 4) == (4 * one, -3 * one)
 }
+
+test "a twiddle is the nearest to its point on the circle, so its limits never come into play" (
+  turn: u32,
+) {
+  angle = 2.0 * pi * F64(turn) / F64(1 << 31) + each(0.0, -pi / 2.0, -pi)
+  twiddle = Twiddle.at_angle(angle)
+  expect F64(twiddle.re).is_near(angle.cos() * F64(one), 0.5)
+  expect F64(twiddle.im).is_near(angle.sin() * F64(one), 0.5)
+  expect F64(to_fraction(angle.cos(), one / 2)).is_near(angle.cos() * F64(one / 2), 0.5)
+}

@@ -27,12 +27,17 @@ pub fn share(total: Size, parts: Size) -> Size {
   require total.is_power_of_two(), parts.is_power_of_two(), parts <= total
   claim result * parts == total and result.is_power_of_two()
 
-  each_part = total / parts
-  if each_part * parts != total or not each_part.is_power_of_two() {
-    panic("powers of two divide evenly")
-  }
+  proof powers_divide(total, parts)
+  total / parts
+}
 
-  each_part
+proof fn powers_divide(total: Size, parts: Size) {
+  require total.is_power_of_two(), parts.is_power_of_two(), parts <= total
+  claim total % parts == 0 and (total / parts).is_power_of_two()
+
+  prove total & (parts - 1) == 0 by bits
+  prove parts == 1 << parts.trailing_zeros() by bits
+  prove (total >> parts.trailing_zeros()).is_power_of_two() by bits
 }
 
 pub fn highest(peaks: [Peak]) -> Peak {

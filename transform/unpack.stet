@@ -32,9 +32,7 @@ pub fn Unpacker.new(size: Size) -> Unpacker {
   }
 }
 
-fn half_of(x: F64) -> Half {
-  Half.of(fixed.to_fraction(x / 2.0)) else panic("a sine or a cosine is from -1 to 1")
-}
+fn half_of(x: F64) -> Half { fixed.to_fraction(x, one / 2) }
 
 // Whether bins k and m - k have their exact values, for each k from 1 up to `done`.
 spec fn Unpacker.has_mixed(self, before: Values, after: Values, done: Int, shift: Shift) -> Bool {

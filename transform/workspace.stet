@@ -18,22 +18,22 @@ import ./sweep { Sweep }
 pub type Workspace {
   pub readonly buffer: List<Row> = [],
   pub readonly sweeps: List<Sweep> = [],
-  turns: Turns = Turns.new(),
+  pub readonly turns: Turns = Turns.new(),
 }
 
 pub fn Workspace.new() -> Workspace { Workspace {} }
 
-// Transforms `size` rows of real samples, and passes their spectrum and its exponent to `look`,
-// which may only read the lowest `needed` bins. opening.stet says what the source has to do.
-pub fn Workspace.with_spectrum<R: Owned>(
+// Transforms `size` rows of real samples, so that `bins` can read at least the lowest `needed` bins
+// of their spectrum. opening.stet says what the source has to do.
+pub fn Workspace.run(
   edit self,
   size: Length,
   needed: Size,
   source: pure fn(edit [Row], Place, Place),
-  look: fn(Bins, Int) -> R,
-) -> R {
+) -> Progress {
   require size <= 1 << 48
   claim @buffer.size == max(size, (old @buffer).size)
+  claim @holds(size, result) and @turns.known * lanes >= min(needed, size * lanes)
 
   if @buffer.size < size {
     // The old one goes first, so that the two don't take up memory together.
@@ -42,9 +42,20 @@ pub fn Workspace.with_spectrum<R: Owned>(
   }
 
   @turns.reach(size, needed)
-  progress = transform(edit @buffer[..size], edit @sweeps, source)
-  bins = Bins.new(@buffer[..size], progress.peak, @turns)
-  look(bins, progress.exponent + bins.scaling.shift)
+  transform(edit @buffer[..size], edit @sweeps, source)
+}
+
+pub spec fn Workspace.holds(self, size: Int, progress: Progress) -> Bool {
+  0 <= size <= @buffer.size and @turns.size == size and progress.peak == true_peak(@buffer[..size])
+}
+
+// Returns the spectrum that the latest run made. Its shift adds to that run's exponent.
+pub fn Workspace.bins(self, size: Length, progress: Progress) -> Bins {
+  require size <= @buffer.size
+  proved require @holds(size, progress)
+  claim result.size() == size * lanes and result.known() == min(size, @turns.known) * lanes
+
+  Bins.new(@buffer[..size], progress.peak, @turns)
 }
 
 // Fills the buffer from the source, and transforms it in place. Adds any sweeps that are missing.
