@@ -23,7 +23,8 @@
 - The quiet that's trimmed from a recording's ends is whatever is 40 dB below its loudest moment. The
   rest is padded to a power of two, which sets the width of a bin.
 - A peak is clear if it's 20 dB above the median around it, within 80 dB of the strongest, and larger
-  than rounding the samples could make it. The 16 bins below half the sample rate are ignored.
+  than rounding the samples could make it. A peak in the 16 bins below half the sample
+  rate is left out, but still outranks a weaker one beside it.
 - Of two peaks within an eighth of the pitch of each other, only the stronger counts. That may also
   happen up to a quarter apart.
 - A partial has to lie within 3 cents and half a bin of where the string's other partials put it.

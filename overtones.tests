@@ -123,6 +123,18 @@ test "an overtone that's buried in noise is left out" (seed: u32) {
   expect found.string.stiffness.is_near(3e-4, 6e-6)
 }
 
+// Its side lobes reach below the bins that are ignored, and one used to be listed in its place.
+test "an overtone that's beside half the sample rate is left out, side lobes and all" {
+  (number, size, bin_width) = each((9, 2497, 8000.0 / 4096.0), (6, 560, 8000.0 / 1024.0))
+  stiffness = each(7e-5, 0.04)
+  frequency = 4000.0 - F64(each(2..64)) / 4.0 * bin_width
+  pitch = frequency / true_frequency(1.0, stiffness, number)
+  tones = tones_of(pitch, stiffness, up_to(number), decay: 0.0)
+  found = measure(synth.render(tones, rate, size), pitch)
+  expect found.bin_width == bin_width
+  expect found.numbers() == up_to(number - 1) and found.worst_error_in_bins(pitch, stiffness) < 0.01
+}
+
 test "noise has no stiffness" (seed: u32, key: PianoKey) {
   pitch = min(key_pitch(key), 3999.0)
   expect measure(with_noise(List.filled(rate, i32(0)), 1000.0, seed), pitch) fails :no_string_found

@@ -44,6 +44,7 @@ const least_above_noise = 100.0
 const least_of_strongest = 1e-8
 
 // A tone this near half the sample rate overlaps its mirror image, which pulls it out of place.
+// It's left out, but still has to outrank its own side lobes.
 const mirror_bins = 16
 
 // Returns how many of the lowest bins `peaks` may look at.
@@ -58,7 +59,7 @@ pub fn Spectrum.peaks(self, low: F64, high: F64, spacing: F64) -> List<Peak> {
   require bins_needed(high, spacing, @bin_width, @bins.count()) <= @bins.readable()
 
   cell_size = max(@bins_in(spacing / 8.0), 1)
-  end = min(@bins_in(high + spacing), @bins.count() - mirror_bins)
+  end = @bins_in(high + spacing)
   tops = parallel.filled_by(max(end - 1, 0).ceil_div(cell_size), cell => {
     start = 1 + cell * cell_size
     @bins.top_of(start, min(start + cell_size, end))
@@ -69,6 +70,7 @@ pub fn Spectrum.peaks(self, low: F64, high: F64, spacing: F64) -> List<Peak> {
     top = tops[at]
     if tops.get(at - 1) is some(before) and before.power >= top.power { return none }
     if tops.get(at + 1) is some(after) and after.power > top.power { return none }
+    if top.bin >= @bins.count() - mirror_bins { return none }
     peak = try @peak_at(top.bin)
     if low <= peak.frequency <= high { Candidate { bin: top.bin, peak } } else { none }
   })

@@ -19,13 +19,14 @@ const least_above_noise = 100.0
 const least_of_strongest = 1e-8
 
 // A tone this near half the sample rate overlaps its mirror image, which pulls it out of place.
+// It's left out, but still has to outrank its own side lobes.
 const mirror_bins = 16
 
 // Returns the peaks from low to high hertz, in order. spacing is about how far apart the note's
 // partials are. Of peaks much closer than that only the strongest is kept, which drops side lobes.
 pub fn Spectrum.peaks(self, low: F64, high: F64, spacing: F64) -> List<Peak> {
   cell_size = max(@bins_in(spacing / 8.0), 1)
-  end = min(@bins_in(high + spacing), @re.size - mirror_bins)
+  end = @bins_in(high + spacing)
   var tops = List<Top>()
   for start in 1..end by cell_size { tops.push(@top_of(start, min(start + cell_size, end))) }
 
@@ -33,6 +34,7 @@ pub fn Spectrum.peaks(self, low: F64, high: F64, spacing: F64) -> List<Peak> {
   for at, top in tops {
     if tops.get(at - 1) is some(before) and before.power >= top.power { continue }
     if tops.get(at + 1) is some(after) and after.power > top.power { continue }
+    if top.bin >= @re.size - mirror_bins { continue }
     peak = @peak_at(top.bin) else continue
     if low <= peak.frequency <= high and peak.power > least_above_noise * @noise(top.bin, spacing) {
       found.push(peak)
