@@ -33,5 +33,6 @@
   that the second isn't a stray tone.
 - A note is refused if its partials have under two thirds of the power of the peaks in their range,
   as under very loud hum, or if they look like part of a note an octave or a twelfth lower.
-- Stiffness is sought from 0 to 0.05. Overtones that run slightly flat give 0.
+- Stiffness runs from 0 to 0.05. Overtones that run slightly flat give 0, and a stiffer string is
+  refused.
 - A partial's decibels are an average over the window, so one that dies quickly reads low.

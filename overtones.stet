@@ -40,6 +40,15 @@ pub data Measurement {
   bin_width: F64,           // In hertz.
 }
 
+// What a caller can rely on in any measurement.
+pub spec fn Measurement.is_well_formed(self) -> Bool {
+  @partials.size >= 2
+    and (every partial in @partials { 1 <= partial.number <= 16 and partial.decibels <= 0.0 })
+    and (every at in 1..@partials.size { @partials[at - 1].number < @partials[at].number })
+    and @partials[@partials.size - 1].number <= 2 * @partials.size
+    and 0.0 <= @string.stiffness <= 0.05
+}
+
 pub type Problem = bad_pitch | silent | too_short | no_string_found
 
 Problem is Shown {
@@ -74,6 +83,8 @@ fn Analyser.buffer_size(self) -> Int { @workspace.buffer.size * 2 * lanes }
 pub fn Analyser.measure(edit self, samples: [i32], pitch: F64) -> Measurement fails Problem {
   claim never panics
   claim terminates
+  claim (fails :bad_pitch) == not (0.0 < pitch < F64(@sample_rate) / 2.0)
+  claim if succeeds { result.is_well_formed() }
 
   // A buffer that's large enough is used again, and one that isn't grows no more than it has to.
   claim @buffer_size() == (old self).buffer_size()
@@ -112,14 +123,29 @@ fn transform_size(samples: Size) -> Length {
 }
 
 fn describe(found: Series, bin_width: F64) -> Measurement {
+  claim identical(result.string, found.string) and result.partials.size == found.partials.size
+  claim every at, partial in result.partials {
+    partial.number == found.partials[at].number
+      and identical(partial.frequency, found.partials[at].peak.frequency)
+      and partial.decibels <= 0.0
+  }
+
   strongest =
     found.partials.max_by(partial => partial.peak.power) else panic("a series has partials")
   partials = found.partials.map(partial => Partial {
     number: partial.number,
     frequency: partial.peak.frequency,
     cents_sharp: string.cents(partial.peak.frequency / (F64(partial.number) * found.string.pitch)),
-    decibels: 10.0 * (partial.peak.power / strongest.peak.power).log10(),
+    decibels: decibels_below(partial.peak.power, strongest.peak.power),
   })
 
   Measurement { string: found.string, partials, bin_width }
+}
+
+// The limit never comes into play. It's for the prover, which can't follow a logarithm.
+fn decibels_below(power: F64, strongest: F64) -> F64 {
+  claim result <= 0.0
+
+  level = 10.0 * (power / strongest).log10()
+  if level < 0.0 { level } else { 0.0 }
 }

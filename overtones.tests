@@ -27,7 +27,16 @@ fn a3(numbers: [Int] = up_to(10), peak: i32 = 32_767) -> List<i32> {
 
 fn measure(samples: [i32], pitch: F64 = 220.0) -> Measurement {
   var analyser = Analyser.new(rate)
-  analyser.measure(samples, pitch)
+  found = analyser.measure(samples, pitch)
+
+  // The proof leaves these out, since they rest on floats.
+  expect found.partials.map(partial => partial.decibels).max() == 0.0
+  expect found.partials.all(partial => partial.decibels >= -80.0)
+  expect every at in 1..found.partials.size {
+    found.partials[at - 1].frequency < found.partials[at].frequency
+  }
+
+  found
 }
 
 fn Measurement.numbers(self) -> List<Int> { @partials.map(partial => partial.number) }
@@ -75,6 +84,19 @@ test "a square wave from the lowest word to the highest has odd partials and no 
     125.0,
   )
   expect found.numbers() == [1, 3, 5, 7, 9, 11, 13, 15] and found.string.stiffness < 1e-8
+}
+
+// Two of the peaks can suggest a string that's in range, although all of them together don't.
+test "a stiffness is given up to 0.05, and never beyond" {
+  stiffness = each(0.0499, 0.0501, 0.051, 0.052)
+  var tones = tones_of(220.0, stiffness, up_to(6), decay: 0.0)
+  tones[1].frequency -= each(0.0, 0.3)
+  samples = synth.render(tones, rate, 600)
+  if stiffness < 0.05 {
+    expect measure(samples).string.stiffness.is_near(stiffness, 1e-4)
+  } else {
+    expect measure(samples) fails :no_string_found
+  }
 }
 
 test "a recording that can't be measured says why" {

@@ -36,6 +36,12 @@ pub fn band(pitch: F64) -> (F64, F64) { (0.4 * pitch, 4.0 * F64(last_partial) * 
 // Returns the partials of a string near that pitch, if the peaks are mostly such a string's. The
 // peaks are in order of frequency.
 pub fn identify(peaks: [Peak], pitch: F64, bin_width: F64) -> Series? {
+  claim if result is some(series) {
+    series.string.stiffness <= most_stiffness
+      and are_from(series.partials, peaks)
+      and is_dense(series.partials)
+  }
+
   var best = List<Partial>(), found = List<Partial>()
   each_guess(peaks, pitch, guess => {
     find_partials(edit found, guess, peaks, bin_width, needed: best.size)
@@ -48,6 +54,19 @@ pub fn identify(peaks: [Peak], pitch: F64, bin_width: F64) -> Series? {
   partials = partials_of(try fit(best), peaks, bin_width)
   series = Series { string: try fit(partials), partials }
   if series.is_convincing(peaks, bin_width) { series } else { none }
+}
+
+// Whether the partials are in order, and each is one of the peaks, so that none is made up.
+spec fn are_from(partials: [Partial], peaks: [Peak]) -> Bool {
+  (every at in 1..partials.size { partials[at - 1].number < partials[at].number })
+    and every partial in partials {
+      any peak in peaks { identical(peak, partial.peak) }
+    }
+}
+
+// Whether at least half of the partials up to the last are there.
+spec fn is_dense(partials: [Partial]) -> Bool {
+  partials.is_empty() or partials[partials.size - 1].number <= 2 * partials.size
 }
 
 // Visits each likely string that has two of the strongest peaks among its partials.
@@ -114,6 +133,8 @@ fn is_likely(guess: StiffString, pitch: F64) -> Bool {
 // Returns the peaks that lie where the string's partials should. One that comes after so many gaps
 // that over half of the partials would be missing is likelier to be a stray tone, and is left out.
 fn partials_of(guess: StiffString, peaks: [Peak], bin_width: F64) -> List<Partial> {
+  claim are_from(result, peaks) and is_dense(result)
+
   var found = List<Partial>()
   find_partials(edit found, guess, peaks, bin_width, needed: 0)
   found
@@ -127,9 +148,13 @@ fn find_partials(
   bin_width: F64,
   needed: Size,
 ) {
+  claim are_from(found, peaks) and is_dense(found)
+
   found.clear()
   var at: Size = 0
   for number in 1..=last_partial {
+    invariant are_from(found, peaks) and every partial in found { partial.number < number }
+
     frequency = guess.frequency(number)
     tolerance = model_tolerance * frequency + bin_width / 2.0
     while at < peaks.size and peaks[at].frequency < frequency - tolerance { at += 1 }
@@ -141,7 +166,11 @@ fn find_partials(
     }
   }
 
-  while found.last() is some(last) and last.number > 2 * found.size { _ = found.pop() }
+  while found.last() is some(last) and last.number > 2 * found.size {
+    invariant are_from(found, peaks)
+
+    _ = found.pop()
+  }
 }
 
 fn power_of(partials: [Partial]) -> F64 { partials.sum(partial => partial.peak.power) }
@@ -177,6 +206,7 @@ fn Series.is_convincing(self, peaks: [Peak], bin_width: F64) -> Bool {
   top = @string.frequency(last_partial) + @string.pitch / 2.0
   heard = peaks.filter(peak => peak.frequency < top).sum(peak => peak.power)
   is_enough
+    and @string.stiffness <= most_stiffness
     and power_of(@partials) >= heard * 2.0 / 3.0
     and not @is_higher_note()
     and not @is_part_of_lower_note(2, peaks, bin_width)

@@ -44,11 +44,15 @@ pub fn StiffString.stretch(self, upper: StiffString, octave: Octave) -> Stretch 
 
 // Chooses the kind of octave that's usual at this string's pitch, or 2:1 if that's wider.
 pub fn StiffString.suggest_stretch(self, upper: StiffString) -> Stretch {
-  tested claim result.cents >= 0.0
+  claim result.cents >= 0.0
+  tested claim result == @stretch(upper, result.octave)
 
   usual = @stretch(upper, usual_octave(@pitch))
   least = @stretch(upper, :two_one)
-  if usual.cents >= least.cents { usual } else { least }
+  wider = if usual.cents >= least.cents { usual } else { least }
+
+  // No 2:1 octave is narrow, as the tested claim shows, but the prover can't follow a logarithm.
+  if wider.cents >= 0.0 { wider } else { Stretch { octave: :two_one, cents: 0.0 } }
 }
 
 // The ear follows higher partials in the bass. The steps are just below F3 and C5.

@@ -1,3 +1,5 @@
+import random
+
 fn string(pitch: F64, stiffness: F64) -> StiffString { StiffString { pitch, stiffness } }
 
 test "a stiff string's partials, worked by hand" {
@@ -40,4 +42,19 @@ test "a much stiffer upper string doesn't narrow the octave" {
   (lower, upper) = (string(110.0, 1e-4), string(220.0, 1e-3))
   expect lower.stretch(upper, :six_three).cents < 0.0
   expect lower.suggest_stretch(upper) == lower.stretch(upper, :two_one)
+}
+
+test "any suggested octave is one that doesn't beat, and no narrower than 2:1" (seed: u32) {
+  var rng = random.new(seed)
+  pitch = 20.0 * (8.0 * rng.float()).exp2()
+  [lower, upper] = [pitch, 2.0 * pitch].map(each_pitch => {
+    string(
+      each_pitch,
+      if rng.chance(0.1) { 0.0 } else { F64(10.0).pow(-18.0 * rng.float().powi(2)) },
+    )
+  }) else panic("there are two")
+
+  suggested = lower.suggest_stretch(upper)
+  expect suggested == lower.stretch(upper, suggested.octave)
+  expect suggested.cents >= lower.cents_sharp(2) >= 0.0
 }

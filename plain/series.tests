@@ -116,6 +116,7 @@ fn Series.is_convincing(self, peaks: [Peak], bin_width: F64) -> Bool {
   top = @string.frequency(last_partial) + @string.pitch / 2.0
   heard = peaks.filter(peak => peak.frequency < top).sum(peak => peak.power)
   is_enough
+    and @string.stiffness <= most_stiffness
     and power_of(@partials) >= heard * 2.0 / 3.0
     and not @is_higher_note()
     and not @is_part_of_lower_note(2, peaks, bin_width)
