@@ -1,50 +1,18 @@
-// The plain version of the analyser, and tests that the real one gives its answers to the last bit.
+// Tests that the real analyser gives the plain version's answers to the last bit.
 
 import math { tau }
 import random
-import ../analysis/string
-import ../fft { RealPlan }
-import ../overtones { Analyser, Measurement, Partial, Problem }
+import ../overtones { Analyser }
 import ../synth { Tone }
-import ./peaks { Spectrum }
-import ./series
-import ./window
 
 const rate = 48_000
-
-fn plain_measure(samples: [i32], pitch: F64) -> Measurement fails Problem {
-  if not (0.0 < pitch < F64(rate) / 2.0) { fail :bad_pitch }
-  note = window.sounding_part(samples)
-  if note.is_empty() { fail :silent }
-  if F64(note.size) / F64(rate) * pitch < 16.0 { fail :too_short }
-
-  size = 1 << (note.size - 1).bit_width()
-  var re = List.filled(size / 2, i32(0)), im = List.filled(size / 2, i32(0))
-  sample_step = window.apply(note, edit re, edit im)
-  exponent = RealPlan.new(size).transform(edit re, edit im)
-  bin_width = F64(rate) / F64(size)
-  spectrum = Spectrum { re, im, bin_width, rounding: (sample_step / 2.0).ldexp(-exponent) }
-
-  (low, high) = series.band(pitch)
-  found =
-    series.identify(spectrum.peaks(low, high, pitch), pitch, bin_width) else fail :no_string_found
-  strongest = found.partials.map(partial => partial.peak.power).max() else panic("it has partials")
-  partials = found.partials.map(partial => Partial {
-    number: partial.number,
-    frequency: partial.peak.frequency,
-    cents_sharp: string.cents(partial.peak.frequency / (F64(partial.number) * found.string.pitch)),
-    decibels: 10.0 * (partial.peak.power / strongest).log10(),
-  })
-
-  Measurement { string: found.string, partials, bin_width }
-}
 
 type Answer = measured(Measurement) | refused(Problem)
 
 // Expects the same answer from both, and returns whether it's a measurement.
 fn compare(edit analyser: Analyser, samples: [i32], pitch: F64) -> Bool {
   fast = Answer.measured(analyser.measure(samples, pitch)) catch e { :refused(e) }
-  plain = Answer.measured(plain_measure(samples, pitch)) catch e { :refused(e) }
+  plain = Answer.measured(measure(samples, rate, pitch)) catch e { :refused(e) }
   expect fast == plain
   fast is :measured(_)
 }

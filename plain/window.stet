@@ -1,6 +1,6 @@
 // The plain version of analysis/window.stet, which the tests compare it with.
 
-import ../transform/fixed { Peak, narrow, one }
+import ../transform/fixed { Peak, one }
 
 const block_size = 256
 
@@ -69,6 +69,7 @@ fn weight(at: Size, size: Size, step: Int) -> Weight {
 
 fn squared(x: Weight) -> Weight { (x * x) >> fixed.fraction_bits }
 
+// The product is halved, and rounded to the nearest integer.
 fn taper(sample: i32, boost: Peak, weight: Weight) -> i32 {
-  narrow(Int(sample) * boost * weight, 1)
+  i32((Int(sample) * boost * weight + one).floor_div(2 * one))
 }
