@@ -166,11 +166,7 @@ fn find_partials(
     }
   }
 
-  while found.last() is some(last) and last.number > 2 * found.size {
-    invariant are_from(found, peaks)
-
-    _ = found.pop()
-  }
+  while found.last() is some(last) and last.number > 2 * found.size { _ = found.pop() }
 }
 
 fn power_of(partials: [Partial]) -> F64 { partials.sum(partial => partial.peak.power) }

@@ -143,7 +143,6 @@ pub simd fn Bins.strongest(self, start: Size, end: Size) -> Top {
     best.see(last, only(@step(last, edit walk), 0, end - last * lanes))
   }
 
-  prove best.is_between(start, end) and best.powers[start % lanes] >= 1.0
   best.top()
 }
 

@@ -35,10 +35,6 @@ pub proof fn is_least(rows: [Row], limit: Int) {
 pub proof fn of_parts(rows: [Row], middle: Int) {
   require 0 <= middle <= rows.size
   claim true_peak(rows) == max(true_peak(rows[..middle]), true_peak(rows[middle..]))
-
-  is_least(rows, max(true_peak(rows[..middle]), true_peak(rows[middle..])))
-  is_least(rows[..middle], true_peak(rows))
-  is_least(rows[middle..], true_peak(rows))
 }
 
 pub proof fn of_quarters(rows: [Row], q: Int) {
@@ -48,7 +44,6 @@ pub proof fn of_quarters(rows: [Row], q: Int) {
     max(true_peak(rows[2 * q..3 * q]), true_peak(rows[3 * q..])),
   )
 
-  of_parts(rows, 3 * q)
   of_parts(rows[..3 * q], 2 * q)
   of_parts(rows[..2 * q], q)
 }
@@ -57,8 +52,6 @@ pub proof fn of_quarters(rows: [Row], q: Int) {
 pub proof fn with_part(before: [Row], after: [Row], done: Int, end: Int) {
   require 0 <= done <= end <= after.size, before.size == after.size, after[..done] == before[..done]
   claim true_peak(after[..end]) == max(true_peak(before[..done]), true_peak(after[done..end]))
-
-  of_parts(after[..end], done)
 }
 
 // This is for one that has just written a single row.

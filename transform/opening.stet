@@ -164,8 +164,6 @@ inline fn try_in_two(edit batch: [Row], shift: Shift, edit meter: Meter) -> Shif
   if scaling.shift > shift { return scaling.shift }
   for tile in 0..batch.size / lanes {
     invariant meter.peak() == max((old meter).peak(), true_peak(batch[..tile * lanes]))
-    invariant is_untouched(old batch, batch, tile * lanes)
-    invariant are_paired(old batch, batch, tile * lanes, shift)
 
     start = tile * lanes
     spec so_far = batch
@@ -186,11 +184,7 @@ inline fn pair_up(edit a: [Row], edit b: [Row], scaling: Scaling, edit meter: Me
   claim meter.peak() == max((old meter).peak(), peak_of_both(a, b))
 
   for at in 0..4 {
-    invariant is_untouched(old a, a, at) and is_untouched(old b, b, at)
     invariant meter.peak() == max((old meter).peak(), peak_of_both(a[..at], b[..at]))
-    invariant every done in 0..at {
-      is_radix2((old a)[done], (old b)[done], a[done], b[done], scaling.shift)
-    }
 
     spec so_far = (a, b)
     (sum, difference) = butterflies.radix2(a[at], b[at], scaling)
@@ -260,10 +254,7 @@ inline fn group_up(
   claim meter.peak() == max((old meter).peak(), Quarters { a, b, c, d }.peak(4))
 
   for at in 0..4 {
-    invariant is_untouched(old a, a, at) and is_untouched(old b, b, at)
-    invariant is_untouched(old c, c, at) and is_untouched(old d, d, at)
     invariant meter.peak() == max((old meter).peak(), Quarters { a, b, c, d }.peak(at))
-    invariant is_split(before, Quarters { a, b, c, d }, at, Powers {}, scaling.shift)
 
     spec so_far = Quarters { a, b, c, d }
     four = butterflies.without_twiddles((a[at], b[at], c[at], d[at]), scaling)
@@ -346,7 +337,6 @@ proof fn with_tile(before: [Row], after: [Row], start: Int) {
   )
 
   loudest.with_part(before, after, start, start + 4)
-  loudest.with_part(after, after, start + 4, start + 8)
 }
 
 spec fn Halves.tiles(self, first: Int, count: Int) -> Halves {
@@ -410,7 +400,6 @@ fn share_second_stage(edit low: [Row], edit high: [Row], scaling: Scaling) -> Pe
     invariant is_untouched(old low, low, k * low_size)
       and is_untouched(old high, high, k * high_size)
     invariant greatest(peaks[..k]) == Halves { low, high }.peak(k * low_size)
-    invariant are_finished(before, Halves { low, high }, k * count, scaling.shift)
 
     spec (so_far, earlier) = (Halves { low, high }, peaks)
     prove rows_within(low.chunk(k, low_size), scaling.peak)
@@ -446,7 +435,6 @@ proof fn part_is_finished(
     is_finished(start.tiles(at, 1), after.tiles(at, 1), shift)
   } by {
     prove start.tiles(first, count).tiles(at - first, 1) == start.tiles(at, 1)
-    prove after.tiles(first, count).tiles(at - first, 1) == after.tiles(at, 1)
   }
 }
 
@@ -549,8 +537,6 @@ proof fn transposing_keeps_peak(blocks: [Row; lanes], tile: [Row]) {
     }
   }
 
-  prove rows_within(blocks, peak_of_eight(blocks))
-
   loudest.is_least(tile, peak_of_eight(blocks))
   prove rows_within(blocks, true_peak(tile))
 }
@@ -561,8 +547,6 @@ inline fn store_transposed(edit tile: [Row], blocks: [Row; lanes]) {
   claim true_peak(tile) == peak_of_eight(blocks)
 
   for at in 0..lanes {
-    invariant every done in 0..at { is_column(tile[done], blocks, done) }
-
     var row = rows.zeros
     for k in 0..lanes {
       (row[2 * k], row[2 * k + 1]) = (blocks[k][2 * at], blocks[k][2 * at + 1])

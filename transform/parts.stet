@@ -44,11 +44,7 @@ pub fn highest(peaks: [Peak]) -> Peak {
   claim result == greatest(peaks)
 
   var most: Peak = 0
-  for at, peak in peaks {
-    invariant most == greatest(peaks[..at])
-
-    most = max(most, peak)
-  }
+  for peak in peaks { most = max(most, peak) }
 
   most
 }

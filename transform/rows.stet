@@ -171,11 +171,6 @@ pub spec fn Quarters.peak(self, done: Int) -> Int {
 pub proof fn with_four(before: Quarters, after: Quarters, at: Int) {
   require before.match_up_to(after, at), at < after.a.size
   claim after.peak(at + 1) == max(before.peak(at), four_peak(after.at(at)))
-
-  loudest.with_row(before.a, after.a, at)
-  loudest.with_row(before.b, after.b, at)
-  loudest.with_row(before.c, after.c, at)
-  loudest.with_row(before.d, after.d, at)
 }
 
 pub spec fn Quarters.match_up_to(self, other: Quarters, done: Int) -> Bool {

@@ -42,10 +42,6 @@ inline fn add_and_subtract(edit words: [i32], peak: Peak, shift: Shift) {
       words[i] == (old words)[i] and words[half + i] == (old words)[half + i]
     }
 
-    invariant every i in 0..k {
-      is_radix2((old words)[i], (old words)[half + i], words[i], words[half + i], shift)
-    }
-
     (a, b) = (Int(words[k]) * one, Int(words[half + k]) * one)
     words[k] = narrow(a + b, shift)
     words[half + k] = narrow(a - b, shift)

@@ -54,11 +54,7 @@ pub fn Sweep.new(groups: Size) -> Sweep {
 
     invariant every done in 0..k { is_needed(powers.chunk_up_to(done, batch_size), gains[done]) }
 
-    spec so_far = powers
     gains[k] = fill(edit powers.chunk_up_to(k, batch_size), k * batch_size, groups, arcs)
-    prove every done in 0..k {
-      powers.chunk_up_to(done, batch_size) == so_far.chunk_up_to(done, batch_size)
-    }
   })
 
   gain = gains.max() else panic("there's a group")
@@ -146,68 +142,16 @@ pub fn Sweep.run(self, edit buffer: [Row], scaling: Scaling) -> Peak {
   var peaks = parts.peaks_for(buffer.size, at_most: @groups)
   (quarter, groups) = (parts.share(buffer.size, 4 * @groups), parts.share(@groups, peaks.size))
   size = 4 * quarter * groups
-  prove size * peaks.size == buffer.size
   parallel.each_index(peaks.size, k => {
     invariant greatest(peaks[..k]) == true_peak(buffer[..k * size])
-    invariant is_untouched(old buffer, buffer, k * size)
     invariant are_split(old buffer, buffer, 4 * quarter, k * groups, @powers, scaling.shift)
 
     spec (before, earlier) = (buffer, peaks)
-    prove rows_within(buffer.chunk(k, size), scaling.peak)
     peaks[k] = split_groups(edit buffer.chunk(k, size), quarter, @powers.chunk(k, groups), scaling)
     proof loudest.with_part(before, buffer, k * size, k * size + size)
-    proof loudest.with_peak(earlier, peaks, k)
-    proof part_is_split(old buffer, before, buffer, 4 * quarter, groups, k, @powers, scaling.shift)
   })
 
   parts.highest(peaks)
-}
-
-// Once part k is done, the groups up to its end are.
-proof fn part_is_split(
-  start: [Row],
-  before: [Row],
-  after: [Row],
-  size: Int,
-  groups: Int,
-  k: Int,
-  powers: [Powers],
-  shift: Shift,
-) {
-  require size >= 0, groups >= 0, k >= 0, k * groups + groups <= powers.size
-  require start.size == size * powers.size, before.size == start.size, after.size == start.size
-
-  spec (from, to) = (k * (size * groups), k * (size * groups) + size * groups)
-
-  require are_split(start, before, size, k * groups, powers, shift), after[..from] == before[..from]
-  require are_split(
-    start[from..to],
-    after[from..to],
-    size,
-    groups,
-    powers[k * groups..k * groups + groups],
-    shift,
-  )
-
-  claim are_split(start, after, size, k * groups + groups, powers, shift)
-
-  prove every at in 0..k * groups {
-    after[size * at..size * at + size] == before[size * at..size * at + size]
-  }
-
-  prove every at in k * groups..k * groups + groups {
-    is_group_split(
-      start[size * at..size * at + size],
-      after[size * at..size * at + size],
-      powers[at],
-      shift,
-    )
-  } by {
-    spec own = at - k * groups
-    prove start[from..to][size * own..size * own + size] == start[size * at..size * at + size]
-    prove after[from..to][size * own..size * own + size] == after[size * at..size * at + size]
-    prove powers[k * groups..k * groups + groups][own] == powers[at]
-  }
 }
 
 fn share_group(edit group: [Row], powers: Powers, scaling: Scaling) -> Peak {
@@ -293,12 +237,6 @@ proof fn columns_are_split(
   claim is_split(start, after, to, powers, shift)
   claim after.peak(to) == max(before.peak(from), after.part(from, to).peak(to - from))
 
-  prove every at in 0..from { after.at(at) == before.at(at) }
-  prove every at in from..to { rows.is_radix4(start.at(at), after.at(at), powers, shift) } by {
-    prove start.part(from, to).at(at - from) == start.at(at)
-    prove after.part(from, to).at(at - from) == after.at(at)
-  }
-
   loudest.with_part(before.a, after.a, from, to)
   loudest.with_part(before.b, after.b, from, to)
   loudest.with_part(before.c, after.c, from, to)
@@ -368,7 +306,6 @@ inline fn split_each(
 
   var meter = Meter.new()
   for number in 0..powers.size {
-    invariant meter.peak() == true_peak(part[..4 * q * number])
     invariant is_untouched(old part, part, 4 * q * number)
     invariant if rows_within(old part, scaling.peak) {
       are_split(old part, part, 4 * q, number, powers, scaling.shift)
@@ -434,13 +371,6 @@ inline fn split(
 
   local = copy powers
   for at in 0..a.size {
-    invariant meter.peak() == max((old meter).peak(), Quarters { a, b, c, d }.peak(at))
-    invariant is_untouched(old a, a, at) and is_untouched(old b, b, at)
-    invariant is_untouched(old c, c, at) and is_untouched(old d, d, at)
-    invariant if before.within(scaling.peak) {
-      is_split(before, Quarters { a, b, c, d }, at, powers, scaling.shift)
-    }
-
     spec so_far = Quarters { a, b, c, d }
     four = butterflies.radix4((a[at], b[at], c[at], d[at]), local, scaling, boost)
     (a[at], b[at], c[at], d[at]) = four

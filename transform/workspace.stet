@@ -71,6 +71,7 @@ fn transform(
 
   var progress = opening.run(edit buffer, source), groups = opening.groups_for(buffer.size)
   while 4 * groups <= buffer.size {
+    // Each stage hands the next its true peak.
     invariant groups.is_power_of_two() and progress.peak == true_peak(buffer)
     decreases buffer.size - groups
 
