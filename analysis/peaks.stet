@@ -65,6 +65,7 @@ pub fn Spectrum.peaks(self, low: F64, high: F64, spacing: F64) -> List<Peak> {
     @bins.top_of(start, min(start + cell_size, end))
   })
 
+  // These steps show that no bin is read beyond those that `bins_needed` counts.
   prove every top in tops { top.bin < end }
   placed = parallel.filled_by(tops.size, at => {
     top = tops[at]

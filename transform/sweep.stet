@@ -10,12 +10,12 @@ import math { pi }
 import parallel
 import ./arc { Arc }
 import ./butterflies { Boost }
-import ./fixed { Gain, Peak, Shift, Twiddle, all_within, one }
+import ./fixed { Gain, Peak, Shift, Twiddle, one }
 import ./order
 import ./loudest { greatest, true_peak }
 import ./parts
 import ./rows {
-  Meter, Powers, Quarters, is_split, is_untouched, Row, Scaling, Twiddles, lanes, quarters_within,
+  Meter, Powers, Quarters, Row, Scaling, Twiddles, is_split, is_untouched, lanes, quarters_within,
   rows_within,
 }
 

@@ -11,7 +11,7 @@ must only panic explicitly
 
 import math { pi }
 import ./exact { Values, is_radix2, unpacked }
-import ./fixed { Peak, Shift, Twiddle, all_within, both_within, fits, narrow, one }
+import ./fixed { Peak, Shift, Twiddle, both_within, fits, narrow, one }
 
 type Half = i32 where -one / 2 <= it <= one / 2
 

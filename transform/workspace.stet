@@ -7,7 +7,6 @@ must only panic explicitly
 import parallel
 import ../fft { Length, Plan }
 import ./bins { Bins, Turns }
-import ./fixed { all_within }
 import ./loudest { true_peak }
 import ./opening { Place, Progress }
 import ./order

@@ -1,4 +1,5 @@
 import random
+import ./fixed
 
 fn deal(input: [Row], edit tiles: [Row], first: Size, stride: Size) {
   for at, edit row in tiles {
