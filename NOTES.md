@@ -6,6 +6,8 @@
   first, so it may scale values that would just have fitted.
 - **How small is "a small fraction of a bin"?** We take it to be a hundredth, within the limits of
   rule 4. A partial beyond them is still listed if it's clear, since it's usually nearly as good.
+- **What about a string that's stiffer than 0.05?** That's twice a piano's stiffest. We refuse it, and
+  don't report 0.05 in its place. So a string right at the limit may be refused.
 - **Which octave should be suggested?** Tuners differ. We follow the usual practice of 6:3 in the
   bass, 4:2 in the middle and 2:1 in the treble, and a caller can ask for any of them.
 
@@ -23,13 +25,14 @@
 6. A suggested octave is never narrower than a pure one.
 7. Eighty-eight notes take seconds at most, in one working buffer, and no note affects the next.
 8. The answers are the plain version's to the last bit, on any processor and any number of cores.
+9. `measure` returns or fails, and never panics, whatever the recording, the pitch and the rate.
 
 ## Other rules that a user would notice
 - The quiet that's trimmed from a recording's ends is whatever is 40 dB below its loudest moment. The
   rest is padded to a power of two, which sets the width of a bin.
 - A peak is clear if it's 20 dB above the median around it, within 80 dB of the strongest, and larger
-  than rounding the samples could make it. A peak in the 16 bins below half the sample
-  rate is left out, but still outranks a weaker one beside it.
+  than rounding the samples could make it. A peak in the 16 bins below half the sample rate is left
+  out, but still outranks a weaker one beside it.
 - Of two peaks within an eighth of the pitch of each other, only the stronger counts. That may also
   happen up to a quarter apart.
 - A partial has to lie within 3 cents and half a bin of where the string's other partials put it.
