@@ -99,6 +99,19 @@ test "a stiffness is given up to 0.05, and never beyond" {
   }
 }
 
+test "a very stiff A4, recorded as in README.md, is measured at 0.045 and refused at 0.06" {
+  string = StiffString { pitch: 440.0, stiffness: each(0.045, 0.06) }
+  tones = List.filled_by(8, at => Tone { frequency: string.frequency(at + 1), decay: 1.0 })
+  samples = synth.render(tones, 48_000, 3 * 48_000)
+  var analyser = Analyser.new(48_000)
+  if string.stiffness < 0.05 {
+    found = analyser.measure(samples, 440.0)
+    expect found.numbers() == up_to(8) and found.string.stiffness.to_fixed(6) == "0.045000"
+  } else {
+    expect analyser.measure(samples, 440.0) fails :no_string_found
+  }
+}
+
 test "a recording that can't be measured says why" {
   expect measure(a3(), each(0.0, -220.0, 4000.0, F64.nan(), F64.infinity())) fails :bad_pitch
   expect measure([]) fails :silent
