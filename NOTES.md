@@ -18,6 +18,8 @@
 7. Eighty-eight notes take seconds at most, in one working buffer, and no note affects the next.
 8. The answers are the plain version's to the last bit, on any processor and any number of cores.
 9. `measure` returns or fails, and never panics, whatever the recording, the pitch and the rate.
+10. Someone who follows README.md in a new project can add the package and run its examples, with no
+    error at any step, and no extra option, file or step.
 
 ## Other rules that a user would notice
 - The quiet that's trimmed from a recording's ends is whatever is 40 dB below its loudest moment. The
