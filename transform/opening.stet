@@ -32,7 +32,10 @@ pub fn groups_for(rows: Size) -> Size {
 // each tile t.
 pub fn run(edit buffer: [Row], source: pure fn(edit [Row], Place, Place)) -> Progress {
   require buffer.size.is_power_of_two(), buffer.size >= 2 * lanes
-  claim result.peak == true_peak(buffer) and result.exponent <= 6
+  claim result.peak == true_peak(buffer)
+
+  // A caller's guard needs this, and `stet add` can't use it in one claim with a recursive spec.
+  claim result.exponent <= 6
 
   half = if groups_for(buffer.size) == 1 { buffer.size } else { buffer.size / 2 }
   progress = run_on_halves(edit buffer[..half], edit buffer[half..], source)
@@ -50,7 +53,8 @@ fn run_on_halves(
   source: pure fn(edit [Row], Place, Place),
 ) -> Progress {
   require low.size.is_power_of_two(), low.size >= lanes, high.is_empty() or high.size == low.size
-  claim result.peak == peak_of_both(low, high) and result.exponent <= 6
+  claim result.peak == peak_of_both(low, high)
+  claim result.exponent <= 6
 
   // The input's peak isn't known until it has all been made. So the first stage is tried with no
   // scaling, and starts again if it comes to values that need some.

@@ -32,7 +32,8 @@ pub fn Workspace.run(
 ) -> Progress {
   require size <= 1 << 48
   claim @buffer.size == max(size, (old @buffer).size)
-  claim @holds(size, result) and @turns.known * lanes >= min(needed, size * lanes)
+  claim @holds(size, result)
+  claim @turns.known * lanes >= min(needed, size * lanes)
 
   if @buffer.size < size {
     // The old one goes first, so that the two don't take up memory together.
