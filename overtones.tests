@@ -112,6 +112,12 @@ test "a very stiff A4, recorded as in README.md, is measured at 0.045 and refuse
   }
 }
 
+// Three of each one's partials happen to fit a supple string of the same pitch.
+test "a far too stiff string isn't taken for a supple one with gaps" {
+  samples = synth.render(tones_of(220.0, each(0.14, 0.78), up_to(8)), rate, rate)
+  expect measure(samples) fails :no_string_found
+}
+
 test "a recording that can't be measured says why" {
   expect measure(a3(), each(0.0, -220.0, 4000.0, F64.nan(), F64.infinity())) fails :bad_pitch
   expect measure([]) fails :silent
@@ -148,6 +154,11 @@ test "missing overtones are left out, and the rest keep their numbers" (seed: u3
   present = up_to(12).filter(n => not gaps.has(n))
   found = measure(a3(present))
   expect found.numbers() == present and found.worst_error_in_bins(220.0, 3e-4) < 0.01
+}
+
+// Partials 1, 5 and 9 lie where 1, 4 and 6 would on a string that's far stiffer.
+test "partials that are too far apart to trust aren't given lower numbers" {
+  expect measure(synth.render(tones_of(220.0, 6e-4, [1, 5, 9]), rate, rate)) fails :no_string_found
 }
 
 test "an overtone that's buried in noise is left out" (seed: u32) {
@@ -196,6 +207,19 @@ test "another key's note isn't taken for this one" (seed: u32) {
   var tones = tones_of(110.0 * (semitones / 12.0).exp2(), 1e-3 * rng.float(), up_to(20))
   for edit tone in tones { tone.amplitude *= 0.1 + rng.float() }
   expect measure(synth.render(tones, rate, rate), 110.0) fails :no_string_found
+}
+
+// From the sixth up, its partials lie where the next ones would on a stiffer string, a fourth
+// lower.
+test "a note whose high partials are the loudest isn't taken for another key's" {
+  var tones = tones_of(109.0, 0.0115, up_to(16), decay: 0.0)
+  for at, edit tone in tones {
+    tone.amplitude = if at < 6 { 0.1 } else { 1.0 }
+  }
+
+  samples = synth.render(tones, rate, 4400)
+  expect measure(samples, 80.0) fails :no_string_found
+  expect measure(samples, 109.0).numbers() == up_to(16)
 }
 
 test "a note whose even partials are the loudest isn't taken for the octave above" {
