@@ -1,0 +1,101 @@
+// Plays clean strings that could be mistaken for another. Whatever is played, a measurement has to
+// give each partial its true number, and a string that NOTES.md accepts has to get a measurement.
+import math { tau }
+import random
+import ../overtones { Analyser }
+import ../synth { Tone }
+
+const rate = 8000
+const notes_of_each_kind = 10_000
+
+type Kind = other_key | too_stiff | with_gaps
+
+data Failed { why: Text }
+
+data Played { pitch: F64, stiffness: F64, numbers: List<Int> }
+
+fn Played.frequency(self, number: Int) -> F64 {
+  n = F64(number)
+  n * @pitch * ((1.0 + @stiffness * n * n) / (1.0 + @stiffness)).sqrt()
+}
+
+fn spread(edit rng: random.Rng, low: F64, high: F64) -> F64 { low * (high / low).pow(rng.float()) }
+
+fn up_to(last: Size) -> List<Int> { List.filled_by(last, at => at + 1) }
+
+// Another key is up to two octaves below, or three above.
+fn choose(kind: Kind, expected: F64, edit rng: random.Rng) -> Played {
+  semitones = if kind is not :other_key {
+    1.9 * (rng.float() - 0.5)
+  } else if rng.chance(0.5) {
+    -spread(edit rng, 1.5, 23.5)
+  } else {
+    spread(edit rng, 1.5, 36.0)
+  }
+
+  Played {
+    pitch: expected * (semitones / 12.0).exp2(),
+    stiffness: if kind is :too_stiff {
+      spread(edit rng, 0.055, 1.0)
+    } else {
+      spread(edit rng, 1e-5, 0.045)
+    },
+    numbers: if kind is :with_gaps {
+      rng.sample(up_to(rng.between(8, 16)), rng.between(3, 6)).sorted()
+    } else {
+      up_to(rng.between(3, 24))
+    },
+  }
+}
+
+// Whether at least half of the partials up to the last are there, and aren't just a higher note's.
+fn is_enough(numbers: [Int]) -> Bool {
+  numbers.size >= 3
+    and numbers.all(number => number <= 2 * numbers.size)
+    and not any step in 2..=16 { numbers.all(number => number % step == 0) }
+}
+
+// Returns what's wrong with the answer for one note, if anything is.
+fn check_note(edit analyser: Analyser, kind: Kind, seed: Int) -> Text? {
+  var rng = random.new(seed)
+  expected = spread(edit rng, 20.0, 400.0)
+  var played = choose(kind, expected, edit rng)
+  seconds = spread(edit rng, 18.0, 200.0) / min(expected, played.pitch)
+  played.numbers =
+    played.numbers.filter(number => { played.frequency(number) < F64(rate) / 2.0 - 20.0 / seconds })
+
+  tones = played.numbers.map(number => Tone {
+    frequency: played.frequency(number),
+    amplitude: spread(edit rng, 0.03, 1.0),
+    decay: 2.0 * rng.float() / seconds,
+    phase: tau * rng.float(),
+  })
+
+  size = (seconds * F64(rate)).to_int(1) else panic("it's small")
+  samples = synth.render(tones, rate, size, 1 << 23)
+  found = analyser.measure(samples, expected) catch _ {
+    return if kind is :with_gaps and is_enough(played.numbers) {
+      "{played} is refused"
+    } else {
+      none
+    }
+  }
+
+  is_true = found.partials.all(partial => {
+    (partial.frequency - played.frequency(partial.number)).abs() < found.bin_width
+  })
+
+  if is_true and kind is :with_gaps { none } else { "{played} is taken for {found.string}" }
+}
+
+fn main() {
+  var analyser = Analyser.new(rate), wrong = 0
+  for kind in Kind.all {
+    faults = up_to(notes_of_each_kind).filter_map(seed => check_note(edit analyser, kind, seed))
+    Console.print("{kind.name}: {faults.size} wrong")
+    for fault in faults.first_items(3) { Console.print("  {fault}") }
+    wrong += faults.size
+  }
+
+  if wrong > 0 { fail Failed { why: "{wrong} notes got the wrong answer" } }
+}
