@@ -53,7 +53,7 @@ pub fn identify(peaks: [Peak], pitch: F64, bin_width: F64) -> Series? {
   // A string that's fitted to all of those predicts the partials better than one fitted to two.
   partials = partials_of(try fit(best), peaks, bin_width)
   series = Series { string: try fit(partials), partials }
-  if series.is_convincing(peaks, bin_width) { series } else { none }
+  if series.is_convincing(peaks, pitch, bin_width) { series } else { none }
 }
 
 // Whether the partials are in order, and each is one of the peaks, so that none is made up.
@@ -156,7 +156,7 @@ fn find_partials(
     invariant are_from(found, peaks) and every partial in found { partial.number < number }
 
     frequency = guess.frequency(number)
-    tolerance = model_tolerance * frequency + bin_width / 2.0
+    tolerance = tolerance_at(frequency, bin_width)
     while at < peaks.size and peaks[at].frequency < frequency - tolerance { at += 1 }
     peak = peaks.get(at) else break
     if peak.frequency <= frequency + tolerance {
@@ -167,6 +167,11 @@ fn find_partials(
   }
 
   while found.last() is some(last) and last.number > 2 * found.size { _ = found.pop() }
+}
+
+// How many hertz a partial may lie from where a string puts it.
+fn tolerance_at(frequency: F64, bin_width: F64) -> F64 {
+  model_tolerance * frequency + bin_width / 2.0
 }
 
 fn power_of(partials: [Partial]) -> F64 { partials.sum(partial => partial.peak.power) }
@@ -195,7 +200,7 @@ fn Partial.x(self) -> F64 { F64(@number * @number) }
 
 fn Partial.y(self) -> F64 { @peak.frequency * @peak.frequency / @x() }
 
-fn Series.is_convincing(self, peaks: [Peak], bin_width: F64) -> Bool {
+fn Series.is_convincing(self, peaks: [Peak], pitch: F64, bin_width: F64) -> Bool {
   // Almost any two peaks fit some string, so two only count if they're the lowest.
   is_enough = @partials.size >= 3 or @partials.map(partial => partial.number) == [1, 2]
 
@@ -207,6 +212,7 @@ fn Series.is_convincing(self, peaks: [Peak], bin_width: F64) -> Bool {
     and not @is_higher_note()
     and not @is_part_of_lower_note(2, peaks, bin_width)
     and not @is_part_of_lower_note(3, peaks, bin_width)
+    and not @has_rival(peaks, pitch, bin_width)
 }
 
 // Partials 2, 4, 6… with none between them are those of the note an octave up, and so on.
@@ -224,4 +230,80 @@ fn Series.is_part_of_lower_note(self, step: Number, peaks: [Peak], bin_width: F6
   last = found.last()?.number else return false
   between = found.count(partial => partial.number % step != 0)
   between >= 2 and 2 * between >= last - last / step
+}
+
+// A few of one string's partials can happen to fit another string, under other numbers. So this
+// gives the outer two every other pair of numbers. The string that they then make is a rival if it
+// fits all of the partials as well, and it's either a likely one or fills its places better.
+fn Series.has_rival(self, peaks: [Peak], pitch: F64, bin_width: F64) -> Bool {
+  (low, high) = (@partials[0], @partials[@partials.size - 1])
+  own = string_through(low.peak, low.number, high.peak, high.number) else return false
+  var worst_miss = 0.0
+  for partial in @partials {
+    miss = (own.frequency(partial.number) - partial.peak.frequency).abs()
+    if miss > worst_miss { worst_miss = miss }
+  }
+
+  // The true string can miss too, since even a clean note isn't measured exactly.
+  leeway = worst_miss + bin_width / 20.0
+  for high_number in 2..=last_rival_number {
+    for low_number in 1..high_number {
+      if low_number == low.number and high_number == high.number { continue }
+
+      // If this string is too stiff to be one, so are the rest.
+      rival = string_through(low.peak, low_number, high.peak, high_number) else break
+      if (rival.frequency(low_number) - low.peak.frequency).abs() > leeway { continue }
+      if not @fits(rival, leeway) { continue }
+      if is_likely(rival, pitch) { return true }
+      filled = places_filled(rival, high_number, peaks, bin_width)
+      if filled - (high_number - filled) > @partials.size - (high.number - @partials.size) {
+        return true
+      }
+    }
+  }
+
+  false
+}
+
+// A lower note has more partials in the same range.
+const last_rival_number = 2 * last_partial
+
+type RivalNumber = Int where 1 <= it <= last_rival_number
+
+// Draws `fit`'s line through two peaks.
+fn string_through(low: Peak, m: RivalNumber, high: Peak, n: RivalNumber) -> StiffString? {
+  (low_x, low_y) = (F64(m * m), low.frequency * low.frequency / F64(m * m))
+  (high_x, high_y) = (F64(n * n), high.frequency * high.frequency / F64(n * n))
+  slope = if high_y > low_y { (high_y - low_y) / (high_x - low_x) } else { 0.0 }
+  intercept = high_y - slope * high_x
+  string_of((intercept + slope).sqrt(), slope / intercept)
+}
+
+// Whether each of the partials is within that many hertz of one of the rival's.
+fn Series.fits(self, rival: StiffString, leeway: F64) -> Bool {
+  var number: RivalNumber = 1
+  for partial in @partials {
+    frequency = partial.peak.frequency
+    while number < last_rival_number and rival.frequency(number) - frequency < -leeway {
+      number += 1
+    }
+
+    if not ((rival.frequency(number) - frequency).abs() <= leeway) { return false }
+  }
+
+  true
+}
+
+// Counts the rival's partials, up to the last, that have a peak.
+fn places_filled(rival: StiffString, last: RivalNumber, peaks: [Peak], bin_width: F64) -> Int {
+  claim 0 <= result <= last
+
+  var filled = 0
+  for number in 1..=last {
+    frequency = rival.frequency(number)
+    tolerance = tolerance_at(frequency, bin_width)
+    if peaks.any(peak => (peak.frequency - frequency).abs() <= tolerance) { filled += 1 }
+  }
+
+  filled
 }

@@ -39,7 +39,7 @@ pub fn identify(peaks: [Peak], pitch: F64, bin_width: F64) -> Series? {
   // A string that's fitted to all of those predicts the partials better than one fitted to two.
   partials = partials_of(try fit(best), peaks, bin_width)
   series = Series { string: try fit(partials), partials }
-  if series.is_convincing(peaks, bin_width) { series } else { none }
+  if series.is_convincing(peaks, pitch, bin_width) { series } else { none }
 }
 
 // Visits each likely string that has two of the strongest peaks among its partials.
@@ -109,7 +109,7 @@ fn Partial.x(self) -> F64 { F64(@number * @number) }
 
 fn Partial.y(self) -> F64 { @peak.frequency * @peak.frequency / @x() }
 
-fn Series.is_convincing(self, peaks: [Peak], bin_width: F64) -> Bool {
+fn Series.is_convincing(self, peaks: [Peak], pitch: F64, bin_width: F64) -> Bool {
   // Almost any two peaks fit some string, so two only count if they're the lowest.
   is_enough = @partials.size >= 3 or @partials.map(partial => partial.number) == [1, 2]
 
@@ -121,6 +121,7 @@ fn Series.is_convincing(self, peaks: [Peak], bin_width: F64) -> Bool {
     and not @is_higher_note()
     and not @is_part_of_lower_note(2, peaks, bin_width)
     and not @is_part_of_lower_note(3, peaks, bin_width)
+    and not @has_rival(peaks, pitch, bin_width)
 }
 
 // Partials 2, 4, 6… with none between them are those of the note an octave up, and so on.
@@ -138,4 +139,57 @@ fn Series.is_part_of_lower_note(self, step: Number, peaks: [Peak], bin_width: F6
   last = found.last()?.number else return false
   between = found.count(partial => partial.number % step != 0)
   between >= 2 and 2 * between >= last - last / step
+}
+
+// A few of one string's partials can happen to fit another string, under other numbers. So this
+// gives the outer two every other pair of numbers. The string that they then make is a rival if it
+// fits all of the partials as well, and it's either a likely one or fills its places better.
+fn Series.has_rival(self, peaks: [Peak], pitch: F64, bin_width: F64) -> Bool {
+  (low, high) = (@partials[0], @partials[@partials.size - 1])
+  own = string_through(low.peak, low.number, high.peak, high.number) else return false
+  misses = @partials.map(partial => (own.frequency(partial.number) - partial.peak.frequency).abs())
+
+  // The true string can miss too, since even a clean note isn't measured exactly.
+  leeway = (misses.max() else panic("a series has partials")) + bin_width / 20.0
+  for high_number in 2..=last_rival_number {
+    for low_number in 1..high_number {
+      if low_number == low.number and high_number == high.number { continue }
+      rival = string_through(low.peak, low_number, high.peak, high_number) else continue
+      if (rival.frequency(low_number) - low.peak.frequency).abs() > leeway { continue }
+      fits = @partials.all(partial => any number in 1..=last_rival_number {
+        (rival.frequency(number) - partial.peak.frequency).abs() <= leeway
+      })
+
+      if not fits { continue }
+      if is_likely(rival, pitch) { return true }
+      filled = places_filled(rival, high_number, peaks, bin_width)
+      if filled - (high_number - filled) > @partials.size - (high.number - @partials.size) {
+        return true
+      }
+    }
+  }
+
+  false
+}
+
+// A lower note has more partials in the same range.
+const last_rival_number = 2 * last_partial
+
+type RivalNumber = Int where 1 <= it <= last_rival_number
+
+// Draws `fit`'s line through two peaks.
+fn string_through(low: Peak, m: RivalNumber, high: Peak, n: RivalNumber) -> StiffString? {
+  (low_x, low_y) = (F64(m * m), low.frequency * low.frequency / F64(m * m))
+  (high_x, high_y) = (F64(n * n), high.frequency * high.frequency / F64(n * n))
+  slope = if high_y > low_y { (high_y - low_y) / (high_x - low_x) } else { 0.0 }
+  intercept = high_y - slope * high_x
+  string_of((intercept + slope).sqrt(), slope / intercept)
+}
+
+// Counts the rival's partials, up to the last, that have a peak.
+fn places_filled(rival: StiffString, last: RivalNumber, peaks: [Peak], bin_width: F64) -> Int {
+  List.filled_by(last, at => rival.frequency(at + 1)).count(frequency => {
+    tolerance = model_tolerance * frequency + bin_width / 2.0
+    peaks.any(peak => (peak.frequency - frequency).abs() <= tolerance)
+  })
 }
