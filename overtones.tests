@@ -248,6 +248,12 @@ test "a short note is found in a long recording" {
   expect found.numbers() == up_to(4) and found.string.stiffness.is_near(2e-3, 1e-5)
 }
 
+test "silence around a brief note doesn't move its overtones" {
+  silence = List.filled(each(120, 245, 700), i32(0))
+  found = measure(silence + a3()[..800] + silence)
+  expect found.numbers() == up_to(10) and found.worst_error_in_bins(220.0, 3e-4) < 0.01
+}
+
 test "any repeating samples have no stiffness, if they can be measured" (pattern: List<i32>) {
   if pattern.is_empty() { return }
   found = measure(pattern.repeat(200), F64(rate) / F64(pattern.size)) catch _ { return }
