@@ -126,6 +126,11 @@ test "a recording that can't be measured says why" {
   expect measure(a3()[..582]).numbers() == up_to(10)
 }
 
+test "a note of over 16 periods isn't too short, though it ends early in a block" {
+  tones = tones_of(490.0, 3e-4, up_to(4), decay: 80.0)
+  expect measure(synth.render(tones, rate, 264), 490.0).numbers() == up_to(4)
+}
+
 test "no note affects the next, and they share one buffer" {
   var analyser = Analyser.new(rate)
   low = synth.render(tones_of(55.0, 1e-4, up_to(10)), rate, 2 * rate, i32.max_value())
