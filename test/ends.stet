@@ -8,8 +8,10 @@ import ../synth { Tone }
 const rate = 48_000
 const notes_in_each_setting = 10_000
 
-// What comes before and after the note. The hiss is a step or two, on a steady offset.
+// What comes before and after the note. The hiss is a step or two, on a steady offset. Beside
+// quiet, a lull in the wave can't be told from it, so the note needs a period to spare.
 table Setting | least_periods: F64 {
+  nothing     | 16.0
   silence     | 17.0
   hiss        | 17.0
 }
@@ -23,6 +25,7 @@ fn ratio_of(decibels: F64) -> F64 { F64(10.0).pow(decibels / 20.0) }
 fn set_in(setting: Setting, note: [i32], edit rng: random.Rng) -> List<i32> {
   padded = List.filled(rng.below(600), i32(0)) + note + List.filled(rng.below(600), i32(0))
   match setting {
+    :nothing => copy note
     :silence => padded
     :hiss => padded.map(sample => sample + i32(10_000 + rng.between(-2, 2)))
   }
