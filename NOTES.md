@@ -13,6 +13,8 @@
    - it's within 40 dB of the strongest, or 70 dB if the note lasts 64 periods, and
    - its amplitude is at least 2,000 / √N steps of a sample, in a note of N samples, and the
      strongest's is at least 100.
+
+   A note with quiet before or after it has to last 17 periods, and not just 16.
 5. An overtone that's missing or too faint is left out. None is made up, and noise gets no stiffness.
 6. A suggested octave is never narrower than a pure one.
 7. Eighty-eight notes take seconds at most, in one working buffer, and no note affects the next.
@@ -22,8 +24,11 @@
     error at any step, and no extra option, file or step.
 
 ## Other rules that a user would notice
-- The quiet that's trimmed from a recording's ends is whatever is 40 dB below its loudest moment. The
-  rest is padded to a power of two, which sets the width of a bin.
+- The quiet that's trimmed from a recording's ends is whatever is 40 dB below its loudest moment. It's
+  found in blocks of 256 samples, and then to the sample in a note of up to 64 blocks. The rest is
+  padded to a power of two, which sets the width of a bin.
+- If trimming took under two periods and left under 16, the whole recording is measured, since what
+  it took may have been a lull in the wave.
 - A peak is clear if it's 20 dB above the median around it, within 80 dB of the strongest, and larger
   than rounding the samples could make it. A peak in the 16 bins below half the sample rate is left
   out, but still outranks a weaker one beside it.

@@ -65,6 +65,9 @@ Problem is Shown {
 // With fewer, neighboring partials run together, and leave no gap in which to judge the noise.
 const least_periods = 16
 
+// A wave may be flat for most of a period, at each end of a note.
+const most_lull_periods = 2.0
+
 pub type SampleRate = Int where it >= 1
 
 // Keeps one working buffer, which grows to fit the longest note, and the twiddles for each size of
@@ -92,9 +95,14 @@ pub fn Analyser.measure(edit self, samples: [i32], pitch: F64) -> Measurement fa
 
   rate = F64(@sample_rate)
   if not (0.0 < pitch < rate / 2.0) { fail :bad_pitch }
-  note = trim.sounding_part(samples)
-  if note.samples.is_empty() { fail :silent }
-  if F64(note.samples.size) / rate * pitch < F64(least_periods) { fail :too_short }
+  sounding = trim.sounding_part(samples)
+  if sounding.samples.is_empty() { fail :silent }
+
+  // A lull in the wave is trimmed like any other quiet, so a note that needs it gets it back.
+  needs_ends = periods_in(sounding.samples.size, pitch, rate) < F64(least_periods)
+    and periods_in(samples.size - sounding.samples.size, pitch, rate) < most_lull_periods
+  note = if needs_ends { trim.whole(samples) } else { sounding }
+  if periods_in(note.samples.size, pitch, rate) < F64(least_periods) { fail :too_short }
 
   prove note.samples.size >= 2 * lanes  // Sixteen periods fill a row.
   size = transform_size(note.samples.size)
@@ -114,6 +122,8 @@ pub fn Analyser.measure(edit self, samples: [i32], pitch: F64) -> Measurement fa
 
   describe(series.identify(found, pitch, bin_width) else fail :no_string_found, bin_width)
 }
+
+fn periods_in(samples: Int, pitch: F64, rate: F64) -> F64 { F64(samples) / rate * pitch }
 
 fn transform_size(samples: Size) -> Length {
   require samples >= 1

@@ -124,6 +124,7 @@ test "a recording that can't be measured says why" {
   expect measure(List.filled(rate, i32.min_value())) fails :silent
   expect measure(a3()[..581]) fails :too_short
   expect measure(a3()[..582]).numbers() == up_to(10)
+  expect measure(a3()[..500] + List.filled(each(82, 200, 8000), i32(0))) fails :too_short
 }
 
 test "a note of over 16 periods isn't too short, though it ends early in a block" {

@@ -9,6 +9,9 @@ const block_size = 256
 // A block that's 40 dB below the loudest one counts as quiet.
 const quiet_ratio = 100
 
+// The window hides quiet that's under this fraction of a note, at either end.
+const hidden_part = 64
+
 // The samples come from main memory, and waiting for them takes longer than the sums do. They
 // arrive sooner if a core reads several runs of blocks side by side.
 const runs = 4
@@ -38,6 +41,12 @@ pub fn sounding_part(samples: [i32]) -> Note {
     else return Note { samples: samples[..0], peak: 0 }
   last = blocks.find_last_where(block => block.level > quiet) else panic("the first would do")
 
+  // A block is too much of a brief note to hide. The note may also end early in the next one.
+  if last - first < hidden_part {
+    rough = blocks_of(samples, first, last + 1)
+    return whole(without_flat_ends(rough, least_swing: max(2 * quiet / block_size, 1)))
+  }
+
   var peak: Peak = 0
   for at in first..last + 1 {
     invariant every done in first..at { blocks[done].peak <= peak }
@@ -49,9 +58,47 @@ pub fn sounding_part(samples: [i32]) -> Note {
     is_peak_of(samples, at / block_size, peak) and is_within(samples[at], peak)
   }
 
-  sounding = samples.slice(first * block_size, min((last + 1) * block_size, samples.size))
+  Note { samples: blocks_of(samples, first, last), peak }
+}
+
+pub fn whole(samples: [i32]) -> Note {
+  claim result.samples == samples and fixed.all_within(samples, result.peak)
+
+  Note { samples, peak: fixed.peak_of(samples) }
+}
+
+inline fn blocks_of(samples: [i32], first: Size, last: Size) -> [i32] {
+  require first <= last <= 1 << 49
+
+  samples.slice(first * block_size, min((last + 1) * block_size, samples.size))
     else panic("the blocks are in order")
-  Note { samples: sounding, peak }
+}
+
+// Cuts off each end that stays flat for longer than the window would hide.
+fn without_flat_ends(samples: [i32], least_swing: Int) -> [i32] {
+  head = flat_run(samples, least_swing, from_end: false)
+  tail = flat_run(samples, least_swing, from_end: true)
+  between = samples.size - head - tail
+  if between <= 0 { return samples }
+
+  hidden = max(between / hidden_part, 1)
+  start = if head > hidden { head } else { 0 }
+  end = if tail > hidden { samples.size - tail } else { samples.size }
+  samples[start..end]
+}
+
+// Counts the samples at one end that all differ from each other by less than that.
+fn flat_run(samples: [i32], least_swing: Int, from_end: Bool) -> Size {
+  claim result <= samples.size
+
+  var low = i32.max_value(), high = i32.min_value()
+  for count in 0..samples.size {
+    sample = samples[if from_end { samples.size - 1 - count } else { count }]
+    (low, high) = (min(low, sample), max(high, sample))
+    if Int(high) - Int(low) >= least_swing { return count }
+  }
+
+  samples.size
 }
 
 // The level adds up the samples' distances from their mean, so that a steady offset doesn't count

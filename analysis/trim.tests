@@ -10,6 +10,12 @@ test "the quiet at each end is cut off, and a gap in the middle is kept" {
   expect sounding_part(buzz(768, 9) + note + buzz(1000, 9)).samples == note
 }
 
+test "a brief note is found to the sample, wherever it lies among the blocks" {
+  note = buzz(each(100, 260, 1000), 1000)
+  samples = buzz(each(0, 30, 250, 500), 1) + note + buzz(each(0, 30, 250, 500), 1)
+  expect sounding_part(samples).samples == note
+}
+
 test "a note that's still sounding is kept to its last sample" {
   expect sounding_part(buzz(300, 5)).samples.size == 300
 }

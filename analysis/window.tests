@@ -2,12 +2,10 @@ import ../plain/window as plain
 
 type Samples = List<i32> where it.size >= 1
 
-fn whole(samples: [i32]) -> Note { Note { samples, peak: fixed.peak_of(samples) } }
-
 // Returns the windowed samples in their own order. The tiles start with something else in them,
 // and are filled in two batches.
 fn windowed(samples: [i32], size: Size) -> List<i32> {
-  (window, count) = (Window.new(whole(samples)), size.ceil_div(row_size * lanes))
+  (window, count) = (Window.new(trim.whole(samples)), size.ceil_div(row_size * lanes))
   var tiles = List.filled(count * lanes, [i32(7); row_size])
   window.fill(edit tiles[..count / 2 * lanes], 0, count)
   window.fill(edit tiles[count / 2 * lanes..], count / 2, count)
@@ -39,7 +37,7 @@ test "the window takes the quietest samples and the loudest" {
 
 test "sample_step says what a step of 1 adds up to" {
   samples = List.filled(1000, i32(3))
-  step = Window.new(whole(samples)).sample_step()
+  step = Window.new(trim.whole(samples)).sample_step()
   expect (F64(windowed(samples, 1024).sum(word => Int(word))) / step).is_near(3.0, 1e-6)
 }
 
@@ -47,7 +45,7 @@ test "the window gives the plain version's words" (pattern: Samples, repeats: u8
   samples = pattern.repeat(1 + repeats % 64)
   size = samples.size.round_up(row_size) + row_size
   var even = List.filled(size / 2, i32(7)), odd = List.filled(size / 2, i32(7))
-  expect Window.new(whole(samples)).sample_step() == plain.apply(samples, edit even, edit odd)
+  expect Window.new(trim.whole(samples)).sample_step() == plain.apply(samples, edit even, edit odd)
   expect windowed(samples, size)
     == List.filled_by(size, n => if n % 2 == 0 { even[n / 2] } else { odd[n / 2] })
 }

@@ -9,8 +9,11 @@ import ./window
 
 pub fn measure(samples: [i32], rate: Int, pitch: F64) -> Measurement fails Problem {
   if not (0.0 < pitch < F64(rate) / 2.0) { fail :bad_pitch }
-  note = window.sounding_part(samples)
-  if note.is_empty() { fail :silent }
+  sounding = window.sounding_part(samples)
+  if sounding.is_empty() { fail :silent }
+  needs_ends = F64(sounding.size) / F64(rate) * pitch < 16.0
+    and F64(samples.size - sounding.size) / F64(rate) * pitch < 2.0
+  note = if needs_ends { samples } else { sounding }
   if F64(note.size) / F64(rate) * pitch < 16.0 { fail :too_short }
 
   size = 1 << (note.size - 1).bit_width()

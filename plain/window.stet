@@ -7,6 +7,9 @@ const block_size = 256
 // A block that's 40 dB below the loudest one counts as quiet.
 const quiet_ratio = 100
 
+// The window hides quiet that's under this fraction of a note, at either end.
+const hidden_part = 64
+
 // Returns the recording without the quiet at each end, or nothing if it's all silence. The window
 // gives most weight to its middle, where a short note in a long recording has already died away.
 pub fn sounding_part(samples: [i32]) -> [i32] {
@@ -14,8 +17,29 @@ pub fn sounding_part(samples: [i32]) -> [i32] {
   quiet = (levels.max() else 0) / quiet_ratio
   first = levels.find_where(level => level > quiet) else return samples[..0]
   last = levels.find_last_where(level => level > quiet) else panic("the first would do")
-  samples.slice(first * block_size, min((last + 1) * block_size, samples.size))
-    else panic("the blocks are in order")
+  is_brief = last - first < hidden_part
+  end = (if is_brief { last + 2 } else { last + 1 }) * block_size
+  rough =
+    samples.slice(first * block_size, min(end, samples.size)) else panic("the blocks are in order")
+  if not is_brief { return rough }
+
+  least_swing = max(2 * quiet / block_size, 1)
+  (head, tail) = (flat_run(rough, least_swing), flat_run(rough.reversed(), least_swing))
+  between = rough.size - head - tail
+  if between <= 0 { return rough }
+  hidden = max(between / hidden_part, 1)
+  rough[(if head > hidden { head } else { 0 })..rough.size - (if tail > hidden { tail } else { 0 })]
+}
+
+// Counts the first samples that all differ from each other by less than that.
+fn flat_run(samples: [i32], least_swing: Int) -> Size {
+  var low = i32.max_value(), high = i32.min_value()
+  for count, sample in samples {
+    (low, high) = (min(low, sample), max(high, sample))
+    if Int(high) - Int(low) >= least_swing { return count }
+  }
+
+  samples.size
 }
 
 // Adds up the samples' distances from their mean, so that a steady offset doesn't count as sound.
