@@ -86,6 +86,12 @@ test "a square wave from the lowest word to the highest has odd partials and no 
   expect found.numbers() == [1, 3, 5, 7, 9, 11, 13, 15] and found.string.stiffness < 1e-8
 }
 
+test "a square wave that only steps between blocks isn't silent" {
+  samples =
+    List.filled_by(16_384, n => if n % 512 < 256 { i32.min_value() } else { i32.max_value() })
+  expect measure(samples, 15.625).numbers() == [1, 3, 5, 7, 9, 11, 13, 15]
+}
+
 // Two of the peaks can suggest a string that's in range, although all of them together don't.
 test "a stiffness is given up to 0.05, and never beyond" {
   stiffness = each(0.0499, 0.0501, 0.051, 0.052)
