@@ -87,6 +87,7 @@ pub fn Analyser.measure(edit self, samples: [i32], pitch: F64) -> Measurement fa
   claim never panics
   claim terminates
   claim (fails :bad_pitch) == not (0.0 < pitch < F64(@sample_rate) / 2.0)
+  claim if fails :silent { trim.is_steady(samples) }
   claim if succeeds { result.is_well_formed() }
 
   // A buffer that's large enough is used again, and one that isn't grows no more than it has to.

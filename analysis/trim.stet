@@ -21,10 +21,13 @@ const batch_size = runs * run_size
 // Some samples, and the largest magnitude among them.
 pub data Note { samples: [i32], peak: Peak }
 
+pub spec fn is_steady(samples: [i32]) -> Bool { every sample in samples { sample == samples[0] } }
+
 // Returns the recording without the quiet at each end, or nothing if it's all silence. The window
 // gives most weight to its middle, where a short note in a long recording has already died away.
 pub fn sounding_part(samples: [i32]) -> Note {
   claim fixed.all_within(result.samples, result.peak)
+  claim if result.samples.is_empty() { is_steady(samples) }
   tested claim result.peak == fixed.peak_of(result.samples)
 
   var blocks = List.filled(samples.size.ceil_div(block_size), Loudness {})
@@ -76,6 +79,8 @@ inline fn blocks_of(samples: [i32], first: Size, last: Size) -> [i32] {
 
 // Cuts off each end that stays flat for longer than the window would hide.
 fn without_flat_ends(samples: [i32], least_swing: Int) -> [i32] {
+  claim result.is_empty() == samples.is_empty()
+
   head = flat_run(samples, least_swing, from_end: false)
   tail = flat_run(samples, least_swing, from_end: true)
   between = samples.size - head - tail
