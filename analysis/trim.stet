@@ -21,7 +21,9 @@ const batch_size = runs * run_size
 // Some samples, and the largest magnitude among them.
 pub data Note { samples: [i32], peak: Peak }
 
-pub spec fn is_steady(samples: [i32]) -> Bool { every sample in samples { sample == samples[0] } }
+pub spec fn is_steady(samples: [i32]) -> Bool {
+  every sample in samples { sample == samples[0] }
+}
 
 // Returns the recording without the quiet at each end, or nothing if it's all silence. The window
 // gives most weight to its middle, where a short note in a long recording has already died away.
@@ -40,8 +42,11 @@ pub fn sounding_part(samples: [i32]) -> Note {
   var loudest = 0
   for block in blocks { loudest = max(loudest, block.level) }
   quiet = loudest / quiet_ratio
-  first = blocks.find_where(block => block.level > quiet)
-    else return Note { samples: samples[..0], peak: 0 }
+  first = blocks.find_where(block => block.level > quiet) else {
+    // Each block is flat, but there may be steps between them.
+    return whole(if samples.all(sample => sample == samples[0]) { samples[..0] } else { samples })
+  }
+
   last = blocks.find_last_where(block => block.level > quiet) else panic("the first would do")
 
   // A block is too much of a brief note to hide. The note may also end early in the next one.

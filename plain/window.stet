@@ -14,8 +14,9 @@ const hidden_part = 64
 // gives most weight to its middle, where a short note in a long recording has already died away.
 pub fn sounding_part(samples: [i32]) -> [i32] {
   levels = samples.chunks(block_size).map(block => level_of(block))
+  if samples.min() == samples.max() { return samples[..0] }
   quiet = (levels.max() else 0) / quiet_ratio
-  first = levels.find_where(level => level > quiet) else return samples[..0]
+  first = levels.find_where(level => level > quiet) else return samples
   last = levels.find_last_where(level => level > quiet) else panic("the first would do")
   is_brief = last - first < hidden_part
   end = (if is_brief { last + 2 } else { last + 1 }) * block_size
