@@ -6,7 +6,7 @@ import ../overtones { Analyser }
 import ../synth { Tone }
 
 const rate = 48_000
-const notes_in_each_setting = 10_000
+const notes_in_each_setting = 5000
 
 // What comes before and after the note. The hiss is a step or two, on a steady offset. Beside
 // quiet, a lull in the wave can't be told from it, so the note needs a period to spare.

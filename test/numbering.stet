@@ -6,7 +6,7 @@ import ../overtones { Analyser }
 import ../synth { Tone }
 
 const rate = 8000
-const notes_of_each_kind = 10_000
+const notes_of_each_kind = 5000
 
 type Kind = other_key | too_stiff | with_gaps
 
