@@ -1,5 +1,19 @@
 # Notes
 
+## Open questions about the spec
+- **Should two partials be enough for a stiffness?** They always fit, so a pure C8 with a stray tone
+  at 8,700 Hz, 60 dB down, reads as a string of 0.027. We accept two, since the top notes may have no
+  more. Asking for three would refuse those. With three or four, a stray tone can still pass for a
+  missing partial, and shift the stiffness.
+- **Should samples that were shifted up be recognised?** We take a step of a sample to be 1. If 16-bit
+  samples are shifted to fill 32 bits, the rounding of a quiet tone with no noise can pass for
+  overtones, against rule 5. Working out the step from the samples would stop that, but would refuse
+  a square wave, which is only one step high. The caller could also give the step.
+- **Should a note two or more octaves too low always be refused?** Its partials are so close that
+  only the stronger ones count, and now and then those fit a string. We accept that, since it needs
+  both the wrong key and an odd balance of partials. Ruling it out would take a second, finer search
+  for peaks.
+
 ## Rules that must always hold
 1. The arithmetic never overflows, even on full-scale input.
 2. The spectrum agrees with a slow, direct transform to within the rounding error that README.md
@@ -37,6 +51,8 @@
 - A clear partial that's beyond rule 4's limits is still listed, since it's usually nearly as good.
 - A partial has to lie within 3 cents and half a bin of where the string's other partials put it.
 - The list of partials ends at the highest one up to which at least half were found.
+- A string that's right at a semitone from the given pitch, as the next key's is, may be measured or
+  refused.
 - A string needs three partials, or just the first two. Two always fit exactly, so nothing checks
   that the second isn't a stray tone.
 - A note is refused if its partials have under two thirds of the power of the peaks in their range,
