@@ -1,18 +1,7 @@
 # Notes
 
 ## Open questions about the spec
-- **Should two partials be enough for a stiffness?** They always fit, so a pure C8 with a stray tone
-  at 8,700 Hz, 60 dB down, reads as a string of 0.027. We accept two, since the top notes may have no
-  more. Asking for three would refuse those. With three or four, a stray tone can still pass for a
-  missing partial, and shift the stiffness.
-- **Should samples that were shifted up be recognised?** We take a step of a sample to be 1. If 16-bit
-  samples are shifted to fill 32 bits, the rounding of a quiet tone with no noise can pass for
-  overtones, against rule 5. Working out the step from the samples would stop that, but would refuse
-  a square wave, which is only one step high. The caller could also give the step.
-- **Should a note two or more octaves too low always be refused?** Its partials are so close that
-  only the stronger ones count, and now and then those fit a string. We accept that, since it needs
-  both the wrong key and an odd balance of partials. Ruling it out would take a second, finer search
-  for peaks.
+None.
 
 ## Rules that must always hold
 1. The arithmetic never overflows, even on full-scale input.
@@ -22,13 +11,14 @@
    stage could overflow if the largest value in the buffer, times the most that such a stage can
    multiply a value by, wouldn't fit in a word. The stage isn't tried first, so it may scale values
    that would just have fitted.
-4. On a clean note whose partials each fade by at most 30 dB, a partial is measured to within a
-   hundredth of a bin if, at the middle of the note:
+4. On a clean note of 16 periods or more, whose partials each fade by at most 30 dB, a partial is
+   measured to within a hundredth of a bin if, at the middle of the note:
    - it's within 40 dB of the strongest, or 70 dB if the note lasts 64 periods, and
    - its amplitude is at least 2,000 / √N steps of a sample, in a note of N samples, and the
      strongest's is at least 100.
 
-   A note with quiet before or after it has to last 17 periods, and not just 16.
+   A note of 16 to 17 periods beside quiet may be refused as too short, but if it's measured, it's
+   that accurate.
 5. An overtone that's missing or too faint is left out. None is made up, and noise gets no stiffness.
 6. A suggested octave is never narrower than a pure one.
 7. Eighty-eight notes take seconds at most, in one working buffer, and no note affects the next.
@@ -36,6 +26,10 @@
 9. `measure` returns or fails, and never panics, whatever the recording, the pitch and the rate.
 10. Someone who follows README.md in a new project can add the package and run its examples, with no
     error at any step, and no extra option, file or step.
+11. In every plan, A4 is exactly as asked, each key is higher than the one before, and no octave is
+    narrower than a pure one.
+12. The readings' order changes no target and no reading's verdict.
+13. Any readings and any A4, however odd, get a refusal or finite targets, and never a panic.
 
 ## Other rules that a user would notice
 - The quiet that's trimmed from a recording's ends is whatever is 40 dB below its loudest moment. It's
@@ -53,8 +47,8 @@
 - The list of partials ends at the highest one up to which at least half were found.
 - A string that's right at a semitone from the given pitch, as the next key's is, may be measured or
   refused.
-- A string needs three partials, or just the first two. Two always fit exactly, so nothing checks
-  that the second isn't a stray tone.
+- A string needs three partials, or just the first two.
+- A step of a sample is taken to be 1, so rule 5 is only for samples that are passed unshifted.
 - A note is refused if its partials have under two thirds of the power of the peaks in their range,
   as under very loud hum, or if they look like part of a note an octave or a twelfth lower.
 - A note is also refused if its partials fit another string as closely under other numbers, and that
