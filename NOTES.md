@@ -36,7 +36,10 @@ None.
   found in blocks of 256 samples, and then to the sample in a note of up to 64 blocks. The rest is
   padded to a power of two, which sets the width of a bin.
 - If trimming took under two periods and left under 16, the whole recording is measured, since what
-  it took may have been a lull in the wave.
+  it took may have been a lull in the wave. But the note is too short if an end, of over a 64th of
+  the recording, is 20 dB flatter than the wave a period further in. That's quiet, and not a lull.
+  In a note of barely 16 periods and under 250 samples, a lull is that flat about once in a million.
+- Periods are counted at the pitch that the caller gives, and not at the string's own.
 - A peak is clear if it's 20 dB above the median around it, within 80 dB of the strongest, and larger
   than rounding the samples could make it. A peak in the 16 bins below half the sample rate is left
   out, but still outranks a weaker one beside it.

@@ -65,9 +65,6 @@ Problem is Shown {
 // With fewer, neighboring partials run together, and leave no gap in which to judge the noise.
 const least_periods = 16
 
-// A wave may be flat for most of a period, at each end of a note.
-const most_lull_periods = 2.0
-
 pub type SampleRate = Int where it >= 1
 
 // Keeps one working buffer, which grows to fit the longest note, and the twiddles for each size of
@@ -99,10 +96,12 @@ pub fn Analyser.measure(edit self, samples: [i32], pitch: F64) -> Measurement fa
   sounding = trim.sounding_part(samples)
   if sounding.samples.is_empty() { fail :silent }
 
-  // A lull in the wave is trimmed like any other quiet, so a note that needs it gets it back.
-  needs_ends = periods_in(sounding.samples.size, pitch, rate) < F64(least_periods)
-    and periods_in(samples.size - sounding.samples.size, pitch, rate) < most_lull_periods
-  note = if needs_ends { trim.whole(samples) } else { sounding }
+  note = if needs_ends(samples, sounding.samples.size, pitch, rate) {
+    trim.whole(samples)
+  } else {
+    sounding
+  }
+
   if periods_in(note.samples.size, pitch, rate) < F64(least_periods) { fail :too_short }
 
   prove note.samples.size >= 2 * lanes  // Sixteen periods fill a row.
@@ -122,6 +121,14 @@ pub fn Analyser.measure(edit self, samples: [i32], pitch: F64) -> Measurement fa
   found = Spectrum { bins, bin_width, rounding }.peaks(low, high, pitch)
 
   describe(series.identify(found, pitch, bin_width) else fail :no_string_found, bin_width)
+}
+
+// A lull in the wave is trimmed like any other quiet, so a note that needs it gets it back. Real
+// quiet would move the note's peaks, so that's never given back.
+fn needs_ends(samples: [i32], sounding_size: Size, pitch: F64, rate: F64) -> Bool {
+  periods_in(sounding_size, pitch, rate) < F64(least_periods)
+    and periods_in(samples.size - sounding_size, pitch, rate) < trim.most_lull_periods
+    and not trim.has_quiet_end(samples, period: rate / pitch)
 }
 
 fn periods_in(samples: Int, pitch: F64, rate: F64) -> F64 { F64(samples) / rate * pitch }

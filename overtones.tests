@@ -266,6 +266,32 @@ test "silence around a brief note doesn't move its overtones" {
   expect found.numbers() == up_to(10) and found.worst_error_in_bins(220.0, 3e-4) < 0.01
 }
 
+// The wave starts from zero, so its first sample is trimmed along with the silence.
+test "a note of just 16 periods beside silence is either too short or accurate" {
+  tones = up_to(8).map(n => Tone {
+    frequency: 50.0 * F64(n),
+    amplitude: if n == 8 { 0.01 } else { 1.0 },
+    decay: 10.0,
+    phase: tau / 4.0,
+  })
+
+  note = synth.render(tones, rate, 2560)
+  samples =
+    List.filled(each(0, 30, 140, 280), i32(0)) + note + List.filled(each(0, 30, 140, 280), i32(0))
+  expected = each(50.0, 48.0, 52.0)
+  found = measure(samples, expected) catch :too_short {
+    expect samples.size > note.size or expected < 50.0
+    return
+  }
+
+  expect found.numbers() == up_to(8) and found.worst_error_in_bins(50.0, 0.0) < 0.01
+}
+
+test "a wave's own flat ends aren't taken for silence, even if it's out of tune" {
+  samples = List.filled_by(3380, n => if (n + 10) % 200 < 100 { i32(-9000) } else { i32(9000) })
+  expect measure(samples, each(38.6, 40.0)).numbers() == [1, 3, 5, 7, 9, 11, 13, 15]
+}
+
 test "any repeating samples have no stiffness, if they can be measured" (pattern: List<i32>) {
   if pattern.is_empty() { return }
   found = measure(pattern.repeat(200), F64(rate) / F64(pattern.size)) catch _ { return }

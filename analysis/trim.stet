@@ -12,6 +12,15 @@ const quiet_ratio = 100
 // The window hides quiet that's under this fraction of a note, at either end.
 const hidden_part = 64
 
+// A wave may be flat for most of a period, at each end of a note.
+pub const most_lull_periods = 2.0
+
+// An end that's 20 dB flatter than the wave is a period further in isn't just a lull in that wave.
+const lull_ratio = 10
+
+// A note's period may be this many times longer or shorter than was expected.
+const semitone = 1.06
+
 // The samples come from main memory, and waiting for them takes longer than the sums do. They
 // arrive sooner if a core reads several runs of blocks side by side.
 const runs = 4
@@ -103,13 +112,51 @@ fn flat_run(samples: [i32], least_swing: Int, from_end: Bool) -> Size {
 
   var low = i32.max_value(), high = i32.min_value()
   for count in 0..samples.size {
-    sample = samples[if from_end { samples.size - 1 - count } else { count }]
+    sample = inward(samples, count, from_end)
     (low, high) = (min(low, sample), max(high, sample))
     if Int(high) - Int(low) >= least_swing { return count }
   }
 
   samples.size
 }
+
+// Whether either end has more quiet than the window would hide. A lull in the wave doesn't count.
+// It may be as flat as quiet is, but comes again about `period` samples on.
+pub fn has_quiet_end(samples: [i32], period: F64) -> Bool {
+  is_quiet_end(samples, period, from_end: false) or is_quiet_end(samples, period, from_end: true)
+}
+
+fn is_quiet_end(samples: [i32], period: F64, from_end: Bool) -> Bool {
+  shortest = (period / semitone).floor().to_int_clamped(0, samples.size)
+  longest = (period * semitone).ceil().to_int_clamped(0, samples.size)
+
+  // The repeat only has samples that are a period on from some of the end's, at any pitch in range.
+  var end = Swing {}, repeat = Swing {}
+  for at in 0..(most_lull_periods * period).to_int_clamped(0, samples.size - shortest) {
+    end.include(inward(samples, at, from_end))
+    if at + shortest < longest { continue }
+    repeat.include(inward(samples, at + shortest, from_end))
+    if at >= samples.size / hidden_part and repeat.steps() > lull_ratio * end.steps() {
+      return true
+    }
+  }
+
+  false
+}
+
+inline fn inward(samples: [i32], count: Size, from_end: Bool) -> i32 {
+  require count < samples.size
+
+  samples[if from_end { samples.size - 1 - count } else { count }]
+}
+
+// The lowest and highest of some samples.
+data Swing { low: i32 = i32.max_value(), high: i32 = i32.min_value() }
+
+fn Swing.include(edit self, sample: i32) { (@low, @high) = (min(@low, sample), max(@high, sample)) }
+
+// A wave that rounds to one value may still swing by a step.
+fn Swing.steps(self) -> Int { Int(@high) - Int(@low) + 1 }
 
 // The level adds up the samples' distances from their mean, so that a steady offset doesn't count
 // as sound.

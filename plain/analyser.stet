@@ -11,8 +11,12 @@ pub fn measure(samples: [i32], rate: Int, pitch: F64) -> Measurement fails Probl
   if not (0.0 < pitch < F64(rate) / 2.0) { fail :bad_pitch }
   sounding = window.sounding_part(samples)
   if sounding.is_empty() { fail :silent }
-  needs_ends = F64(sounding.size) / F64(rate) * pitch < 16.0
+  needs_ends = F64(sounding.size) / F64(rate) * pitch
+      < 16.0
+      <= F64(samples.size) / F64(rate) * pitch
     and F64(samples.size - sounding.size) / F64(rate) * pitch < 2.0
+    and not window.starts_with_quiet(samples, F64(rate) / pitch)
+    and not window.starts_with_quiet(samples.reversed(), F64(rate) / pitch)
   note = if needs_ends { samples } else { sounding }
   if F64(note.size) / F64(rate) * pitch < 16.0 { fail :too_short }
 

@@ -59,6 +59,15 @@ test "a run of any notes, in tune or not, gets the plain answers" (seed: u32) {
   }
 }
 
+test "notes of about 16 periods beside a little silence get the plain answers" (seed: u32) {
+  var analyser = Analyser.new(rate), rng = random.new(seed)
+  size = rng.between(100, 1000)
+  pitch = F64(rate) / F64(size) * (15.5 + rng.float())
+  (before, after) = (rng.below(size / 12), rng.below(size / 12))
+  note = any_note(edit rng, size, pitch, 16, 3.0 * rng.float())
+  _ = compare(edit analyser, List.filled(before, i32(0)) + note + List.filled(after, i32(0)), pitch)
+}
+
 test "full-scale square waves of every size of transform get the plain answers" {
   var analyser = Analyser.new(rate)
   size = (1 << each(8..=15)) - each(0, 1, 77)

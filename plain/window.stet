@@ -43,6 +43,29 @@ fn flat_run(samples: [i32], least_swing: Int) -> Size {
   samples.size
 }
 
+// Whether the recording opens with a stretch of up to two periods that's too long to hide, and is
+// 20 dB flatter than the wave a period later, give or take a semitone.
+pub fn starts_with_quiet(samples: [i32], period: F64) -> Bool {
+  require 4.0 * period <= F64(samples.size)
+
+  for count in samples.size / hidden_part + 1..samples.size {
+    if F64(count) > 2.0 * period { break }
+    start = (period * 1.06).ceil().to_int() else panic("it's within the recording")
+    end = count + ((period / 1.06).floor().to_int() else panic("it's within the recording"))
+    if start < end and steps_in(samples[start..end]) > 10 * steps_in(samples[..count]) {
+      return true
+    }
+  }
+
+  false
+}
+
+fn steps_in(samples: [i32]) -> Int {
+  Int(samples.max() else panic("there are some"))
+    - Int(samples.min() else panic("there are some"))
+    + 1
+}
+
 // Adds up the samples' distances from their mean, so that a steady offset doesn't count as sound.
 fn level_of(block: [i32]) -> Int {
   require 1 <= block.size <= block_size
