@@ -29,6 +29,11 @@ pub fn Curve.through(points: [Point]) -> Curve? {
 
 pub fn Curve.is_measured(self, key: PianoKey) -> Bool { @measured.any(point => point.key == key) }
 
+// Whether a key is measured at or below `low`, and one at or above `high`.
+pub fn Curve.spans(self, low: PianoKey, high: PianoKey) -> Bool {
+  @measured.any(point => point.key <= low) and @measured.any(point => point.key >= high)
+}
+
 pub fn Curve.stiffness(self, key: PianoKey) -> Stiffness {
   below = @measured.last_where(point => point.key <= key) else return @measured[0].stiffness
   if below.key == key { return below.stiffness }

@@ -1,0 +1,128 @@
+import random
+import ./planning/samples { four_notes, reading }
+
+fn Plan.verdicts(self) -> List<Verdict> { @readings.map(judged => judged.verdict) }
+
+fn Plan.distances(self) -> Text {
+  @readings.map(judged => judged.cents_above_target.to_fixed(3)).join(" ")
+}
+
+fn Plan.offset(self, key: PianoKey) -> Text { @target(key).offset.to_fixed(3) }
+
+test "four good readings are all used, and only their keys are measured" {
+  found = plan(four_notes())
+  expect found.verdicts() == [:used, :used, :used, :used]
+  expect found.distances() == "7.409 2.427 0.000 -8.554"
+  expect found.targets.filter(target => target.source == :measured).map(target => target.key)
+    == [13, 37, 49, 73]
+}
+
+fn stiffness_offset_and_pitch(key: PianoKey) -> Text {
+  Target { string, offset, .. } = plan(four_notes()).target(key)
+  "{string.stiffness.to_fixed(6)} {offset.to_fixed(3)} {string.pitch.to_fixed(3)}"
+}
+
+test stiffness_offset_and_pitch {
+  1  => "0.000100 -9.741 27.346"
+  37 => "0.000300 -2.427 219.692"
+  43 => "0.000458 -1.214 310.909"
+  49 => "0.000700 0.000 440.000"
+  61 => "0.002049 3.259 881.658"
+  88 => "0.022008 30.971 4261.568"
+}
+
+test "another A4 has the same offsets" {
+  found = plan(four_notes(), 415.0)
+  expect found.targets.map(target => target.offset)
+    == plan(four_notes()).targets.map(target => target.offset)
+  expect found.target(88).string.pitch.to_fixed(3) == "4019.433"
+}
+
+test "a piano that has sunk gets the same targets" {
+  var sunk = four_notes()
+  for edit one in sunk { one.measurement.string.pitch *= 0.95 }
+  found = plan(sunk)
+  expect found.targets == plan(four_notes()).targets
+  expect found.verdicts() == [:used, :used, :used, :used]
+  expect found.distances() == "-81.392 -86.374 -88.801 -97.355"
+}
+
+test "the tuner can choose the kinds of octave" {
+  (octaves, lowest, highest) = each(
+    (Octaves { bass: :two_one, middle: :two_one, treble: :two_one }, "-1.747", "29.487"),
+    (Octaves { bass: :eight_four, middle: :four_two, treble: :four_two }, "-15.756", "60.003"),
+  )
+  found = plan(four_notes(), octaves: octaves)
+  expect found.offset(1) == lowest and found.offset(88) == highest
+}
+
+test "bad takes change no target" {
+  found = plan(
+    four_notes() + [
+      reading(25, 116.0, 0.0002),
+      reading(61, 880.0, 0.0),
+      reading(81, 2794.0, 0.03, partials: 2),
+    ]
+  )
+  expect found.verdicts()[4..] == [:wrong_key, :doubtful, :doubtful]
+  expect found.readings[4].cents_above_target.to_fixed(3) == "97.529"
+  expect found.targets == plan(four_notes()).targets
+}
+
+test "a reading with two partials is used if the firm ones bear it out" {
+  found = plan(four_notes() + [reading(81, 2794.0, 0.02, partials: 2)])
+  expect found.readings[4].verdict == :used and found.offset(88) == "35.060"
+}
+
+test "one with three is used anyway, and the keys above it stop at 0.05" {
+  found = plan(four_notes() + [reading(81, 2794.0, 0.03, partials: 3)])
+  expect found.targets.filter(target => target.string.stiffness == 0.05).map(target => target.key)
+    == [87, 88]
+  expect found.offset(88) == "38.882"
+}
+
+test "of two readings of a key, the lower stiffness counts" {
+  expect plan(four_notes() + [reading(37, 220.0, 0.0009)]).targets == plan(four_notes()).targets
+}
+
+test "of three, the middle one does, in any order" (seed: u32) {
+  var rng = random.new(seed)
+  var readings = four_notes() + [reading(37, 220.0, 0.0009), reading(37, 220.0, 0.0004)]
+  rng.shuffle(edit readings)
+  found = plan(readings)
+  expect found.target(37).string.stiffness == 0.0004 and found.offset(37) == "-4.001"
+}
+
+test "an octave that the blend would narrow is 2:1" {
+  found = plan([reading(33, 174.6, 0.0002), reading(37, 220.0, 0.0002), reading(49, 440.0, 0.002)])
+  expect found.offset(37) == "-0.519"
+}
+
+test "A4 has to be from 390 to 470 Hz, and that's checked first" {
+  expect plan(four_notes(), each(389.9, 470.1, F64.nan())) fails :bad_a4
+  expect plan([], 389.0) fails :bad_a4
+  a4 = each(390.0, 470.0)
+  expect plan(four_notes(), a4).target(49).string.pitch == a4
+}
+
+test "a plan needs a firm reading at or below F3, and one at or above A4" {
+  expect plan([]) fails :too_few_readings
+  expect plan(four_notes()[1..]) fails :too_few_readings
+  expect plan(four_notes()[..2] + [reading(49, 440.0, 0.0007, partials: 2)]) fails :too_few_readings
+  expect plan([reading(34, 185.0, 0.0002), reading(49, 440.0, 0.0007)]) fails :too_few_readings
+  expect plan([reading(33, 174.6, 0.0002), reading(48, 415.3, 0.0007)]) fails :too_few_readings
+  bad_take = each(reading(13, 58.27, 0.0001), reading(13, 55.0, 0.0))
+  expect plan(four_notes()[1..] + [bad_take]) fails :too_few_readings
+}
+
+test "targets that wouldn't rise are refused, and that's checked last" {
+  clash = [reading(14, 58.27, 0.05), reading(15, 61.74, 0.0001)]
+  expect plan(four_notes() + clash) fails :not_rising
+  expect plan(clash) fails :too_few_readings
+}
+
+test "each refusal says what to do" {
+  expect "{Refusal.bad_a4}" == "choose an A4 from 390 to 470 Hz"
+  expect "{Refusal.too_few_readings}".starts_with("record more notes")
+  expect "{Refusal.not_rising}".contains("replace any reading whose stiffness is far")
+}
