@@ -1,5 +1,5 @@
 import random
-import ./planning/samples { four_notes, reading }
+import ./planning/samples { any_session, four_notes, odd_session, reading }
 
 fn Plan.verdicts(self) -> List<Verdict> { @readings.map(judged => judged.verdict) }
 
@@ -125,4 +125,60 @@ test "each refusal says what to do" {
   expect "{Refusal.bad_a4}" == "choose an A4 from 390 to 470 Hz"
   expect "{Refusal.too_few_readings}".starts_with("record more notes")
   expect "{Refusal.not_rising}".contains("replace any reading whose stiffness is far")
+}
+
+// The rules that hold for any readings.
+
+fn expect_sound_or_refused(readings: [Reading], a4: F64, octaves: Octaves) {
+  found = plan(readings, a4, octaves) catch _ { return }
+  expect found.target(49).string.pitch == a4 and found.target(49).offset == 0.0
+  expect found.readings.map(judged => judged.key) == readings.map(one => one.key)
+  for at, target in found.targets {
+    expect target.string.frequency(16).is_finite() and target.offset.is_finite()
+    if found.targets.get(at - 1) is some(below) { expect target.string.pitch > below.string.pitch }
+    if found.targets.get(at - 12) is some(below) {
+      expect target.string.pitch >= 2.0 * below.string.pitch and target.offset >= below.offset
+    }
+  }
+}
+
+test "any session gets a refusal, or finite targets that rise by wide octaves" (
+  seed: u32,
+  octaves: Octaves,
+) {
+  var rng = random.new(seed)
+  a4 = 390.0 + 80.0 * rng.float()
+  expect_sound_or_refused(any_session(edit rng), a4, octaves)
+  expect_sound_or_refused(odd_session(edit rng), a4, octaves)
+}
+
+test "so do any values at all" (readings: List<Reading>, a4: F64, octaves: Octaves) {
+  expect_sound_or_refused(readings, a4, octaves)
+  expect_sound_or_refused(readings + four_notes().repeat(readings.size), 440.0, octaves)
+}
+
+test "the readings' order changes no target, verdict or refusal" (seed: u32, is_odd: Bool) {
+  var rng = random.new(seed)
+  readings = if is_odd { odd_session(edit rng) } else { any_session(edit rng) }
+  var order = List.filled_by(readings.size, at => at)
+  rng.shuffle(edit order)
+  shuffled = order.map(at => readings[at])
+  first = plan(readings) catch refusal {
+    _ = plan(shuffled) catch again {
+      expect again == refusal
+      return
+    }
+
+    panic("only one order was refused")
+  }
+
+  expect plan(shuffled)
+    == Plan { targets: first.targets, readings: order.map(at => first.readings[at]) }
+}
+
+test "a reading at an absurd pitch is of the wrong key" {
+  pitch = each(5e-324, F64.max_value(), F64.infinity())
+  found = plan(four_notes() + [reading(40, pitch, 0.01)])
+  expect found.readings[4].verdict == :wrong_key and found.targets == plan(four_notes()).targets
+  expect found.readings[4].cents_above_target.is_finite() == pitch.is_finite()
 }
