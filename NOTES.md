@@ -62,3 +62,5 @@ None.
 - The suggested octave is 6:3 in the bass, 4:2 in the middle and 2:1 in the treble, or wherever 2:1
   is wider. A caller can ask for any of them.
 - A partial's decibels are an average over the window, so one that dies quickly reads low.
+- A reading whose pitch is infinite is of the wrong key, and lies infinitely many cents above its target.
+- A reading's key is a `PianoKey`, as `key_pitch`'s is, so one outside 1 to 88 can't be made.

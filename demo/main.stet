@@ -1,7 +1,8 @@
 // Makes up a three-second note for each of a piano's keys, measures them all with one analyser, and
-// prints how far to stretch the octave above each.
+// prints how far to stretch the octave above each, and then the piano's plan.
 import ../overtones { Analyser, Measurement, PianoKey, StiffString }
 import ../synth { Tone }
+import ../tuning { Plan, Reading }
 
 const sample_rate = 48_000
 
@@ -28,6 +29,21 @@ fn key_name(key: PianoKey) -> Text {
   "{names[(key + 8) % 12]}{(key + 8) / 12}"
 }
 
+// Every key of this piano has one reading, so the two share a line.
+fn print_plan(plan: Plan) {
+  Console.print("key  target (Hz)  offset (cents)  stiffness  source     now (cents)  reading")
+  for reading in plan.readings {
+    target = plan.target(reading.key)
+    var line = key_name(target.key).pad_end(3)
+    line.add(target.string.pitch.to_fixed(3).pad_start(13))
+    line.add(target.offset.to_fixed(2).pad_start(16))
+    line.add(target.string.stiffness.to_fixed(7).pad_start(11))
+    line.add("  {target.source.name.pad_end(9)}")
+    line.add(reading.cents_above_target.to_fixed(2).pad_start(13))
+    Console.print("{line}  {reading.verdict.name}")
+  }
+}
+
 fn main() {
   var analyser = Analyser.new(sample_rate), notes = List<Measurement>()
   for key in 1..=88 {
@@ -50,4 +66,8 @@ fn main() {
 
     Console.print(line)
   }
+
+  Console.print("")
+  readings = List.filled_by(notes.size, at => Reading { key: at + 1, measurement: notes[at] })
+  print_plan(tuning.plan(readings))
 }
