@@ -47,10 +47,44 @@ const least_a4 = 390.0
 const most_a4 = 470.0
 const f3_key = 33
 
+spec fn has_firm(readings: [Reading], found: Plan, low: Int, high: Int) -> Bool {
+  any at in 0..min(readings.size, found.readings.size) {
+    low <= readings[at].key <= high
+      and readings[at].measurement.partials.size >= 3
+      and found.readings[at].verdict == :used
+  }
+}
+
 // The readings may be in any order, with several for a key. a4 is the pitch to tune A4 to, in
 // hertz, wherever it is now.
 pub fn plan(readings: [Reading], a4: F64 = 440.0, octaves: Octaves = Octaves {}) -> Plan
     fails Refusal {
+  claim never panics
+  claim terminates
+  claim (fails :bad_a4) == not (390.0 <= a4 <= 470.0)
+  claim if succeeds { result.target(49).string.pitch == a4 }
+  claim if succeeds { stretching.is_playable(result.targets) }
+  claim if succeeds { result.readings.size == readings.size }
+  claim if succeeds {
+    every at, reading in readings {
+      result.readings[at].key == reading.key
+        and (result.readings[at].verdict != :used
+          or 0.0 < reading.measurement.string.stiffness <= 0.05)
+    }
+  }
+
+  // The measured keys are exactly those with a used reading, and firm ones anchor both ends.
+  claim if succeeds {
+    every target in result.targets {
+      (target.source == :measured)
+        == result.readings.any(judged => judged.key == target.key and judged.verdict == :used)
+    }
+  }
+
+  claim if succeeds {
+    has_firm(readings, result, 1, 33) and has_firm(readings, result, 49, 88)
+  }
+
   if not (least_a4 <= a4 <= most_a4) { fail :bad_a4 }
   consensus = Consensus.among(readings) else fail :too_few_readings
   if not consensus.firm.spans(f3_key, a4_key) { fail :too_few_readings }

@@ -14,12 +14,26 @@ pub type Stiffness = F64 where 0.0 < it <= most_stiffness
 pub data Point { key: PianoKey, stiffness: Stiffness }
 
 // Has one point for each measured key, from the lowest up.
-pub type Curve { measured: List<Point> } where measured.size >= 1
+pub type Curve { pub readonly measured: List<Point> } where measured.size >= 1
 
 // The points may be in any order, with several for a key. Returns none if there aren't any.
 pub fn Curve.through(points: [Point]) -> Curve? {
+  claim (result is none) == points.is_empty()
+  claim if result is some(curve) {
+    every point in points { curve.is_measured(point.key) }
+  }
+
+  claim if result is some(curve) {
+    every kept in curve.measured { points.has(kept) }
+  }
+
   var measured = List<Point>()
-  for key in 1..=88 {
+  for key in 1..89 {
+    invariant every kept in measured { points.has(kept) }
+    invariant every point in points {
+      point.key >= key or measured.any(kept => kept.key == point.key)
+    }
+
     takes = points.filter(point => point.key == key).map(point => F64(point.stiffness))
     if median_of(takes) is some(stiffness) { measured.push(Point { key, stiffness }) }
   }

@@ -27,6 +27,16 @@ pub type Consensus { usual_cents: F64, pub readonly firm: Curve }
 
 // Returns none if no reading is firm.
 pub fn Consensus.among(readings: [Reading]) -> Consensus? {
+  claim if result is some(consensus) {
+    every point in consensus.firm.measured {
+      any reading in readings {
+        reading.key == point.key
+          and reading.measurement.partials.size >= 3
+          and consensus.verdict(reading) == :used
+      }
+    }
+  }
+
   usual_cents = try median_of(readings.map(reading => cents_above(reading, key_pitch(reading.key))))
   firm = readings.filter_map(reading => {
     if is_right_key(reading, usual_cents) and is_confirmed(reading) {
@@ -54,6 +64,16 @@ pub fn Consensus.verdict(self, reading: Reading) -> Verdict {
 
 // Returns the stiffness that the used readings give, or none if there aren't any.
 pub fn Consensus.curve(self, readings: [Reading]) -> Curve? {
+  claim every reading in readings {
+    if @verdict(reading) == :used { result is some(curve) and curve.is_measured(reading.key) }
+  }
+
+  claim if result is some(curve) {
+    every point in curve.measured {
+      any reading in readings { reading.key == point.key and @verdict(reading) == :used }
+    }
+  }
+
   used = readings.filter_map(reading => {
     if @verdict(reading) == :used { point_of(reading) } else { none }
   })

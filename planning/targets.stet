@@ -31,24 +31,75 @@ pub data Target {
   source: Source,       // Of the stiffness.
 }
 
+// Each key is higher than the one before, and no octave is narrower than a pure one.
+pub spec fn is_playable(targets: [Target]) -> Bool {
+  targets.size == 88
+    and (every at, target in targets {
+      target.key == at + 1
+        and target.string.pitch.is_finite()
+        and target.offset.is_finite()
+        and 0.0 < target.string.stiffness <= 0.05
+    })
+    and (every at in 1..targets.size { targets[at - 1].string.pitch < targets[at].string.pitch })
+    and (every at in 12..targets.size {
+      2.0 * targets[at - 12].string.pitch <= targets[at].string.pitch
+    })
+}
+
 // Returns a target for each key, from 1 to 88. Returns none unless each is above the one before.
 pub fn tune(curve: Curve, a4: F64, octaves: Octaves) -> List<Target>? {
+  require 390.0 <= a4 <= 470.0
+  claim if result is some(tuned) { tuned.size == 88 }
+  claim if result is some(tuned) { is_playable(tuned) and tuned[a4_key - 1].string.pitch == a4 }
+
+  claim if result is some(tuned) {
+    every at, target in tuned {
+      identical(target.string.stiffness, F64(curve.stiffness(at + 1)))
+        and (target.source == :measured) == curve.is_measured(at + 1)
+    }
+  }
+
   pitches = chain(curve, a4, octaves)
   if not is_rising(pitches) { return none }
 
-  List.filled_by(88, at => Target {
+  // This never refuses a chain, as its tested claim shows, but the prover can't follow a logarithm.
+  if not has_wide_octaves(pitches) { return none }
+
+  targets = List.filled_by(88, at => Target {
     key: at + 1,
     string: StiffString { pitch: pitches[at].hertz, stiffness: curve.stiffness(at + 1) },
     offset: pitches[at].offset,
     source: if curve.is_measured(at + 1) { :measured } else { :estimated },
   })
+
+  prove every at, target in targets {
+    target.key == at + 1
+      and identical(target.string.pitch, pitches[at].hertz)
+      and identical(target.offset, pitches[at].offset)
+  }
+
+  prove every target in targets { 0.0 < target.string.stiffness <= 0.05 }
+  prove every target in targets {
+    target.string.pitch.is_finite() and target.offset.is_finite()
+  }
+
+  prove every at in 1..targets.size { targets[at - 1].string.pitch < targets[at].string.pitch }
+  prove every at in 12..targets.size {
+    2.0 * targets[at - 12].string.pitch <= targets[at].string.pitch
+  }
+
+  targets
 }
 
 // Neither is worked out from the other, since rounding could then narrow a pure octave.
 data Pitch { hertz: F64, offset: F64 }
 
-fn chain(curve: Curve, a4: F64, octaves: Octaves) -> [Pitch; 88] {
-  var pitches = [Pitch { hertz: a4, offset: 0.0 }; 88]
+fn chain(curve: Curve, a4: F64, octaves: Octaves) -> List<Pitch> {
+  require 390.0 <= a4 <= 470.0
+  claim result.size == 88 and result[a4_key - 1].hertz == a4
+  tested claim has_wide_octaves(result)
+
+  var pitches = List.filled(88, Pitch { hertz: a4, offset: 0.0 })
   semitone_stretch = stretch_above(a3_key, curve, octaves) / 12.0
   for key in a3_key + 1..a4_key {
     offset = semitone_stretch * F64(key - a4_key)
@@ -76,14 +127,14 @@ fn Pitch.octave_down(self, stretch: F64) -> Pitch {
 
 fn ratio_of(cents: F64) -> F64 { (cents / 1200.0).exp2() }
 
-fn is_rising(pitches: [Pitch]) -> Bool {
-  var before = 0.0
-  for pitch in pitches {
-    if not (before < pitch.hertz) { return false }
-    before = pitch.hertz
-  }
+inline fn is_rising(pitches: [Pitch]) -> Bool {
+  pitches.all(pitch => pitch.hertz > 0.0)
+    and every at in 1..pitches.size { pitches[at - 1].hertz < pitches[at].hertz }
+}
 
-  true
+inline fn has_wide_octaves(pitches: [Pitch]) -> Bool {
+  pitches.all(pitch => pitch.hertz.is_finite() and pitch.offset.is_finite())
+    and every at in 12..pitches.size { 2.0 * pitches[at - 12].hertz <= pitches[at].hertz }
 }
 
 // Returns how many cents wide to tune the octave up from a key.
