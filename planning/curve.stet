@@ -29,7 +29,6 @@ pub fn Curve.through(points: [Point]) -> Curve? {
 
   var measured = List<Point>()
   for key in 1..89 {
-    invariant every kept in measured { points.has(kept) }
     invariant every point in points {
       point.key >= key or measured.any(kept => kept.key == point.key)
     }

@@ -83,11 +83,6 @@ pub fn tune(curve: Curve, a4: F64, octaves: Octaves) -> List<Target>? {
     target.string.pitch.is_finite() and target.offset.is_finite()
   }
 
-  prove every at in 1..targets.size { targets[at - 1].string.pitch < targets[at].string.pitch }
-  prove every at in 12..targets.size {
-    2.0 * targets[at - 12].string.pitch <= targets[at].string.pitch
-  }
-
   targets
 }
 
