@@ -1,7 +1,13 @@
 # Notes
 
 ## Open questions about the spec
-None.
+1. Should a negative extra stretch be able to make an octave narrower than a pure one? The ticket adds
+   it to every octave, but rule 11 forbids a narrow one, and the ticket doesn't lift that. So such an
+   octave stops at pure, and the rest get the whole amount. It's common: with the ticket's readings S
+   and −3, the octave from A3 to A4 would be 0.573 cents narrow.
+2. Is a call of its own right for the extra stretch? The ticket wants a new reason for refusing, and
+   that old programs build unchanged. If `plan` could fail in a fourth way, a program that matches its
+   three refusals wouldn't build. So `plan_with_extra_stretch` takes the setting.
 
 ## Rules that must always hold
 1. The arithmetic never overflows, even on full-scale input.
@@ -27,9 +33,14 @@ None.
 10. Someone who follows README.md in a new project can add the package and run its examples, with no
     error at any step, and no extra option, file or step.
 11. In every plan, A4 is exactly as asked, each key is higher than the one before, and no octave is
-    narrower than a pure one.
+    narrower than a pure one, whatever the extra stretch.
 12. The readings' order changes no target and no reading's verdict.
-13. Any readings and any A4, however odd, get a refusal or finite targets, and never a panic.
+13. Any readings, A4 and extra stretch, however odd, get a refusal or finite targets, and never a
+    panic.
+14. A program that gives no extra stretch builds as it did before there was one, even if it matches
+    every refusal, and gets the same answers to the last digit.
+15. The extra stretch changes no key's stiffness, no key's being measured or estimated, and no
+    reading's verdict.
 
 ## Other rules that a user would notice
 - The quiet that's trimmed from a recording's ends is whatever is 40 dB below its loudest moment. It's
