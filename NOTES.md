@@ -23,8 +23,9 @@
    - its amplitude is at least 2,000 / √N steps of a sample, in a note of N samples, and the
      strongest's is at least 100.
 
-   A note of 16 to 17 periods beside quiet may be refused as too short, but if it's measured, it's
-   that accurate.
+   A note of 16 to 17 periods beside quiet may be refused as too short. So, very rarely, may one of
+   barely 16 periods with no quiet beside it, if its own end is as flat as quiet. If either is
+   measured, it's that accurate.
 5. An overtone that's missing or too faint is left out. None is made up, and noise gets no stiffness.
 6. A suggested octave is never narrower than a pure one.
 7. Eighty-eight notes take seconds at most, in one working buffer, and no note affects the next.
