@@ -1,4 +1,5 @@
 import random
+import ./overtones { Octave }
 import ./planning/samples { any_session, four_notes, odd_session, reading }
 
 fn Plan.verdicts(self) -> List<Verdict> { @readings.map(judged => judged.verdict) }
@@ -181,4 +182,42 @@ test "a reading at an absurd pitch is of the wrong key" {
   found = plan(four_notes() + [reading(40, pitch, 0.01)])
   expect found.readings[4].verdict == :wrong_key and found.targets == plan(four_notes()).targets
   expect found.readings[4].cents_above_target.is_finite() == pitch.is_finite()
+}
+
+// The digest is of what these sessions got before there was an extra stretch.
+test "with no extra stretch, plans keep their last digits" {
+  var rng = random.new(1), digest = u64(0)
+  for _ in 0..300 {
+    (a4, kinds) = (390.0 + 80.0 * rng.float(), Octave.all)
+    octaves = Octaves {
+      bass: kinds[rng.below(4)],
+      middle: kinds[rng.below(4)],
+      treble: kinds[rng.below(4)],
+    }
+
+    found = plan(any_session(edit rng), a4, octaves) catch _ { continue }
+    numbers = found.targets.map(target => target.string.pitch)
+      + found.targets.map(target => target.offset)
+      + found.readings.map(judged => judged.cents_above_target)
+    for byte in "{numbers}".bytes { digest = (digest ^ u64(byte)) *% 0x100_0000_01b3 }
+  }
+
+  expect digest == 8242869858487260171
+}
+
+// A caller wrote this before then too. It wouldn't build if `plan` could fail in any other way.
+fn outcome_for(readings: [Reading]) -> Str {
+  _ = plan(readings) catch refusal {
+    return match refusal {
+      :bad_a4 => "choose again"
+      :too_few_readings => "record more"
+      :not_rising => "record again"
+    }
+  }
+
+  "tune"
+}
+
+test "with no extra stretch, a caller has just three refusals to handle" {
+  expect outcome_for([]) == "record more" and outcome_for(four_notes()) == "tune"
 }
