@@ -90,7 +90,7 @@ pub fn plan(readings: [Reading], a4: F64 = 440.0, octaves: Octaves = Octaves {})
   if not consensus.firm.spans(f3_key, a4_key) { fail :too_few_readings }
 
   curve = consensus.curve(readings) else panic("the firm readings are used")
-  targets = stretching.tune(curve, a4, octaves) else fail :not_rising
+  targets = stretching.tune(curve, a4, octaves, 0.0) else fail :not_rising
   judged = readings.map(reading => JudgedReading {
     key: reading.key,
     verdict: consensus.verdict(reading),

@@ -22,6 +22,11 @@ const first_middle_key = 39
 const last_middle_key = 46
 const first_treble_key = 58
 
+pub const most_extra_stretch = 3.0
+
+// The cents that a tuner adds to every octave.
+pub type ExtraStretch = F64 where -most_extra_stretch <= it <= most_extra_stretch
+
 pub type Source = measured | estimated
 
 pub data Target {
@@ -47,7 +52,7 @@ pub spec fn is_playable(targets: [Target]) -> Bool {
 }
 
 // Returns a target for each key, from 1 to 88. Returns none unless each is above the one before.
-pub fn tune(curve: Curve, a4: F64, octaves: Octaves) -> List<Target>? {
+pub fn tune(curve: Curve, a4: F64, octaves: Octaves, extra: ExtraStretch) -> List<Target>? {
   require 390.0 <= a4 <= 470.0
   claim if result is some(tuned) { tuned.size == 88 }
   claim if result is some(tuned) { is_playable(tuned) and tuned[a4_key - 1].string.pitch == a4 }
@@ -59,7 +64,7 @@ pub fn tune(curve: Curve, a4: F64, octaves: Octaves) -> List<Target>? {
     }
   }
 
-  pitches = chain(curve, a4, octaves)
+  pitches = chain(curve, a4, octaves, extra)
   if not is_rising(pitches) { return none }
 
   // This never refuses a chain, as its tested claim shows, but the prover can't follow a logarithm.
@@ -89,24 +94,25 @@ pub fn tune(curve: Curve, a4: F64, octaves: Octaves) -> List<Target>? {
 // Neither is worked out from the other, since rounding could then narrow a pure octave.
 data Pitch { hertz: F64, offset: F64 }
 
-fn chain(curve: Curve, a4: F64, octaves: Octaves) -> List<Pitch> {
+fn chain(curve: Curve, a4: F64, octaves: Octaves, extra: ExtraStretch) -> List<Pitch> {
   require 390.0 <= a4 <= 470.0
   claim result.size == 88 and result[a4_key - 1].hertz == a4
   tested claim has_wide_octaves(result)
 
   var pitches = List.filled(88, Pitch { hertz: a4, offset: 0.0 })
-  semitone_stretch = stretch_above(a3_key, curve, octaves) / 12.0
+  semitone_stretch = stretch_above(a3_key, curve, octaves, extra) / 12.0
   for key in a3_key + 1..a4_key {
     offset = semitone_stretch * F64(key - a4_key)
     pitches[key - 1] = Pitch { hertz: key_pitch(key, a4) * ratio_of(offset), offset }
   }
 
   for key in reverse 1..a3_key + 1 {
-    pitches[key - 1] = pitches[key + 12 - 1].octave_down(stretch_above(key, curve, octaves))
+    pitches[key - 1] = pitches[key + 12 - 1].octave_down(stretch_above(key, curve, octaves, extra))
   }
 
   for key in a4_key + 1..89 {
-    pitches[key - 1] = pitches[key - 12 - 1].octave_up(stretch_above(key - 12, curve, octaves))
+    pitches[key - 1] =
+      pitches[key - 12 - 1].octave_up(stretch_above(key - 12, curve, octaves, extra))
   }
 
   pitches
@@ -133,7 +139,7 @@ inline fn has_wide_octaves(pitches: [Pitch]) -> Bool {
 }
 
 // Returns how many cents wide to tune the octave up from a key.
-fn stretch_above(key: PianoKey, curve: Curve, octaves: Octaves) -> F64 {
+fn stretch_above(key: PianoKey, curve: Curve, octaves: Octaves, extra: ExtraStretch) -> F64 {
   require key + 12 <= 88
 
   // A stretch doesn't depend on the pitches.
@@ -152,7 +158,10 @@ fn stretch_above(key: PianoKey, curve: Curve, octaves: Octaves) -> F64 {
     )
   }
 
-  max(chosen, lower.stretch(upper, :two_one).cents)
+  usual = max(chosen, lower.stretch(upper, :two_one).cents)
+
+  // A tuner may take away more than an octave has, but none is tuned narrower than a pure one.
+  max(usual + extra, 0.0)
 }
 
 // Returns `low` up to the key `start`, `high` from `end` on, and a straight line between.
