@@ -6,7 +6,7 @@ must only panic explicitly
 
 import ./overtones { PianoKey }
 import ./planning/readings as judging { Consensus }
-import ./planning/targets as stretching { a4_key }
+import ./planning/targets as stretching { ExtraStretch, a4_key, most_extra_stretch }
 
 pub type Reading = judging.Reading
 pub type Verdict = judging.Verdict
@@ -43,6 +43,15 @@ Refusal is Shown {
   }
 }
 
+// This isn't a case of Refusal, so that a caller of `plan` never has to handle it.
+pub data BadExtraStretch {}
+
+BadExtraStretch is Shown {
+  fn text(self) -> Text {
+    "choose an extra stretch from -{most_extra_stretch} to {most_extra_stretch} cents per octave"
+  }
+}
+
 const least_a4 = 390.0
 const most_a4 = 470.0
 const f3_key = 33
@@ -55,6 +64,25 @@ spec fn has_firm(readings: [Reading], found: Plan, low: Int, high: Int) -> Bool 
   }
 }
 
+// What holds of every plan, whatever its octaves and its extra stretch.
+spec fn is_sound(found: Plan, readings: [Reading], a4: F64) -> Bool {
+  found.target(49).string.pitch == a4
+    and stretching.is_playable(found.targets)
+    and found.readings.size == readings.size
+    and (every at, reading in readings {
+      found.readings[at].key == reading.key
+        and (found.readings[at].verdict != :used
+          or 0.0 < reading.measurement.string.stiffness <= 0.05)
+    })
+    // The measured keys are exactly those with a used reading, and firm ones anchor both ends.
+    and (every target in found.targets {
+      (target.source == :measured)
+        == found.readings.any(judged => judged.key == target.key and judged.verdict == :used)
+    })
+    and has_firm(readings, found, 1, 33)
+    and has_firm(readings, found, 49, 88)
+}
+
 // The readings may be in any order, with several for a key. a4 is the pitch to tune A4 to, in
 // hertz, wherever it is now.
 pub fn plan(readings: [Reading], a4: F64 = 440.0, octaves: Octaves = Octaves {}) -> Plan
@@ -62,35 +90,34 @@ pub fn plan(readings: [Reading], a4: F64 = 440.0, octaves: Octaves = Octaves {})
   claim never panics
   claim terminates
   claim (fails :bad_a4) == not (390.0 <= a4 <= 470.0)
-  claim if succeeds { result.target(49).string.pitch == a4 }
-  claim if succeeds { stretching.is_playable(result.targets) }
-  claim if succeeds { result.readings.size == readings.size }
-  claim if succeeds {
-    every at, reading in readings {
-      result.readings[at].key == reading.key
-        and (result.readings[at].verdict != :used
-          or 0.0 < reading.measurement.string.stiffness <= 0.05)
-    }
-  }
+  claim if succeeds { is_sound(result, readings, a4) }
 
-  // The measured keys are exactly those with a used reading, and firm ones anchor both ends.
-  claim if succeeds {
-    every target in result.targets {
-      (target.source == :measured)
-        == result.readings.any(judged => judged.key == target.key and judged.verdict == :used)
-    }
+  plan_with_extra_stretch(readings, 0.0, a4, octaves) catch BadExtraStretch(_) {
+    panic("0 is in range")
   }
+}
 
-  claim if succeeds {
-    has_firm(readings, result, 1, 33) and has_firm(readings, result, 49, 88)
-  }
+// Plans as `plan` does, but with each octave wider by extra_stretch cents, from -3 to 3. An octave
+// that this would make narrower than a pure one is tuned pure.
+pub fn plan_with_extra_stretch(
+  readings: [Reading],
+  extra_stretch: F64,
+  a4: F64 = 440.0,
+  octaves: Octaves = Octaves {},
+) -> Plan fails Refusal | BadExtraStretch {
+  claim never panics
+  claim terminates
+  claim (fails Refusal.bad_a4) == not (390.0 <= a4 <= 470.0)
+  claim (fails BadExtraStretch) == (390.0 <= a4 <= 470.0 and not (-3.0 <= extra_stretch <= 3.0))
+  claim if succeeds { is_sound(result, readings, a4) }
 
-  if not (least_a4 <= a4 <= most_a4) { fail :bad_a4 }
-  consensus = Consensus.among(readings) else fail :too_few_readings
-  if not consensus.firm.spans(f3_key, a4_key) { fail :too_few_readings }
+  if not (least_a4 <= a4 <= most_a4) { fail Refusal.bad_a4 }
+  extra = ExtraStretch.of(extra_stretch) else fail BadExtraStretch {}
+  consensus = Consensus.among(readings) else fail Refusal.too_few_readings
+  if not consensus.firm.spans(f3_key, a4_key) { fail Refusal.too_few_readings }
 
   curve = consensus.curve(readings) else panic("the firm readings are used")
-  targets = stretching.tune(curve, a4, octaves, 0.0) else fail :not_rising
+  targets = stretching.tune(curve, a4, octaves, extra) else fail Refusal.not_rising
   judged = readings.map(reading => JudgedReading {
     key: reading.key,
     verdict: consensus.verdict(reading),

@@ -57,14 +57,12 @@ test "the tuner can choose the kinds of octave" {
   expect found.offset(1) == lowest and found.offset(88) == highest
 }
 
+fn bad_takes() -> List<Reading> {
+  [reading(25, 116.0, 0.0002), reading(61, 880.0, 0.0), reading(81, 2794.0, 0.03, partials: 2)]
+}
+
 test "bad takes change no target" {
-  found = plan(
-    four_notes() + [
-      reading(25, 116.0, 0.0002),
-      reading(61, 880.0, 0.0),
-      reading(81, 2794.0, 0.03, partials: 2),
-    ]
-  )
+  found = plan(four_notes() + bad_takes())
   expect found.verdicts()[4..] == [:wrong_key, :doubtful, :doubtful]
   expect found.readings[4].cents_above_target.to_fixed(3) == "97.529"
   expect found.targets == plan(four_notes()).targets
@@ -126,6 +124,83 @@ test "each refusal says what to do" {
   expect "{Refusal.bad_a4}" == "choose an A4 from 390 to 470 Hz"
   expect "{Refusal.too_few_readings}".starts_with("record more notes")
   expect "{Refusal.not_rising}".contains("replace any reading whose stiffness is far")
+}
+
+// The extra stretch.
+
+fn Plan.offsets(self, keys: [PianoKey]) -> Text { keys.map(key => @offset(key)).join(" ") }
+
+fn offset_and_pitch_when_wider(key: PianoKey) -> Text {
+  found = plan_with_extra_stretch(four_notes(), 1.5)
+  "{found.offset(key)} {found.target(key).string.pitch.to_fixed(3)}"
+}
+
+test offset_and_pitch_when_wider {
+  1  => "-15.741 27.251"
+  37 => "-3.927 219.502"
+  43 => "-1.964 310.774"
+  49 => "0.000 440.000"
+  61 => "4.759 882.422"
+  88 => "35.846 4273.585"
+}
+
+test "the readings are compared with the widened targets" {
+  expect plan_with_extra_stretch(four_notes(), 1.5).distances() == "11.909 3.927 0.000 -11.554"
+}
+
+test "a negative extra stretch takes some away" {
+  expect plan_with_extra_stretch(four_notes(), -1.0).offsets([1, 37, 61, 88])
+    == "-5.741 -1.427 2.259 27.721"
+}
+
+test "an extra stretch of 0 is the same as none" {
+  expect plan_with_extra_stretch(four_notes(), each(0.0, -0.0)) == plan(four_notes())
+}
+
+test "the extra stretch goes with any A4 and kinds of octave" {
+  octaves = Octaves { bass: :eight_four, middle: :four_two, treble: :four_two }
+  found = plan_with_extra_stretch(four_notes(), 3.0, 415.0, octaves)
+  expect found.offsets([1, 88]) == "-27.756 69.753"
+  expect found.target(88).string.pitch.to_fixed(3) == "4110.491"
+}
+
+test "a stiff piano can lose 3 cents from every octave" {
+  var stiffer = four_notes()
+  for edit one in stiffer { one.measurement.string.stiffness *= 2.0 }
+  expect plan_with_extra_stretch(stiffer, -3.0).offsets([1, 37, 88]) == "-7.414 -1.832 51.310"
+}
+
+test "an octave that hasn't that much to lose is tuned pure, and the rest still lose it all" {
+  (usual, found) = (plan(four_notes()), plan_with_extra_stretch(four_notes(), -3.0))
+  expect usual.offset(37) == "-2.427" and found.offsets([37, 43]) == "0.000 0.000"
+  expect found.target(37).string.pitch == 220.0
+  expect usual.offset(61) == "3.259" and found.offset(61) == "0.259"
+}
+
+test "the extra stretch is added after the comparison with 2:1" {
+  readings = [reading(33, 174.6, 0.0002), reading(37, 220.0, 0.0002), reading(49, 440.0, 0.002)]
+  expect plan_with_extra_stretch(readings, 1.0).offset(37) == "-1.519"
+}
+
+test "with an extra stretch, bad takes still change no target" {
+  found = plan_with_extra_stretch(four_notes() + bad_takes(), 1.5)
+  expect found.verdicts()[4..] == [:wrong_key, :doubtful, :doubtful]
+  expect found.readings[4].cents_above_target.to_fixed(3) == "100.529"
+  expect found.targets == plan_with_extra_stretch(four_notes(), 1.5).targets
+}
+
+test "the extra stretch has to be from -3 to 3" {
+  extra = each(3.001, -3.001, F64.infinity(), -F64.infinity(), F64.nan())
+  expect plan_with_extra_stretch(four_notes(), extra) fails BadExtraStretch {}
+  expect "{BadExtraStretch {}}" == "choose an extra stretch from -3 to 3 cents per octave"
+}
+
+test "it's checked after A4, and before the readings" {
+  expect plan_with_extra_stretch(four_notes(), 4.0, 389.0) fails Refusal.bad_a4
+  expect plan_with_extra_stretch([], 4.0) fails BadExtraStretch {}
+  expect plan_with_extra_stretch([], 1.0) fails Refusal.too_few_readings
+  clash = [reading(14, 58.27, 0.05), reading(15, 61.74, 0.0001)]
+  expect plan_with_extra_stretch(four_notes() + clash, 3.0) fails Refusal.not_rising
 }
 
 // The rules that hold for any readings.
