@@ -1,6 +1,6 @@
 import random
 import ./overtones { Octave }
-import ./planning/samples { any_session, four_notes, odd_session, reading }
+import ./planning/samples { any_extra_stretch, any_session, four_notes, odd_session, reading }
 
 fn Plan.verdicts(self) -> List<Verdict> { @readings.map(judged => judged.verdict) }
 
@@ -205,8 +205,12 @@ test "it's checked after A4, and before the readings" {
 
 // The rules that hold for any readings.
 
-fn expect_sound_or_refused(readings: [Reading], a4: F64, octaves: Octaves) {
-  found = plan(readings, a4, octaves) catch _ { return }
+fn expect_sound_or_refused(readings: [Reading], a4: F64, octaves: Octaves, extra: F64) {
+  expect_sound(plan(readings, a4, octaves), readings, a4) catch _ {}
+  expect_sound(plan_with_extra_stretch(readings, extra, a4, octaves), readings, a4) catch _ {}
+}
+
+fn expect_sound(found: Plan, readings: [Reading], a4: F64) {
   expect found.target(49).string.pitch == a4 and found.target(49).offset == 0.0
   expect found.readings.map(judged => judged.key) == readings.map(one => one.key)
   for at, target in found.targets {
@@ -224,13 +228,28 @@ test "any session gets a refusal, or finite targets that rise by wide octaves" (
 ) {
   var rng = random.new(seed)
   a4 = 390.0 + 80.0 * rng.float()
-  expect_sound_or_refused(any_session(edit rng), a4, octaves)
-  expect_sound_or_refused(odd_session(edit rng), a4, octaves)
+  expect_sound_or_refused(any_session(edit rng), a4, octaves, any_extra_stretch(edit rng))
+  expect_sound_or_refused(odd_session(edit rng), a4, octaves, any_extra_stretch(edit rng))
 }
 
-test "so do any values at all" (readings: List<Reading>, a4: F64, octaves: Octaves) {
-  expect_sound_or_refused(readings, a4, octaves)
-  expect_sound_or_refused(readings + four_notes().repeat(readings.size), 440.0, octaves)
+test "so do any values at all" (readings: List<Reading>, a4: F64, octaves: Octaves, extra: F64) {
+  expect_sound_or_refused(readings, a4, octaves, extra)
+  expect_sound_or_refused(readings + four_notes().repeat(readings.size), 440.0, octaves, extra)
+}
+
+test "the extra stretch changes no stiffness, source or verdict" (seed: u32, is_odd: Bool) {
+  var rng = random.new(seed)
+  readings = if is_odd { odd_session(edit rng) } else { any_session(edit rng) }
+  usual = plan(readings) catch _ { return }
+  found = plan_with_extra_stretch(readings, any_extra_stretch(edit rng)) catch Refusal.not_rising {
+    return
+  }
+
+  expect found.verdicts() == usual.verdicts()
+  for at, target in found.targets {
+    expect target.string.stiffness == usual.targets[at].string.stiffness
+    expect target.source == usual.targets[at].source
+  }
 }
 
 test "the readings' order changes no target, verdict or refusal" (seed: u32, is_odd: Bool) {

@@ -2,8 +2,8 @@
 
 import random
 import ../overtones { Octave }
-import ../planning/samples { any_session }
-import ../tuning { Octaves, Reading, Verdict }
+import ../planning/samples { any_extra_stretch, any_session }
+import ../tuning { Octaves, Plan, Reading, Refusal, Verdict }
 
 fn lower_median(values: [F64]) -> F64 { values.sorted()[values.size.ceil_div(2) - 1] }
 
@@ -44,33 +44,36 @@ fn width(stiffnesses: [F64], key: Int, kind: Octave) -> F64 {
   sharpness(stiffnesses[key - 1], kind.lower) - sharpness(stiffnesses[key + 11], kind.upper)
 }
 
-fn stretch(stiffnesses: [F64], key: Int, octaves: Octaves) -> F64 {
+fn stretch(stiffnesses: [F64], key: Int, octaves: Octaves, extra: F64) -> F64 {
   (bass, treble) = (F64((39 - key).clamp(0, 12)), F64((key - 46).clamp(0, 12)))
   twelfths = bass * width(stiffnesses, key, octaves.bass)
     + (12.0 - bass - treble) * width(stiffnesses, key, octaves.middle)
     + treble * width(stiffnesses, key, octaves.treble)
-  max(twelfths / 12.0, width(stiffnesses, key, :two_one))
+  cents = max(twelfths / 12.0, width(stiffnesses, key, :two_one)) + extra
+  if cents < 0.0 { 0.0 } else { cents }
 }
 
-fn offset(stiffnesses: [F64], key: Int, octaves: Octaves) -> F64 {
+fn offset(stiffnesses: [F64], key: Int, octaves: Octaves, extra: F64) -> F64 {
   if key < 37 {
-    return offset(stiffnesses, key + 12, octaves) - stretch(stiffnesses, key, octaves)
+    return offset(stiffnesses, key + 12, octaves, extra) - stretch(stiffnesses, key, octaves, extra)
   }
 
   if key <= 49 {
-    return stretch(stiffnesses, 37, octaves) * F64(key - 49) / 12.0
+    return stretch(stiffnesses, 37, octaves, extra) * F64(key - 49) / 12.0
   }
 
-  offset(stiffnesses, key - 12, octaves) + stretch(stiffnesses, key - 12, octaves)
+  offset(stiffnesses, key - 12, octaves, extra) + stretch(stiffnesses, key - 12, octaves, extra)
 }
 
-test "any session gets the plain version's plan or refusal" (seed: u32, octaves: Octaves) {
-  var rng = random.new(seed)
-  readings = any_session(edit rng)
-  a4 = 390.0 + 80.0 * rng.float()
+fn planned(readings: [Reading], a4: F64, octaves: Octaves, extra: F64) -> Plan {
+  if extra == 0.0 { return tuning.plan(readings, a4, octaves) }
+  tuning.plan_with_extra_stretch(readings, extra, a4, octaves)
+}
+
+fn expect_plain_answer(readings: [Reading], a4: F64, octaves: Octaves, extra: F64) {
   firm = readings.filter(one => early_verdict(one, readings, a4) == :used)
   if firm.all(one => one.key > 33) or firm.all(one => one.key < 49) {
-    expect tuning.plan(readings, a4, octaves) fails :too_few_readings
+    expect planned(readings, a4, octaves, extra) fails Refusal.too_few_readings
     return
   }
 
@@ -82,13 +85,13 @@ test "any session gets the plain version's plan or refusal" (seed: u32, octaves:
 
   used = verdict_of.filter(pair => pair.1 == :used).map(pair => pair.0)
   stiffnesses = List.filled_by(88, at => stiffness_from(used, at + 1))
-  offsets = List.filled_by(88, at => offset(stiffnesses, at + 1, octaves))
+  offsets = List.filled_by(88, at => offset(stiffnesses, at + 1, octaves, extra))
   if List.filled_by(87, at => offsets[at + 1] - offsets[at]).any(step => step <= -100.0) {
-    expect tuning.plan(readings, a4, octaves) fails :not_rising
+    expect planned(readings, a4, octaves, extra) fails Refusal.not_rising
     return
   }
 
-  found = tuning.plan(readings, a4, octaves)
+  found = planned(readings, a4, octaves, extra)
   for at, target in found.targets {
     expect target.key == at + 1 and target.offset.is_near(offsets[at], 1e-8)
     expect (1200.0 * (target.string.pitch / tempered(at + 1, a4)).log2()).is_near(offsets[at], 1e-8)
@@ -103,4 +106,12 @@ test "any session gets the plain version's plan or refusal" (seed: u32, octaves:
       1e-8,
     )
   }
+}
+
+test "any session gets the plain version's plan or refusal" (seed: u32, octaves: Octaves) {
+  var rng = random.new(seed)
+  readings = any_session(edit rng)
+  a4 = 390.0 + 80.0 * rng.float()
+  expect_plain_answer(readings, a4, octaves, 0.0)
+  expect_plain_answer(readings, a4, octaves, any_extra_stretch(edit rng))
 }

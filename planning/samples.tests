@@ -61,3 +61,8 @@ pub fn odd_session(edit rng: random.Rng) -> List<Reading> {
 
   readings
 }
+
+// An extra stretch that's allowed, and is often 0 or at a limit.
+pub fn any_extra_stretch(edit rng: random.Rng) -> F64 {
+  if rng.chance(0.3) { 3.0 * F64(rng.between(-1, 1)) } else { 6.0 * rng.float() - 3.0 }
+}
