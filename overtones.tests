@@ -133,6 +133,16 @@ test "a recording that can't be measured says why" {
   expect measure(a3()[..500] + List.filled(each(82, 200, 8000), i32(0))) fails :too_short
 }
 
+// A fifth refusal would stop this from building, and so a caller's program too.
+test "a caller can match every refusal" {
+  advice = match each(Problem.all) {
+    :bad_pitch => "ask for another pitch"
+    :silent | :too_short | :no_string_found => "record it again"
+  }
+
+  expect not advice.is_empty()
+}
+
 test "a note of over 16 periods isn't too short, though it ends early in a block" {
   tones = tones_of(490.0, 3e-4, up_to(4), decay: 80.0)
   expect measure(synth.render(tones, rate, 264), 490.0).numbers() == up_to(4)
