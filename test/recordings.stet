@@ -1,0 +1,57 @@
+// Measures particular recordings at full size, each of which is hard in its own way.
+import ../overtones { Analyser, Measurement, Problem }
+import ../synth { Tone }
+
+const rate = 48_000
+
+data Failed { why: Text }
+
+type Answer = measured(Measurement) | refused(Problem)
+
+fn answer_for(samples: [i32], pitch: F64, sample_rate: Int = rate) -> Answer {
+  var analyser = Analyser.new(sample_rate)
+  Answer.measured(analyser.measure(samples, pitch)) catch e { :refused(e) }
+}
+
+fn Answer.summary(self) -> Text {
+  match self {
+    :measured(found) => "has partials {numbers_of(found)} of {found.string}"
+    :refused(problem) => "is refused as {problem.name}"
+  }
+}
+
+fn numbers_of(found: Measurement) -> List<Int> { found.partials.map(partial => partial.number) }
+
+fn silence(size: Size) -> List<i32> { List.filled(size, i32(0)) }
+
+type Faults { found: List<Text> = [] }
+
+fn Faults.check(edit self, name: Str, answer: Answer, is_right: Bool) {
+  if not is_right { @found.push("{name} {answer.summary()}") }
+}
+
+fn check_after_silence(edit faults: Faults) {
+  tones = [
+    Tone { frequency: 27.5, decay: 4.5 },
+    Tone { frequency: 55.01, amplitude: 0.25, decay: 4.5 },
+  ]
+
+  note = synth.render(tones, 192_000, 144_000)
+  for zeros in [0].list() + List.filled_by(256, at => 1024 + at) {
+    whole = answer_for(silence(zeros) + note, 27.5, 192_000)
+    is_accurate = whole is :measured(found) and numbers_of(found) == [1, 2] and every at in 0..2 {
+      found.partials[at].frequency.is_near(tones[at].frequency, found.bin_width / 100.0)
+    }
+
+    faults.check("A0 after {zeros} zeros", whole, is_accurate)
+    part = answer_for(silence(zeros) + note[..100_000], 27.5, 192_000)
+    faults.check("14.3 periods of A0 after {zeros} zeros", part, part is :refused(:too_short))
+  }
+}
+
+fn main() {
+  var faults = Faults {}
+  check_after_silence(edit faults)
+  for fault in faults.found.first_items(20) { Console.print(fault) }
+  if not faults.found.is_empty() { fail Failed { why: "{faults.found.size} answers are wrong" } }
+}
