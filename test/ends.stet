@@ -6,17 +6,23 @@ import random
 import ../overtones { Analyser }
 import ../synth { Tone }
 
-const rate = 48_000
-const notes_in_each_setting = 5000
+// At a high rate, a bass note's period is far longer than the blocks in which quiet is found.
+table Recorder | rate: Int | highest_pitch: F64 | notes_in_each_setting: Size {
+  usual        | 48_000    | 4186.0             | 5000
+  fast         | 96_000    | 55.0               | 300
+  faster       | 192_000   | 110.0              | 300
+  fastest      | 768_000   | 220.0              | 100
+}
 
 // What comes before and after the note. The hiss is a step or two, on a steady offset.
 type Setting = nothing | silence | hiss
 
-// A note lasts 16 periods, and up to this many more. The briefest are left with under 16 if
-// trimming takes a few samples too many.
-table Length | most_spare_periods: F64 {
-  usual      | 64.0
-  briefest   | 1.0
+// The briefest notes are left with under 16 periods if trimming takes a few samples too many. A
+// mellow one starts at its crest, with a step that's far steeper than the rest of its wave.
+table Kind | least_periods: F64 | most_spare_periods: F64 | most_partials: Size {
+  usual    | 16.0               | 64.0                    | 16
+  briefest | 16.0               | 1.0                     | 16
+  mellow   | 17.0               | 16.0                    | 3
 }
 
 data Failed { why: Text }
@@ -35,38 +41,45 @@ fn set_in(setting: Setting, note: [i32], room: Size, edit rng: random.Rng) -> Li
 }
 
 // Returns what's wrong with the answer for one note, if anything is.
-fn check_note(edit analyser: Analyser, setting: Setting, length: Length, seed: Int) -> Text? {
+fn check_note(
+  edit analyser: Analyser,
+  recorder: Recorder,
+  setting: Setting,
+  kind: Kind,
+  seed: Int,
+) -> Text? {
   var rng = random.new(seed)
-  pitch = spread(edit rng, 27.5, 4186.0)
-  periods = 16.0 + length.most_spare_periods * rng.float().powi(4)
+  (rate, pitch) = (recorder.rate, spread(edit rng, 27.5, recorder.highest_pitch))
+  periods = kind.least_periods + kind.most_spare_periods * rng.float().powi(4)
   size = (periods * F64(rate) / pitch).ceil().to_int(1) else panic("it's small")
   seconds = F64(size) / F64(rate)
   stiffness = spread(edit rng, 1e-5, 0.03)
   frequencies = List
-    .filled_by(rng.between(2, 16), at => {
+    .filled_by(rng.between(2, kind.most_partials), at => {
       n = F64(at + 1)
       n * pitch * ((1.0 + stiffness * n * n) / (1.0 + stiffness)).sqrt()
     })
     .filter(frequency => frequency < F64(rate) / 2.0 - 20.0 / seconds)
 
   // Partials that start in step make a wave of sharp pulses, with a lull in each period.
-  is_in_step = rng.chance(0.3)
+  is_in_step = kind == :mellow or rng.chance(0.3)
   most_fade = if rng.chance(0.5) { 30.0 } else { 30.0 * rng.float() }
 
   // A wave that starts from zero loses its first sample to the quiet before it.
-  starts_at_zero = length == :briefest and rng.chance(0.5)
+  starts_at_zero = kind == :briefest and rng.chance(0.5)
   tones = frequencies.map(frequency => {
     fade = ratio_of(most_fade * if is_in_step { 1.0 } else { rng.float().sqrt() })
+    share = if kind == :mellow and frequency > 1.5 * pitch { 0.1 } else { 1.0 }
     Tone {
       frequency,
-      amplitude: fade.sqrt() * if is_in_step { 1.0 } else { ratio_of(-40.0 * rng.float()) },
+      amplitude: fade.sqrt() * if is_in_step { share } else { ratio_of(-40.0 * rng.float()) },
       decay: fade.ln() / seconds,
       phase: if starts_at_zero { tau / 4.0 } else if is_in_step { 0.0 } else { tau * rng.float() },
     }
   })
 
   // Quiet of up to two periods is the hardest to tell from a lull in the wave.
-  room = if length == :briefest { size / 8 } else { 600 }
+  room = if kind == :briefest { size / 8 } else { rate / 80 }
   samples = set_in(setting, synth.render(tones, rate, size, 1 << 23), room, edit rng)
   name = "note {seed}, of {size} samples at {pitch.to_fixed(1)} Hz,"
   found = analyser.measure(samples, pitch) catch e {
@@ -83,17 +96,22 @@ fn check_note(edit analyser: Analyser, setting: Setting, length: Length, seed: I
   none
 }
 
-fn main() {
-  var analyser = Analyser.new(rate), wrong = 0
-  seeds = List.filled_by(notes_in_each_setting, seed => seed)
+fn count_wrong(recorder: Recorder) -> Int {
+  var analyser = Analyser.new(recorder.rate), wrong = 0
+  seeds = List.filled_by(recorder.notes_in_each_setting, seed => seed)
   for setting in Setting.all {
-    for length in Length.all {
-      faults = seeds.filter_map(seed => check_note(edit analyser, setting, length, seed))
-      Console.print("{setting.name}, {length.name}: {faults.size} wrong")
+    for kind in Kind.all {
+      faults = seeds.filter_map(seed => check_note(edit analyser, recorder, setting, kind, seed))
+      Console.print("{recorder.rate} Hz, {setting.name}, {kind.name}: {faults.size} wrong")
       for fault in faults.first_items(3) { Console.print("  {fault}") }
       wrong += faults.size
     }
   }
 
+  wrong
+}
+
+fn main() {
+  wrong = Recorder.all.sum(recorder => count_wrong(recorder))
   if wrong > 0 { fail Failed { why: "{wrong} notes got the wrong answer" } }
 }
