@@ -25,7 +25,8 @@
 
    A note of 16 to 17 periods beside quiet may be refused as too short. So, very rarely, may one of
    barely 16 periods with no quiet beside it, if its own end is as flat as quiet. If either is
-   measured, it's that accurate.
+   measured, it's that accurate. One of 17 periods is never too short, at any rate and after any
+   silence.
 5. An overtone that's missing or too faint is left out. None is made up, and noise gets no stiffness.
 6. A suggested octave is never narrower than a pure one.
 7. Eighty-eight notes take seconds at most, in one working buffer, and no note affects the next.
@@ -47,6 +48,9 @@
 - The quiet that's trimmed from a recording's ends is whatever is 40 dB below its loudest moment. It's
   found in blocks of 256 samples, and then to the sample in a note of up to 64 blocks. The rest is
   padded to a power of two, which sets the width of a bin.
+- If that leaves under 16 periods, the quiet is found again in spans of up to half a period, since a
+  block of a very low note only shows its wave's slope. A note lasts until it's 40 dB down, so one that
+  fades that far within 16 periods is too short, however long it's recorded for.
 - If trimming took under two periods and left under 16, the whole recording is measured, since what
   it took may have been a lull in the wave. But the note is too short if an end, of over a 64th of
   the recording, is 20 dB flatter than the wave a period further in. That's quiet, and not a lull.

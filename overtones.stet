@@ -5,10 +5,11 @@ pub module
 // This covers every module below, so each integer sum, product and index has to be proved safe.
 must only panic explicitly
 
+import ./analysis/blocks { Span }
 import ./analysis/peaks { Spectrum }
 import ./analysis/series { Series }
 import ./analysis/string
-import ./analysis/trim
+import ./analysis/trim { Note }
 import ./analysis/window { Window }
 import ./fft { Length }
 import ./transform/parts
@@ -93,16 +94,9 @@ pub fn Analyser.measure(edit self, samples: [i32], pitch: F64) -> Measurement fa
 
   rate = F64(@sample_rate)
   if not (0.0 < pitch < rate / 2.0) { fail :bad_pitch }
-  sounding = trim.sounding_part(samples)
-  if sounding.samples.is_empty() { fail :silent }
-
-  note = if needs_ends(samples, sounding.samples.size, pitch, rate) {
-    trim.whole(samples)
-  } else {
-    sounding
-  }
-
-  if periods_in(note.samples.size, pitch, rate) < F64(least_periods) { fail :too_short }
+  note = find_note(samples, pitch, rate)
+  if note.samples.is_empty() { fail :silent }
+  if is_too_short(note, pitch, rate) { fail :too_short }
 
   prove note.samples.size >= 2 * lanes  // Sixteen periods fill a row.
   size = transform_size(note.samples.size)
@@ -123,12 +117,38 @@ pub fn Analyser.measure(edit self, samples: [i32], pitch: F64) -> Measurement fa
   describe(series.identify(found, pitch, bin_width) else fail :no_string_found, bin_width)
 }
 
+// Returns the recording without its quiet ends. Beside the step at a low note's start, single
+// blocks of its wave can seem quiet. So one that comes out too short is judged over longer spans.
+fn find_note(samples: [i32], pitch: F64, rate: F64) -> Note {
+  note = trimmed(samples, pitch, rate, span: 1)
+  span = blocks.span_for(period: rate / pitch)
+  if span > 1 and is_too_short(note, pitch, rate) {
+    trimmed(samples, pitch, rate, span)
+  } else {
+    note
+  }
+}
+
+fn trimmed(samples: [i32], pitch: F64, rate: F64, span: Span) -> Note {
+  sounding = trim.sounding_part(samples, span)
+  if sounding.samples.is_empty() { return sounding }
+  if needs_ends(samples, sounding.samples.size, pitch, rate) {
+    trim.whole(samples)
+  } else {
+    sounding
+  }
+}
+
 // A lull in the wave is trimmed like any other quiet, so a note that needs it gets it back. Real
 // quiet would move the note's peaks, so that's never given back.
 fn needs_ends(samples: [i32], sounding_size: Size, pitch: F64, rate: F64) -> Bool {
   periods_in(sounding_size, pitch, rate) < F64(least_periods)
     and periods_in(samples.size - sounding_size, pitch, rate) < trim.most_lull_periods
     and not trim.has_quiet_end(samples, period: rate / pitch)
+}
+
+fn is_too_short(note: Note, pitch: F64, rate: F64) -> Bool {
+  periods_in(note.samples.size, pitch, rate) < F64(least_periods)
 }
 
 fn periods_in(samples: Int, pitch: F64, rate: F64) -> F64 { F64(samples) / rate * pitch }

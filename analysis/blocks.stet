@@ -14,7 +14,7 @@ const batch_size = runs * run_size
 
 // The level adds up the samples' distances from their mean, so that a steady offset doesn't count
 // as sound.
-pub data Block { level: Int = 0, peak: Peak = 0 }
+pub data Block { level: Int = 0, mean: i32 = 0, peak: Peak = 0 }
 
 pub spec fn is_peak_of(samples: [i32], block: Int, peak: Int) -> Bool {
   every at in 0..samples.size { at / block_size != block or is_within(samples[at], peak) }
@@ -70,5 +70,28 @@ inline fn block_of(samples: [i32]) -> Block {
 
   mean = i32(total / samples.size)
   for sample in samples { level += (Int(sample) - mean).abs() }
-  Block { level, peak: Int(peak) }
+  Block { level, mean, peak: Int(peak) }
+}
+
+// How many blocks are judged together.
+pub type Span = Int where 1 <= it <= 1 << 48
+
+// Returns as many blocks as fit in half of a period of that many samples, but at least one.
+pub fn span_for(period: F64) -> Span { (period / F64(2 * block_size)).to_int_clamped(1, 1 << 48) }
+
+// Gives each block the average level of its group of `span` blocks. One that's far shorter than a
+// period only shows the wave's slope, so this adds how far each one's mean is from the group's.
+pub fn levels_of(blocks: [Block], span: Span) -> List<Int> {
+  claim result.size == blocks.size
+
+  var levels = blocks.map(block => block.level)
+  if span == 1 { return levels }
+  for start in 0..blocks.size by span {
+    group = blocks[start..].first_items(span)
+    mean = group.sum(block => F64(block.mean)) / F64(group.size)
+    total = group.sum(block => F64(block.level) + F64(block_size) * (F64(block.mean) - mean).abs())
+    levels[start..start + group.size].fill((total / F64(group.size)).to_int_clamped())
+  }
+
+  levels
 }

@@ -3,7 +3,7 @@
 must only panic explicitly
 
 import ../transform/fixed { Peak, is_within }
-import ./blocks { block_size, is_peak_of }
+import ./blocks { Span, block_size, is_peak_of }
 
 // A block that's 40 dB below the loudest one counts as quiet.
 const quiet_ratio = 100
@@ -29,25 +29,25 @@ pub spec fn is_steady(samples: [i32]) -> Bool {
 
 // Returns the recording without the quiet at each end, or nothing if it's all silence. The window
 // gives most weight to its middle, where a short note in a long recording has already died away.
-pub fn sounding_part(samples: [i32]) -> Note {
+// Loudness is judged `span` blocks at a time.
+pub fn sounding_part(samples: [i32], span: Span = 1) -> Note {
   claim fixed.all_within(result.samples, result.peak)
   claim if result.samples.is_empty() { is_steady(samples) }
   tested claim result.peak == fixed.peak_of(result.samples)
 
   surveyed = blocks.survey(samples)
-  var loudest = 0
-  for block in surveyed { loudest = max(loudest, block.level) }
-  quiet = loudest / quiet_ratio
-  first = surveyed.find_where(block => block.level > quiet) else {
+  levels = blocks.levels_of(surveyed, span)
+  quiet = (levels.max() else 0) / quiet_ratio
+  first = levels.find_where(level => level > quiet) else {
     // Each block is flat, but there may be steps between them.
     return whole(if samples.all(sample => sample == samples[0]) { samples[..0] } else { samples })
   }
 
-  last = surveyed.find_last_where(block => block.level > quiet) else panic("the first would do")
+  last = levels.find_last_where(level => level > quiet) else panic("the first would do")
 
-  // A block is too much of a brief note to hide. The note may also end early in the next one.
-  if last - first < hidden_part {
-    rough = blocks_of(samples, first, last + 1)
+  // A span is too much of a brief note to hide. The note may also end early in the next one.
+  if last - first < hidden_part * span {
+    rough = blocks_of(samples, first, last + span)
     return whole(without_flat_ends(rough, least_swing: max(2 * quiet / block_size, 1)))
   }
 
@@ -72,7 +72,7 @@ pub fn whole(samples: [i32]) -> Note {
 }
 
 inline fn blocks_of(samples: [i32], first: Size, last: Size) -> [i32] {
-  require first <= last <= 1 << 49
+  require first <= last <= 1 << 50
 
   samples.slice(first * block_size, min((last + 1) * block_size, samples.size))
     else panic("the blocks are in order")

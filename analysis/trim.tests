@@ -34,5 +34,7 @@ test "bursts of any loudness and offset are trimmed as the plain version does it
     }
   }
 
+  span = rng.between(2, 9)
   expect sounding_part(samples).samples == plain.sounding_part(samples)
+  expect sounding_part(samples, span).samples == plain.sounding_part(samples, span)
 }

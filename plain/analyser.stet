@@ -9,16 +9,16 @@ import ./window
 
 pub fn measure(samples: [i32], rate: Int, pitch: F64) -> Measurement fails Problem {
   if not (0.0 < pitch < F64(rate) / 2.0) { fail :bad_pitch }
-  sounding = window.sounding_part(samples)
-  if sounding.is_empty() { fail :silent }
-  needs_ends = F64(sounding.size) / F64(rate) * pitch
-      < 16.0
-      <= F64(samples.size) / F64(rate) * pitch
-    and F64(samples.size - sounding.size) / F64(rate) * pitch < 2.0
-    and not window.starts_with_quiet(samples, F64(rate) / pitch)
-    and not window.starts_with_quiet(samples.reversed(), F64(rate) / pitch)
-  note = if needs_ends { samples } else { sounding }
-  if F64(note.size) / F64(rate) * pitch < 16.0 { fail :too_short }
+  if samples.min() == samples.max() { fail :silent }
+  span = max((F64(rate) / pitch / 512.0).to_int_clamped(0, 1 << 48), 1)
+  by_blocks = trimmed(samples, rate, pitch, 1)
+  note = if is_too_short(by_blocks, rate, pitch) {
+    trimmed(samples, rate, pitch, span)
+  } else {
+    by_blocks
+  }
+
+  if is_too_short(note, rate, pitch) { fail :too_short }
 
   size = 1 << (note.size - 1).bit_width()
   var re = List.filled(size / 2, i32(0)), im = List.filled(size / 2, i32(0))
@@ -39,4 +39,18 @@ pub fn measure(samples: [i32], rate: Int, pitch: F64) -> Measurement fails Probl
   })
 
   Measurement { string: found.string, partials, bin_width }
+}
+
+fn trimmed(samples: [i32], rate: Int, pitch: F64, span: Int) -> [i32] {
+  sounding = window.sounding_part(samples, span)
+  needs_ends = is_too_short(sounding, rate, pitch)
+    and not is_too_short(samples, rate, pitch)
+    and F64(samples.size - sounding.size) / F64(rate) * pitch < 2.0
+    and not window.starts_with_quiet(samples, F64(rate) / pitch)
+    and not window.starts_with_quiet(samples.reversed(), F64(rate) / pitch)
+  if needs_ends { samples } else { sounding }
+}
+
+fn is_too_short(note: [i32], rate: Int, pitch: F64) -> Bool {
+  F64(note.size) / F64(rate) * pitch < 16.0
 }

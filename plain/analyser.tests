@@ -68,6 +68,16 @@ test "notes of about 16 periods beside a little silence get the plain answers" (
   _ = compare(edit analyser, List.filled(before, i32(0)) + note + List.filled(after, i32(0)), pitch)
 }
 
+test "a very low note after silence gets the plain answer" {
+  var analyser = Analyser.new(rate)
+  tones = [
+    Tone { frequency: 7.0, decay: 1.2 },
+    Tone { frequency: 14.01, amplitude: 0.2, decay: 1.2 },
+  ]
+  samples = List.filled(1152, i32(0)) + synth.render(tones, rate, 130_000)
+  expect compare(edit analyser, samples, 7.0)
+}
+
 test "full-scale square waves of every size of transform get the plain answers" {
   var analyser = Analyser.new(rate)
   size = (1 << each(8..=15)) - each(0, 1, 77)

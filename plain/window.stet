@@ -12,14 +12,14 @@ const hidden_part = 64
 
 // Returns the recording without the quiet at each end, or nothing if it's all silence. The window
 // gives most weight to its middle, where a short note in a long recording has already died away.
-pub fn sounding_part(samples: [i32]) -> [i32] {
-  levels = samples.chunks(block_size).map(block => level_of(block))
+pub fn sounding_part(samples: [i32], span: Int = 1) -> [i32] {
+  levels = levels_of(samples, span)
   if samples.min() == samples.max() { return samples[..0] }
   quiet = (levels.max() else 0) / quiet_ratio
   first = levels.find_where(level => level > quiet) else return samples
   last = levels.find_last_where(level => level > quiet) else panic("the first would do")
-  is_brief = last - first < hidden_part
-  end = (if is_brief { last + 2 } else { last + 1 }) * block_size
+  is_brief = last - first < hidden_part * span
+  end = (if is_brief { last + 1 + span } else { last + 1 }) * block_size
   rough =
     samples.slice(first * block_size, min(end, samples.size)) else panic("the blocks are in order")
   if not is_brief { return rough }
@@ -66,16 +66,28 @@ fn steps_in(samples: [i32]) -> Int {
     + 1
 }
 
+// Returns a level for each block, which all the blocks of a span share.
+pub fn levels_of(samples: [i32], span: Int) -> List<Int> {
+  var levels = List<Int>()
+  for group in samples.chunks(span * block_size) {
+    parts = group.chunks(block_size).map(block => (F64(level_of(block)), F64(mean_of(block))))
+    mean = parts.sum(part => part.1) / F64(parts.size)
+    level = parts.sum(part => part.0 + 256.0 * (part.1 - mean).abs()) / F64(parts.size)
+    levels.grow_by(parts.size, level.to_int() else panic("it's finite"))
+  }
+
+  levels
+}
+
 // Adds up the samples' distances from their mean, so that a steady offset doesn't count as sound.
 fn level_of(block: [i32]) -> Int {
   require 1 <= block.size <= block_size
 
-  var total = 0, level = 0
-  for sample in block { total += sample }
-  mean = i32(total / block.size)
-  for sample in block { level += (Int(sample) - mean).abs() }
-  level
+  mean = mean_of(block)
+  block.sum(sample => (Int(sample) - mean).abs())
 }
+
+fn mean_of(block: [i32]) -> Int { block.sum(sample => Int(sample)) / block.size }
 
 // Tapers the samples, and deals them out to even and odd, which it pads with zeros. They're scaled
 // to nearly fill a word, so that a quiet note loses no more to rounding than a loud one.

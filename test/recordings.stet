@@ -38,13 +38,14 @@ fn check_after_silence(edit faults: Faults) {
 
   note = synth.render(tones, 192_000, 144_000)
   for zeros in [0].list() + List.filled_by(256, at => 1024 + at) {
-    whole = answer_for(silence(zeros) + note, 27.5, 192_000)
+    samples = silence(zeros) + note[..]
+    whole = answer_for(samples, 27.5, 192_000)
     is_accurate = whole is :measured(found) and numbers_of(found) == [1, 2] and every at in 0..2 {
       found.partials[at].frequency.is_near(tones[at].frequency, found.bin_width / 100.0)
     }
 
     faults.check("A0 after {zeros} zeros", whole, is_accurate)
-    part = answer_for(silence(zeros) + note[..100_000], 27.5, 192_000)
+    part = answer_for(samples[..zeros + 100_000], 27.5, 192_000)
     faults.check("14.3 periods of A0 after {zeros} zeros", part, part is :refused(:too_short))
   }
 }
