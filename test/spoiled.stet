@@ -1,0 +1,83 @@
+// Spoils recordings of all sorts of notes, within the limits that README.md gives. Each still has
+// to get the stiffness that its note was made with.
+import math { tau }
+import random
+import ../overtones { Analyser, StiffString }
+import ../synth { Tone }
+
+const rate = 16_000
+const notes_with_each_fault = 500
+
+type Fault = hiss | dull_noise
+
+data Failed { why: Text }
+
+fn spread(edit rng: random.Rng, low: F64, high: F64) -> F64 { low * (high / low).pow(rng.float()) }
+
+fn whole(x: F64) -> Int { x.round().to_int() else panic("it's finite") }
+
+fn ratio_of(decibels: F64) -> F64 { F64(10.0).pow(decibels / 20.0) }
+
+fn tones_of(string: StiffString, decay: F64, edit rng: random.Rng) -> List<Tone> {
+  (slope, is_in_step) = (rng.float(), rng.chance(0.3))
+  List.filled_by(rng.between(6, 16), at => Tone {
+    frequency: string.frequency(at + 1),
+    amplitude: (0.5 + rng.float()) * F64(at + 1).pow(-slope),
+    decay: decay * (0.95 + 0.05 * F64(at + 1)),
+    phase: if is_in_step { 0.0 } else { tau * rng.float() },
+  })
+}
+
+fn strength_of(samples: [i32]) -> F64 {
+  (samples.sum(sample => F64(sample) * F64(sample)) / F64(samples.size)).sqrt()
+}
+
+fn noise_of(fault: Fault, size: Size, edit rng: random.Rng) -> List<i32> {
+  kept = if fault is :dull_noise { 0.8 } else { 0.0 }
+  var height = 0.0
+  List.filled_by(size, _ => {
+    height = kept * height + 1000.0 * rng.normal()
+    i32(whole(height))
+  })
+}
+
+// The recorder runs for up to 20 s on either side. The note dies away, or is damped after 1.5 s.
+fn left_running(fault: Fault, string: StiffString, edit rng: random.Rng) -> List<i32> {
+  before = if rng.chance(0.3) { 0 } else { whole(spread(edit rng, 0.1, 20.0) * F64(rate)) }
+  after = whole((1.5 + spread(edit rng, 0.1, 20.0)) * F64(rate))
+  held = if rng.chance(0.3) { 3 * rate / 2 } else { after }
+  note = synth.render(tones_of(string, spread(edit rng, 0.5, 2.5), edit rng), rate, held, 20_000)
+  noise = noise_of(fault, before + after, edit rng)
+  level = strength_of(note[..rate / 10]) * ratio_of(-30.0 - 15.0 * rng.float()) / strength_of(noise)
+  List.filled_by(noise.size, n => i32(whole(level * F64(noise[n]))) + (note.get(n - before) else 0))
+}
+
+// Returns what's wrong with the answer for one note, if anything is.
+fn check_note(edit analyser: Analyser, fault: Fault, seed: Int) -> Text? {
+  var rng = random.new(seed)
+  string = StiffString {
+    pitch: spread(edit rng, 27.5, 880.0),
+    stiffness: spread(edit rng, 1e-4, 2e-3),
+  }
+
+  samples = left_running(fault, string, edit rng)
+  found = analyser.measure(samples, string.pitch) catch e {
+    return "note {seed}, {string}, is refused: {e}"
+  }
+
+  if found.string.stiffness.is_near(string.stiffness, 0.05 * string.stiffness) { return none }
+  "note {seed}, {string}, is taken for {found.string}"
+}
+
+fn main() {
+  var analyser = Analyser.new(rate), wrong = 0
+  seeds = List.filled_by(notes_with_each_fault, seed => seed)
+  for fault in Fault.all {
+    errors = seeds.filter_map(seed => check_note(edit analyser, fault, seed))
+    Console.print("{fault.name}: {errors.size} wrong")
+    for error in errors.first_items(3) { Console.print("  {error}") }
+    wrong += errors.size
+  }
+
+  if wrong > 0 { fail Failed { why: "{wrong} notes got the wrong answer" } }
+}
