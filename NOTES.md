@@ -55,6 +55,12 @@
   it took may have been a lull in the wave. But the note is too short if an end, of over a 64th of
   the recording, is 20 dB flatter than the wave a period further in. That's quiet, and not a lull.
   In a note of barely 16 periods and under 250 samples, a lull is that flat about once in a million.
+- Steady noise is cut from what's left. A moment is 50 ms, or two periods or 512 samples if that's
+  longer. What comes before the note is cut if it lasts a moment, and is 12 dB below the loudest one.
+- The floor is the level of the last eighth, or of 17 periods or a moment if that's longer. The note ends where it
+  sinks to 3.5 dB above that, if it was 9.5 dB above for as long as the floor then lasts.
+- A floor is kept if clear tones have about a third of its power, unless the note before it can be measured, and
+  under two thirds of the power of the tones in its range is its partials'.
 - Periods are counted at the pitch that the caller gives, and not at the string's own.
 - A peak is clear if it's 20 dB above the median around it, within 80 dB of the strongest, and larger
   than rounding the samples could make it. A peak in the 16 bins below half the sample rate is left

@@ -6,7 +6,8 @@ pub module
 must only panic explicitly
 
 import ./analysis/blocks { Span }
-import ./analysis/peaks { Spectrum }
+import ./analysis/noise { Floor }
+import ./analysis/peaks { Peak, Spectrum }
 import ./analysis/series { Series }
 import ./analysis/string
 import ./analysis/trim { Note }
@@ -96,6 +97,42 @@ pub fn Analyser.measure(edit self, samples: [i32], pitch: F64) -> Measurement fa
   if not (0.0 < pitch < rate / 2.0) { fail :bad_pitch }
   note = find_note(samples, pitch, rate)
   if note.samples.is_empty() { fail :silent }
+
+  struck = noise.without_lead(note, rate, pitch)
+  if noise.floor_of(struck, rate, pitch) is some(floor) {
+    if @measure_above(floor, pitch) is some(found) { return found }
+  }
+
+  @measure_string(struck, pitch)
+}
+
+// Measures the note without the steady floor that it sinks into. Returns none if that floor may be
+// the string itself, which can ring on softly after its louder partials have died.
+fn Analyser.measure_above(edit self, floor: Floor, pitch: F64) -> Measurement? fails Problem {
+  // A tone counts here even if it's too near half the sample rate to be placed well.
+  heard = @listen(floor.sample, pitch, margin: 0)
+  if floor.is_noise(heard.amplitude()) { return @measure_string(floor.above, pitch) }
+
+  // It's made of tones, but so is hum.
+  found = @measure_string(floor.above, pitch) catch _ { return none }
+  if series.are_mostly_of(found.string, heard.peaks, found.bin_width) { none } else { found }
+}
+
+fn Analyser.measure_string(edit self, note: Note, pitch: F64) -> Measurement fails Problem {
+  heard = @listen(note, pitch, margin: peaks.mirror_bins)
+  found = series.identify(heard.peaks, pitch, heard.bin_width) else fail :no_string_found
+  describe(found, heard.bin_width)
+}
+
+// A note's clear peaks. A tone whose amplitude is one step of a sample has the power `step`
+// squared.
+data Heard { peaks: List<Peak>, bin_width: F64, step: F64 }
+
+// The amplitude of one tone that's as strong as all of them.
+fn Heard.amplitude(self) -> F64 { @peaks.sum(peak => peak.power).sqrt() / @step }
+
+fn Analyser.listen(edit self, note: Note, pitch: F64, margin: Size) -> Heard fails Problem {
+  rate = F64(@sample_rate)
   if is_too_short(note, pitch, rate) { fail :too_short }
 
   prove note.samples.size >= 2 * lanes  // Sixteen periods fill a row.
@@ -111,10 +148,10 @@ pub fn Analyser.measure(edit self, samples: [i32], pitch: F64) -> Measurement fa
     (edit tiles, first, stride) => tapered.fill(edit tiles, first, stride),
   )
   bins = @workspace.bins(rows, progress)
-  rounding = (tapered.sample_step() / 2.0).ldexp(-(progress.exponent + bins.scaling.shift))
-  found = Spectrum { bins, bin_width, rounding }.peaks(low, high, pitch)
+  step = (tapered.sample_step() / 2.0).ldexp(-(progress.exponent + bins.scaling.shift))
+  found = Spectrum { bins, bin_width, rounding: step, margin }.peaks(low, high, pitch)
 
-  describe(series.identify(found, pitch, bin_width) else fail :no_string_found, bin_width)
+  Heard { peaks: found, bin_width, step }
 }
 
 // Returns the recording without its quiet ends. Beside the step at a low note's start, single

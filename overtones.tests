@@ -270,6 +270,27 @@ test "a short note is found in a long recording" {
   expect found.numbers() == up_to(4) and found.string.stiffness.is_near(2e-3, 1e-5)
 }
 
+test "steady noise before and after a note makes no difference" (seed: u32) {
+  (before, after) = each((0, 6 * rate), (3 * rate, 0))
+  samples = List.filled(before, i32(0)) + a3(peak: 20_000) + List.filled(after, i32(0))
+  found = measure(with_noise(samples, 200.0, seed))
+  expect found.numbers() == up_to(10) and found.string.stiffness.is_near(3e-4, 3e-6)
+  expect found.bin_width == 8000.0 / 8192.0
+}
+
+test "a note that's too short is still too short in noise" {
+  samples = synth.render(tones_of(55.0, 1e-4, up_to(8)), rate, rate / 5) + List.filled(rate, i32(0))
+  expect measure(with_noise(samples, 300.0, 1), 55.0) fails :too_short
+}
+
+test "a string that rings on softly isn't cut off as noise" {
+  var tones = tones_of(220.0, 3e-4, up_to(4), decay: 10.0)
+  edit lasting = tones[each(0..4)]
+  (lasting.amplitude, lasting.decay) = (0.05, 0.0)
+  found = measure(synth.render(tones, rate, 2 * rate))
+  expect found.numbers() == up_to(4) and found.bin_width == 8000.0 / 16_384.0
+}
+
 test "silence around a brief note doesn't move its overtones" {
   silence = List.filled(each(120, 245, 700), i32(0))
   found = measure(silence + a3()[..800] + silence)

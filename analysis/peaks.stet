@@ -33,6 +33,9 @@ pub data Spectrum<P: Powers> {
   // The most that a bin can owe to the samples being whole numbers. In a quiet, steady note that
   // error repeats, and so makes tones of its own that stand clear of the noise.
   rounding: F64 = 0.0,
+
+  // How many bins are left out, below half the sample rate.
+  margin: Size = mirror_bins,
 }
 
 pub data Peak { frequency: F64, power: F64 }
@@ -45,7 +48,7 @@ const least_of_strongest = 1e-8
 
 // A tone this near half the sample rate overlaps its mirror image, which pulls it out of place.
 // It's left out, but still has to outrank its own side lobes.
-const mirror_bins = 16
+pub const mirror_bins = 16
 
 // Returns how many of the lowest bins `peaks` may look at.
 pub fn bins_needed(high: F64, spacing: F64, bin_width: F64, count: Size) -> Size {
@@ -71,7 +74,7 @@ pub fn Spectrum.peaks(self, low: F64, high: F64, spacing: F64) -> List<Peak> {
     top = tops[at]
     if tops.get(at - 1) is some(before) and before.power >= top.power { return none }
     if tops.get(at + 1) is some(after) and after.power > top.power { return none }
-    if top.bin >= @bins.count() - mirror_bins { return none }
+    if top.bin >= @bins.count() - @margin { return none }
     peak = try @peak_at(top.bin)
     if low <= peak.frequency <= high { Candidate { bin: top.bin, peak } } else { none }
   })

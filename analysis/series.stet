@@ -204,15 +204,28 @@ fn Series.is_convincing(self, peaks: [Peak], pitch: F64, bin_width: F64) -> Bool
   // Almost any two peaks fit some string, so two only count if they're the lowest.
   is_enough = @partials.size >= 3 or @partials.map(partial => partial.number) == [1, 2]
 
-  top = @string.frequency(last_partial) + @string.pitch / 2.0
-  heard = peaks.filter(peak => peak.frequency < top).sum(peak => peak.power)
   is_enough
     and @string.stiffness <= most_stiffness
-    and power_of(@partials) >= heard * 2.0 / 3.0
+    and has_most_power(@string, @partials.map(partial => partial.peak), peaks)
     and not @is_higher_note()
     and not @is_part_of_lower_note(2, peaks, bin_width)
     and not @is_part_of_lower_note(3, peaks, bin_width)
     and not @has_rival(peaks, pitch, bin_width)
+}
+
+// Whether the peaks in the range of the string's partials are mostly those partials.
+pub fn are_mostly_of(string: StiffString, peaks: [Peak], bin_width: F64) -> Bool {
+  own = peaks.filter(peak => any number in 1..=last_partial {
+    (string.frequency(number) - peak.frequency).abs() <= tolerance_at(peak.frequency, bin_width)
+  })
+
+  has_most_power(string, own, peaks)
+}
+
+fn has_most_power(string: StiffString, own: [Peak], peaks: [Peak]) -> Bool {
+  top = string.frequency(last_partial) + string.pitch / 2.0
+  heard = peaks.filter(peak => peak.frequency < top).sum(peak => peak.power)
+  own.sum(peak => peak.power) >= heard * 2.0 / 3.0
 }
 
 // Partials 2, 4, 6… with none between them are those of the note an octave up, and so on.

@@ -3,7 +3,7 @@
 must only panic explicitly
 
 import ../transform/fixed { Peak, is_within }
-import ./blocks { Span, block_size, is_peak_of }
+import ./blocks { Block, Span, block_size, is_peak_of }
 
 // A block that's 40 dB below the loudest one counts as quiet.
 const quiet_ratio = 100
@@ -20,8 +20,13 @@ const lull_ratio = 10
 // A note's period may be this many times longer or shorter than was expected.
 const semitone = 1.06
 
-// Some samples, and the largest magnitude among them.
-pub data Note { samples: [i32], peak: Peak }
+// Some samples, the largest magnitude among them, and their blocks.
+pub type Note {
+  pub readonly samples: [i32],
+  pub readonly peak: Peak,
+  pub readonly blocks: List<Block>,
+} where blocks.size == samples.size.ceil_div(block_size)
+  claim fixed.all_within(@samples, @peak)
 
 pub spec fn is_steady(samples: [i32]) -> Bool {
   every sample in samples { sample == samples[0] }
@@ -62,13 +67,22 @@ pub fn sounding_part(samples: [i32], span: Span = 1) -> Note {
     is_peak_of(samples, at / block_size, peak) and is_within(samples[at], peak)
   }
 
-  Note { samples: blocks_of(samples, first, last), peak }
+  Note { samples: blocks_of(samples, first, last), peak, blocks: surveyed[first..last + 1] }
 }
 
 pub fn whole(samples: [i32]) -> Note {
   claim result.samples == samples and fixed.all_within(samples, result.peak)
 
-  Note { samples, peak: fixed.peak_of(samples) }
+  Note { samples, peak: fixed.peak_of(samples), blocks: blocks.survey(samples) }
+}
+
+// Returns the part of the note from one block up to another.
+pub fn Note.between(self, start: Size, end: Size) -> Note {
+  require start <= end <= @blocks.size
+  claim result.samples.size <= @samples.size
+
+  if end - start == @blocks.size { return self }
+  whole(@samples[min(start * block_size, @samples.size)..min(end * block_size, @samples.size)])
 }
 
 inline fn blocks_of(samples: [i32], first: Size, last: Size) -> [i32] {

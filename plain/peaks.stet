@@ -10,6 +10,7 @@ pub data Spectrum {
   // The most that a bin can owe to the samples being whole numbers. In a quiet, steady note that
   // error repeats, and so makes tones of its own that stand clear of the noise.
   rounding: F64 = 0.0,
+  margin: Size = mirror_bins,
 } where im.size == re.size
 
 // A peak has to be 20 dB above the median around it. A bin of noise is with a chance of 2^-100.
@@ -20,7 +21,7 @@ const least_of_strongest = 1e-8
 
 // A tone this near half the sample rate overlaps its mirror image, which pulls it out of place.
 // It's left out, but still has to outrank its own side lobes.
-const mirror_bins = 16
+pub const mirror_bins = 16
 
 // Returns the peaks from low to high hertz, in order. spacing is about how far apart the note's
 // partials are. Of peaks much closer than that only the strongest is kept, which drops side lobes.
@@ -34,7 +35,7 @@ pub fn Spectrum.peaks(self, low: F64, high: F64, spacing: F64) -> List<Peak> {
   for at, top in tops {
     if tops.get(at - 1) is some(before) and before.power >= top.power { continue }
     if tops.get(at + 1) is some(after) and after.power > top.power { continue }
-    if top.bin >= @re.size - mirror_bins { continue }
+    if top.bin >= @re.size - @margin { continue }
     peak = @peak_at(top.bin) else continue
     if low <= peak.frequency <= high and peak.power > least_above_noise * @noise(top.bin, spacing) {
       found.push(peak)

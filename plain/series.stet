@@ -124,6 +124,16 @@ fn Series.is_convincing(self, peaks: [Peak], pitch: F64, bin_width: F64) -> Bool
     and not @has_rival(peaks, pitch, bin_width)
 }
 
+pub fn are_mostly_of(string: StiffString, peaks: [Peak], bin_width: F64) -> Bool {
+  heard = peaks.filter(peak => peak.frequency < string.frequency(last_partial) + string.pitch / 2.0)
+  own = peaks.filter(peak => any number in 1..=last_partial {
+    (string.frequency(number) - peak.frequency).abs()
+      <= model_tolerance * peak.frequency + bin_width / 2.0
+  })
+
+  own.sum(peak => peak.power) >= heard.sum(peak => peak.power) * 2.0 / 3.0
+}
+
 // Partials 2, 4, 6… with none between them are those of the note an octave up, and so on.
 fn Series.is_higher_note(self) -> Bool {
   any step in 2..=last_partial { @partials.all(partial => partial.number % step == 0) }

@@ -2,7 +2,7 @@
 
 import ../transform/fixed { Peak, one }
 
-const block_size = 256
+pub const block_size = 256
 
 // A block that's 40 dB below the loudest one counts as quiet.
 const quiet_ratio = 100
@@ -65,6 +65,8 @@ fn steps_in(samples: [i32]) -> Int {
     - Int(samples.min() else panic("there are some"))
     + 1
 }
+
+pub fn span_for(period: F64) -> Int { max((period / 512.0).to_int_clamped(0, 1 << 48), 1) }
 
 // Returns a level for each block, which all the blocks of a span share.
 pub fn levels_of(samples: [i32], span: Int) -> List<Int> {

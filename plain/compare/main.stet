@@ -108,7 +108,16 @@ const rate = 48_000
 
 type Answer = measured(Measurement) | refused(Problem)
 
-type Sound = quiet | full_scale | clipped | square_wave | late_click | noise
+type Sound =
+  | quiet
+  | full_scale
+  | clipped
+  | square_wave
+  | late_click
+  | noise
+  | in_hiss
+  | in_hum
+  | ringing_on
 
 fn record(sound: Sound, size: Size, pitch: F64, edit rng: random.Rng) -> List<i32> {
   stiffness = F64(10.0).pow(-5.0 + 3.0 * rng.float())
@@ -124,6 +133,7 @@ fn record(sound: Sound, size: Size, pitch: F64, edit rng: random.Rng) -> List<i3
 
   note = synth.render(tones, rate, size, highest)
   click = size / 2 + rng.below(size / 8)
+  hum = synth.render([Tone { frequency: 1.37 * pitch }], rate, size, 1 << 24)
   List.filled_by(size, n => match sound {
     :quiet => note[n] >> 22
     :full_scale => note[n]
@@ -131,7 +141,15 @@ fn record(sound: Sound, size: Size, pitch: F64, edit rng: random.Rng) -> List<i3
     :square_wave => if (tau * pitch * F64(n) / F64(rate)).cos() < 0.0 { lowest } else { highest }
     :late_click => if n == click { lowest } else { note[n] >> 3 }
     :noise => i32.wrap(rng.next())
+    :in_hiss => (i32.wrap(rng.next()) >> 7) + early_part(note, n)
+    :in_hum => hum[n] + early_part(note, n)
+    :ringing_on => note[n] >> if n < size / 3 { 0 } else { 4 }
   })
+}
+
+// Sounds the note from an eighth of the way through to halfway.
+fn early_part(note: [i32], n: Size) -> i32 {
+  if note.size / 8 <= n < note.size / 2 { note[n] >> 1 } else { 0 }
 }
 
 // One analyser takes all the notes, with their sizes shuffled, and the plain one starts afresh.
