@@ -26,11 +26,25 @@ fn Answer.is_within(self, share: F64) -> Bool {
   self is :measured(found) and found.string.stiffness.is_near(stiffness, share * stiffness)
 }
 
+fn Answer.has_partials(self, numbers: [Int]) -> Bool {
+  self is :measured(found) and numbers_of(found) == numbers
+}
+
+fn Answer.has_pitch(self, hertz: Str) -> Bool {
+  self is :measured(found) and found.string.pitch.to_fixed(2) == hertz
+}
+
+fn up_to(last: Size) -> List<Int> { List.filled_by(last, at => at + 1) }
+
 fn numbers_of(found: Measurement) -> List<Int> { found.partials.map(partial => partial.number) }
 
 fn tones_of(pitch: F64, count: Size = 8, decay: F64 = 1.0) -> List<Tone> {
   string = StiffString { pitch, stiffness }
   List.filled_by(count, at => Tone { frequency: string.frequency(at + 1), decay })
+}
+
+fn record(tones: [Tone], peak: i32 = 32_767) -> List<i32> {
+  synth.render(tones, rate, 3 * rate, peak)
 }
 
 fn silence(size: Size) -> List<i32> { List.filled(size, i32(0)) }
@@ -81,10 +95,55 @@ fn check_left_running(edit faults: Faults) {
   }
 }
 
+fn hum_of(mains: F64) -> List<Tone> {
+  List.filled_by(20, at => Tone { frequency: mains * F64(at + 1), amplitude: 0.001 })
+}
+
+fn check_hum(edit faults: Faults) {
+  g2 = answer_for(record(tones_of(key_pitch(23)) + hum_of(60.0)), key_pitch(23))
+  faults.check("G2 under hum", g2, g2.has_partials(up_to(8)) and g2.has_pitch("98.00"))
+  for mains in [50.0, 60.0] {
+    for key in 1..=88 {
+      answer = answer_for(record(tones_of(key_pitch(key)) + hum_of(mains)), key_pitch(key))
+      faults.check("key {key} under {mains} Hz hum", answer, answer.is_within(0.05))
+    }
+  }
+
+  for (count, frequency) in [(8, 1101.0), (6, 1345.0)] {
+    answer =
+      answer_for(record(tones_of(110.0, count) + [Tone { frequency, amplitude: 0.001 }]), 110.0)
+    is_right = answer.has_partials(up_to(count)) and answer.is_within(0.05)
+    faults.check("A2 beside {frequency} Hz", answer, is_right)
+  }
+}
+
+fn check_real_partials(edit faults: Faults) {
+  tenth = Tone { ..tones_of(110.0, 10)[9], amplitude: 0.001 }
+  faint = answer_for(record(tones_of(110.0) + [tenth]), 110.0)
+  is_listed = faint is :measured(found)
+    and numbers_of(found) == up_to(8) + [10]
+    and found.partials[8].frequency.to_fixed(2) == "1105.43"
+  faults.check("A2 with a faint tenth partial", faint, is_listed)
+
+  var tones = tones_of(110.0, 12)
+  for at, edit tone in tones {
+    tone.amplitude = 1.0 / F64(at + 1)
+    tone.frequency *= (F64(1 - 2 * (at % 2)) / 1200.0).exp2()
+  }
+
+  for hum in [List<Tone>(), hum_of(60.0)] {
+    uneven = answer_for(record(tones[..] + hum), 110.0)
+    is_right = uneven.has_partials(up_to(12)) and uneven.is_within(0.1)
+    faults.check("A2 that isn't ideal, beside {hum.size} tones,", uneven, is_right)
+  }
+}
+
 fn main() {
   var faults = Faults {}
   check_after_silence(edit faults)
   check_left_running(edit faults)
+  check_hum(edit faults)
+  check_real_partials(edit faults)
   for fault in faults.found.first_items(20) { Console.print(fault) }
   if not faults.found.is_empty() { fail Failed { why: "{faults.found.size} answers are wrong" } }
 }
