@@ -69,6 +69,11 @@
   happen up to a quarter apart.
 - A clear partial that's beyond rule 4's limits is still listed, since it's usually nearly as good.
 - A partial has to lie within 3 cents and half a bin of where the string's other partials put it.
+- A peak is faint if it's over 20 dB below the sixth strongest. If six partials are found without the
+  faint peaks, they alone say where the rest belong. Partial n may then be further off by twice their
+  worst miss, times the cube of n over their last number.
+- A partial that's over 20 dB below the sixth strongest partial is listed, but has no say in the pitch or the
+  stiffness. A peak that's over 39 dB below it can't get the note refused.
 - The list of partials ends at the highest one up to which at least half were found.
 - A string that's right at a semitone from the given pitch, as the next key's is, may be measured or
   refused.

@@ -3,6 +3,9 @@
 // Following the partials up from the first goes astray when one is missing, or a stray tone stands
 // in its place. So each pair of strong peaks is given every possible pair of numbers, and the
 // string that then explains the most peaks wins.
+//
+// A high partial has far more say in the stiffness than a low one, so one stray tone that's taken
+// for it could overrule all the rest. Where there are enough loud partials, the faint have no say.
 
 must only panic explicitly
 
@@ -23,6 +26,16 @@ const model_tolerance = 0.0017
 // How many of the strongest peaks are tried in pairs.
 const anchor_count = 8
 
+// This many partials are enough to fix a string.
+const enough_loud = 6
+
+// A peak is faint if it's 20 dB below the sixth strongest. That leaves room for a note to fade
+// toward a steady tone that began 40 dB below it.
+const faint_ratio = 100.0
+
+// It takes 39 dB before it can't get the note refused, since a lower note's partials may be faint.
+const negligible_ratio = 8000.0
+
 pub type Number = Int where 1 <= it <= last_partial
 
 pub data Partial { number: Number, peak: Peak }
@@ -42,18 +55,72 @@ pub fn identify(peaks: [Peak], pitch: F64, bin_width: F64) -> Series? {
       and is_dense(series.partials)
   }
 
+  loud = peaks_within(peaks, faint_ratio, of: peaks)
+  sure = if loud.size < peaks.size { best_partials(loud, pitch, bin_width) } else { [] }
+
+  // A string that's fitted to all of the best predicts the partials better than one fitted to two.
+  partials = if sure.size >= enough_loud {
+    guess = try fit(sure)
+    partials_of(guess, peaks, bin_width, doubt: doubt_of(guess, sure))
+  } else {
+    partials_of(try fit(best_partials(peaks, pitch, bin_width)), peaks, bin_width)
+  }
+
+  series = Series { string: try fit(loud_ones(partials)), partials }
+  audible = peaks_within(peaks, negligible_ratio, of: partials.map(partial => partial.peak))
+  if series.is_convincing(audible, pitch, bin_width) { series } else { none }
+}
+
+// Returns the partials of the likely string that explains the most peaks.
+fn best_partials(peaks: [Peak], pitch: F64, bin_width: F64) -> List<Partial> {
   var best = List<Partial>(), found = List<Partial>()
   each_guess(peaks, pitch, guess => {
-    find_partials(edit found, guess, peaks, bin_width, needed: best.size)
+    find_partials(edit found, guess, peaks, bin_width, doubt: 0.0, needed: best.size)
     if found.size > best.size or (found.size == best.size and power_of(found) > power_of(best)) {
       swap(edit best, edit found)
     }
   })
 
-  // A string that's fitted to all of those predicts the partials better than one fitted to two.
-  partials = partials_of(try fit(best), peaks, bin_width)
-  series = Series { string: try fit(partials), partials }
-  if series.is_convincing(peaks, pitch, bin_width) { series } else { none }
+  best
+}
+
+// Returns the peaks that are at most that many times weaker than the sixth strongest of some
+// others.
+fn peaks_within(peaks: [Peak], ratio: F64, of: [Peak]) -> List<Peak> {
+  least = sixth_power(of) / ratio
+  peaks.filter(peak => peak.power >= least)
+}
+
+fn loud_ones(partials: [Partial]) -> List<Partial> {
+  claim result.size <= partials.size
+
+  least = sixth_power(partials.map(partial => partial.peak)) / faint_ratio
+  partials.filter(partial => partial.peak.power >= least)
+}
+
+// Among fewer than six, no peak is faint.
+fn sixth_power(peaks: [Peak]) -> F64 {
+  peaks.sorted_by(peak => -peak.power).get(enough_loud - 1)?.power else 0.0
+}
+
+// No real string is ideal, and one that misses its own partials will miss higher ones by more. The
+// stretch of partial n grows as n^3, so this is in hertz for each of those.
+fn doubt_of(guess: StiffString, partials: [Partial]) -> F64 {
+  last = partials.last() else panic("the guess was fitted to some")
+  2.0 * worst_miss(guess, partials) / cubed(last.number)
+}
+
+fn cubed(number: Number) -> F64 { F64(number * number * number) }
+
+// The furthest that a partial lies from where the string puts it, in hertz.
+fn worst_miss(string: StiffString, partials: [Partial]) -> F64 {
+  var worst = 0.0
+  for partial in partials {
+    miss = (string.frequency(partial.number) - partial.peak.frequency).abs()
+    if miss > worst { worst = miss }
+  }
+
+  worst
 }
 
 // Whether the partials are in order, and each is one of the peaks, so that none is made up.
@@ -132,11 +199,16 @@ fn is_likely(guess: StiffString, pitch: F64) -> Bool {
 
 // Returns the peaks that lie where the string's partials should. One that comes after so many gaps
 // that over half of the partials would be missing is likelier to be a stray tone, and is left out.
-fn partials_of(guess: StiffString, peaks: [Peak], bin_width: F64) -> List<Partial> {
+fn partials_of(
+  guess: StiffString,
+  peaks: [Peak],
+  bin_width: F64,
+  doubt: F64 = 0.0,
+) -> List<Partial> {
   claim are_from(result, peaks) and is_dense(result)
 
   var found = List<Partial>()
-  find_partials(edit found, guess, peaks, bin_width, needed: 0)
+  find_partials(edit found, guess, peaks, bin_width, doubt, needed: 0)
   found
 }
 
@@ -146,6 +218,7 @@ fn find_partials(
   guess: StiffString,
   peaks: [Peak],
   bin_width: F64,
+  doubt: F64,
   needed: Size,
 ) {
   claim are_from(found, peaks) and is_dense(found)
@@ -156,7 +229,7 @@ fn find_partials(
     invariant are_from(found, peaks) and every partial in found { partial.number < number }
 
     frequency = guess.frequency(number)
-    tolerance = tolerance_at(frequency, bin_width)
+    tolerance = tolerance_at(frequency, bin_width) + doubt * cubed(number)
     while at < peaks.size and peaks[at].frequency < frequency - tolerance { at += 1 }
     peak = peaks.get(at) else break
     if peak.frequency <= frequency + tolerance {
@@ -251,14 +324,9 @@ fn Series.is_part_of_lower_note(self, step: Number, peaks: [Peak], bin_width: F6
 fn Series.has_rival(self, peaks: [Peak], pitch: F64, bin_width: F64) -> Bool {
   (low, high) = (@partials[0], @partials[@partials.size - 1])
   own = string_through(low.peak, low.number, high.peak, high.number) else return false
-  var worst_miss = 0.0
-  for partial in @partials {
-    miss = (own.frequency(partial.number) - partial.peak.frequency).abs()
-    if miss > worst_miss { worst_miss = miss }
-  }
 
   // The true string can miss too, since even a clean note isn't measured exactly.
-  leeway = worst_miss + bin_width / 20.0
+  leeway = worst_miss(own, @partials) + bin_width / 20.0
   for high_number in 2..=last_rival_number {
     for low_number in 1..high_number {
       if low_number == low.number and high_number == high.number { continue }

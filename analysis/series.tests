@@ -37,6 +37,36 @@ test "a loud stray tone isn't taken for the partial that it's near" {
   expect numbers_in(peaks_of(100.0, 4e-4, [1, 3, 4, 5, 6]) + [stray]) == [1, 3, 4, 5, 6]
 }
 
+test "a faint stray tone is only listed where a partial belongs, and has no say even there" {
+  cents_off = each(-20.0, -7.0, -2.5, 2.5, 7.0)
+  ninth = peaks_of(100.0, 1e-4, [9])[0]
+  stray = Peak { frequency: ninth.frequency * (cents_off / 1200.0).exp2(), power: 1e-3 }
+  series = identify(peaks_of(100.0, 1e-4, up_to(6)) + [stray], 100.0, 0.2) else panic("it's found")
+  expect series.partials.size == if cents_off.abs() < 3.0 { 7 } else { 6 }
+  expect series.string.stiffness.is_near(1e-4, 1e-12)
+}
+
+test "faint tones between the partials only get a note refused if they're within 39 dB" {
+  decibels = each(-38.0, -40.0)
+  var peaks = peaks_of(50.0, 0.0, up_to(12))
+  for at, edit peak in peaks {
+    peak.power = if at % 2 == 1 { 1.0 } else { F64(10.0).pow(decibels / 10.0) }
+  }
+
+  expect numbers_in(peaks) == if decibels < -39.0 { up_to(6) } else { [] }
+}
+
+test "a string that isn't ideal keeps its faint partials" {
+  (loud_count, odd_cents) = (each(6..=12), each(-1.0, 1.0))
+  var peaks = peaks_of(100.0, 3e-4, up_to(16))
+  for at, edit peak in peaks {
+    peak.frequency *= (odd_cents * F64(1 - 2 * (at % 2)) / 1200.0).exp2()
+    if at >= loud_count { peak.power = 1e-6 }
+  }
+
+  expect numbers_in(peaks) == up_to(16)
+}
+
 test "a lone peak far above the rest isn't trusted" {
   expect numbers_in(peaks_of(100.0, 4e-4, [1, 2, 3, 14])) == [1, 2, 3]
 }
@@ -81,6 +111,10 @@ test "partials with gaps and stray tones among them get the plain answer" (seed:
   for edit peak in peaks { peak.frequency += rng.float() - 0.5 }
   for _ in 0..rng.below(8) {
     peaks.push(Peak { frequency: 40.0 + 2000.0 * rng.float(), power: 0.1 * rng.float() })
+  }
+
+  for edit peak in peaks {
+    if rng.chance(0.2) { peak.power *= F64(1e-6).pow(rng.float()) }
   }
 
   peaks.sort_by(peak => peak.frequency)

@@ -30,16 +30,49 @@ pub fn band(pitch: F64) -> (F64, F64) { (0.4 * pitch, 4.0 * F64(last_partial) * 
 // Returns the partials of a string near that pitch, if the peaks are mostly such a string's. The
 // peaks are in order of frequency.
 pub fn identify(peaks: [Peak], pitch: F64, bin_width: F64) -> Series? {
+  loud = peaks.filter(peak => peak.power >= sixth_power(peaks) / 100.0)
+  sure = best_partials(loud, pitch, bin_width)
+  has_faint_beside_sure = loud.size < peaks.size and sure.size >= 6
+  best = if has_faint_beside_sure { sure } else { best_partials(peaks, pitch, bin_width) }
+
+  // A string that's fitted to all of those predicts the partials better than one fitted to two.
+  guess = try fit(best)
+  doubt = if has_faint_beside_sure {
+    2.0 * worst_miss(guess, best) / F64(Int(best[best.size - 1].number).pow(3))
+  } else {
+    0.0
+  }
+
+  partials = partials_of(guess, peaks, bin_width, doubt)
+  sixth = sixth_power(partials.map(partial => partial.peak))
+  string = try fit(partials.filter(partial => partial.peak.power >= sixth / 100.0))
+  series = Series { string, partials }
+  audible = peaks.filter(peak => peak.power >= sixth / 8000.0)
+  if series.is_convincing(audible, pitch, bin_width) { series } else { none }
+}
+
+fn sixth_power(peaks: [Peak]) -> F64 {
+  if peaks.size < 6 {
+    0.0
+  } else {
+    peaks.map(peak => peak.power).sorted_by(power => power)[peaks.size - 6]
+  }
+}
+
+fn worst_miss(string: StiffString, partials: [Partial]) -> F64 {
+  misses =
+    partials.map(partial => (string.frequency(partial.number) - partial.peak.frequency).abs())
+  misses.max() else panic("there are partials")
+}
+
+fn best_partials(peaks: [Peak], pitch: F64, bin_width: F64) -> List<Partial> {
   var best = List<Partial>()
   each_guess(peaks, pitch, guess => {
     found = partials_of(guess, peaks, bin_width)
     if (found.size, power_of(found)) > (best.size, power_of(best)) { best = found }
   })
 
-  // A string that's fitted to all of those predicts the partials better than one fitted to two.
-  partials = partials_of(try fit(best), peaks, bin_width)
-  series = Series { string: try fit(partials), partials }
-  if series.is_convincing(peaks, pitch, bin_width) { series } else { none }
+  best
 }
 
 // Visits each likely string that has two of the strongest peaks among its partials.
@@ -68,11 +101,16 @@ fn is_likely(guess: StiffString, pitch: F64) -> Bool {
 
 // Returns the peaks that lie where the string's partials should. One that comes after so many gaps
 // that over half of the partials would be missing is likelier to be a stray tone, and is left out.
-fn partials_of(guess: StiffString, peaks: [Peak], bin_width: F64) -> List<Partial> {
+fn partials_of(
+  guess: StiffString,
+  peaks: [Peak],
+  bin_width: F64,
+  doubt: F64 = 0.0,
+) -> List<Partial> {
   var found = List<Partial>()
   for number in 1..=last_partial {
     frequency = guess.frequency(number)
-    tolerance = model_tolerance * frequency + bin_width / 2.0
+    tolerance = model_tolerance * frequency + bin_width / 2.0 + doubt * F64(number.pow(3))
     at = peaks.partition_point(peak => peak.frequency < frequency - tolerance)
     if peaks.get(at) is some(peak) and peak.frequency <= frequency + tolerance {
       found.push(Partial { number, peak })
@@ -157,10 +195,9 @@ fn Series.is_part_of_lower_note(self, step: Number, peaks: [Peak], bin_width: F6
 fn Series.has_rival(self, peaks: [Peak], pitch: F64, bin_width: F64) -> Bool {
   (low, high) = (@partials[0], @partials[@partials.size - 1])
   own = string_through(low.peak, low.number, high.peak, high.number) else return false
-  misses = @partials.map(partial => (own.frequency(partial.number) - partial.peak.frequency).abs())
 
   // The true string can miss too, since even a clean note isn't measured exactly.
-  leeway = (misses.max() else panic("a series has partials")) + bin_width / 20.0
+  leeway = worst_miss(own, @partials) + bin_width / 20.0
   for high_number in 2..=last_rival_number {
     for low_number in 1..high_number {
       if low_number == low.number and high_number == high.number { continue }

@@ -6,7 +6,7 @@ mkdir -p tmp
 stet build bench/main.stet -o tmp/pianos
 for cores in 1 4; do
   found=$(STET_CORES=$cores tmp/pianos 2)
-  if [ "$found" != "digest a7dbbb6fdbce873b" ]; then
+  if [ "$found" != "digest 67979dd3e8f492b0" ]; then
     echo "on $cores cores, the pianos have the $found" >&2
     exit 1
   fi
