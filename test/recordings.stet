@@ -1,6 +1,6 @@
 // Measures particular recordings at full size, each of which is hard in its own way.
 import random
-import ../overtones { Analyser, Measurement, Problem, StiffString, key_pitch }
+import ../overtones { Analyser, Measurement, PianoKey, Problem, StiffString, key_pitch }
 import ../synth { Tone }
 
 const rate = 48_000
@@ -138,12 +138,38 @@ fn check_real_partials(edit faults: Faults) {
   }
 }
 
+fn clipped(key: PianoKey, peak: i32, partials: Size = 8) -> Answer {
+  loud = record(tones_of(key_pitch(key), partials), peak)
+  answer_for(loud.map(sample => sample.clamp(-32_768, 32_767)), key_pitch(key))
+}
+
+fn check_clipped(edit faults: Faults) {
+  for count in [4, 8] {
+    a1 = clipped(13, 65_536, count)
+    is_true = a1.has_partials(up_to(count)) and a1.has_pitch("55.00") and a1.is_within(0.05)
+    is_right = is_true or a1 is :refused(:no_string_found)
+    faults.check("A1 of {count} partials, 6 dB too loud,", a1, is_right)
+  }
+
+  for key in 1..=88 {
+    for peak in [i32(65_536), 103_622] {
+      answer = clipped(key, peak)
+      is_right = answer.is_within(0.1) or answer is :refused(:no_string_found)
+      faults.check("key {key} with a peak of {peak}", answer, is_right)
+    }
+
+    slightly = clipped(key, 46_341)
+    faults.check("key {key}, 3 dB too loud,", slightly, slightly.is_within(0.05))
+  }
+}
+
 fn main() {
   var faults = Faults {}
   check_after_silence(edit faults)
   check_left_running(edit faults)
   check_hum(edit faults)
   check_real_partials(edit faults)
+  check_clipped(edit faults)
   for fault in faults.found.first_items(20) { Console.print(fault) }
   if not faults.found.is_empty() { fail Failed { why: "{faults.found.size} answers are wrong" } }
 }
