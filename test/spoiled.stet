@@ -1,5 +1,5 @@
 // Spoils recordings of all sorts of notes, within the limits that README.md gives. Each still has
-// to get the stiffness that its note was made with.
+// to get the stiffness that its note was made with. Only one that's far too loud may be refused.
 import math { tau }
 import random
 import ../overtones { Analyser, StiffString, key_pitch }
@@ -8,7 +8,7 @@ import ../synth { Tone }
 const rate = 16_000
 const notes_with_each_fault = 500
 
-type Fault = hiss | dull_noise | long_hum | faint_hum | stray_tones
+type Fault = hiss | dull_noise | long_hum | faint_hum | stray_tones | a_little_loud | too_loud
 
 data Failed { why: Text }
 
@@ -83,6 +83,21 @@ fn with_strays(fault: Fault, string: StiffString, edit rng: random.Rng) -> List<
   synth.render(tones + strays, rate, 3 * rate)
 }
 
+// A note that's far too loud may fade so slowly that it clips to its end. The recorder's limits
+// needn't be a power of two, or the same on both sides of zero.
+fn clipped(fault: Fault, string: StiffString, edit rng: random.Rng) -> List<i32> {
+  (least_decay, decibels) = if fault is :too_loud {
+    (0.1, 3.0 + 7.0 * rng.float())
+  } else {
+    (0.3, 3.0)
+  }
+
+  tones = tones_of(string, spread(edit rng, least_decay, 2.0), edit rng)
+  (limit, offset) = (whole(spread(edit rng, 1e4, 1e9 / 2.0)), rng.between(-1000, 1000))
+  loud = synth.render(tones, rate, 3 * rate, i32(whole(F64(limit) * ratio_of(decibels))))
+  loud.map(sample => i32(Int(sample).clamp(-limit - 1, limit) + offset))
+}
+
 // Returns what's wrong with the answer for one note, if anything is.
 fn check_note(edit analyser: Analyser, fault: Fault, seed: Int) -> Text? {
   var rng = random.new(seed)
@@ -98,13 +113,16 @@ fn check_note(edit analyser: Analyser, fault: Fault, seed: Int) -> Text? {
   samples = match fault {
     :hiss | :dull_noise | :long_hum => left_running(fault, string, edit rng)
     :faint_hum | :stray_tones => with_strays(fault, string, edit rng)
+    :a_little_loud | :too_loud => clipped(fault, string, edit rng)
   }
 
   found = analyser.measure(samples, string.pitch) catch e {
+    if fault is :too_loud and e is :no_string_found { return none }
     return "note {seed}, {string}, is refused: {e}"
   }
 
-  if found.string.stiffness.is_near(string.stiffness, 0.05 * string.stiffness) { return none }
+  share = if fault is :too_loud { 0.1 } else { 0.05 }
+  if found.string.stiffness.is_near(string.stiffness, share * string.stiffness) { return none }
   "note {seed}, {string}, is taken for {found.string}"
 }
 
