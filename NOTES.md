@@ -61,6 +61,10 @@
   sinks to 3.5 dB above that, if it was 9.5 dB above for as long as the floor then lasts.
 - A floor is kept if clear tones have about a third of its power, unless the note before it can be measured, and
   under two thirds of the power of the tones in its range is its partials'.
+- A note is clipped at its lowest or highest value if at least 8 samples have it, and they're over
+  half of those within a 200th of its range, or within 8 steps. Its longest run of blocks without
+  such a sample is measured. If that's under 16 periods, the whole is. It's then refused if a partial that
+  has a say misses the string by over a twentieth of a bin plus a twentieth of the last one's stretch.
 - Periods are counted at the pitch that the caller gives, and not at the string's own.
 - A peak is clear if it's 20 dB above the median around it, within 80 dB of the strongest, and larger
   than rounding the samples could make it. A peak in the 16 bins below half the sample rate is left

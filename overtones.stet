@@ -6,6 +6,7 @@ pub module
 must only panic explicitly
 
 import ./analysis/blocks { Span }
+import ./analysis/clipping
 import ./analysis/noise { Floor }
 import ./analysis/peaks { Peak, Spectrum }
 import ./analysis/series { Series }
@@ -118,9 +119,16 @@ fn Analyser.measure_above(edit self, floor: Floor, pitch: F64) -> Measurement? f
   if series.are_mostly_of(found.string, heard.peaks, found.bin_width) { none } else { found }
 }
 
+// Measures the unclipped part of a note. If that's too short, it measures the whole, but only
+// trusts a string that fits closely. So a wave that just looks clipped, as a square one does, is
+// measured.
 fn Analyser.measure_string(edit self, note: Note, pitch: F64) -> Measurement fails Problem {
-  heard = @listen(note, pitch, margin: peaks.mirror_bins)
+  unclipped = clipping.longest_unclipped(note)
+  is_clipped = is_too_short(unclipped, pitch, F64(@sample_rate))
+  heard = @listen(if is_clipped { note } else { unclipped }, pitch, margin: peaks.mirror_bins)
   found = series.identify(heard.peaks, pitch, heard.bin_width) else fail :no_string_found
+  if is_clipped and not found.fits_closely(heard.bin_width) { fail :no_string_found }
+
   describe(found, heard.bin_width)
 }
 

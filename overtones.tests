@@ -264,6 +264,11 @@ test "a clipped note still gives its stiffness" {
   expect found.string.stiffness.is_near(3e-4, 6e-6)
 }
 
+test "a note that's clipped to its end is refused if clipping's tones would pass for partials" {
+  samples = synth.render(tones_of(55.0, 1e-4, up_to(4), decay: 0.0), rate, 2 * rate, 100_000)
+  expect measure(samples.map(sample => sample.clamp(-32_768, 32_767)), 55.0) fails :no_string_found
+}
+
 test "a short note is found in a long recording" {
   note = synth.render(tones_of(880.0, 2e-3, up_to(4), decay: 15.0), rate, 4 * rate)
   found = measure(with_noise(List.filled(3000, i32(0)) + note, 5.0, 1), 880.0)

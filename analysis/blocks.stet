@@ -14,7 +14,10 @@ const batch_size = runs * run_size
 
 // The level adds up the samples' distances from their mean, so that a steady offset doesn't count
 // as sound.
-pub data Block { level: Int = 0, mean: i32 = 0, peak: Peak = 0 }
+pub data Block { level: Int = 0, mean: i32 = 0, low: i32 = 0, high: i32 = 0 }
+
+// The largest magnitude among its samples.
+pub fn Block.peak(self) -> Peak { max(Int(@low).abs(), Int(@high).abs()) }
 
 pub spec fn is_peak_of(samples: [i32], block: Int, peak: Int) -> Bool {
   every at in 0..samples.size { at / block_size != block or is_within(samples[at], peak) }
@@ -22,11 +25,11 @@ pub spec fn is_peak_of(samples: [i32], block: Int, peak: Int) -> Bool {
 
 pub fn survey(samples: [i32]) -> List<Block> {
   claim result.size == samples.size.ceil_div(block_size)
-  claim every at in 0..result.size { is_peak_of(samples, at, result[at].peak) }
+  claim every at in 0..result.size { is_peak_of(samples, at, result[at].peak()) }
 
   var blocks = List.filled(samples.size.ceil_div(block_size), Block {})
   blocks.parallel_chunks(batch_size, (first, edit batch) => {
-    invariant every at in 0..min(first, blocks.size) { is_peak_of(samples, at, blocks[at].peak) }
+    invariant every at in 0..min(first, blocks.size) { is_peak_of(samples, at, blocks[at].peak()) }
 
     survey_batch(samples, first, edit batch)
   })
@@ -36,12 +39,12 @@ pub fn survey(samples: [i32]) -> List<Block> {
 
 simd fn survey_batch(samples: [i32], first: Size, edit blocks: [Block]) {
   require blocks.size <= batch_size, (first + blocks.size - 1) * block_size < samples.size
-  claim every at in 0..blocks.size { is_peak_of(samples, first + at, blocks[at].peak) }
+  claim every at in 0..blocks.size { is_peak_of(samples, first + at, blocks[at].peak()) }
 
   for turn in 0..batch_size {
     invariant every at in 0..blocks.size {
       at % run_size * runs + at / run_size >= turn
-        or is_peak_of(samples, first + at, blocks[at].peak)
+        or is_peak_of(samples, first + at, blocks[at].peak())
     }
 
     at = turn % runs * run_size + turn / runs
@@ -60,17 +63,17 @@ simd fn survey_batch(samples: [i32], first: Size, edit blocks: [Block]) {
 
 inline fn block_of(samples: [i32]) -> Block {
   require 1 <= samples.size <= block_size
-  claim fixed.all_within(samples, result.peak)
+  claim fixed.all_within(samples, result.peak())
 
-  var total = 0, level = 0, peak = u32(0)
+  var total = 0, level = 0, low = i32.max_value(), high = i32.min_value()
   for sample in samples {
     total += sample
-    peak = max(peak, sample.abs())
+    (low, high) = (min(low, sample), max(high, sample))
   }
 
   mean = i32(total / samples.size)
   for sample in samples { level += (Int(sample) - mean).abs() }
-  Block { level, mean, peak: Int(peak) }
+  Block { level, mean, low, high }
 }
 
 // How many blocks are judged together.

@@ -286,6 +286,15 @@ fn Series.is_convincing(self, peaks: [Peak], pitch: F64, bin_width: F64) -> Bool
     and not @has_rival(peaks, pitch, bin_width)
 }
 
+// Whether the loud partials miss the string by at most a twentieth of the last one's stretch,
+// beyond what measuring them accounts for. A mix of true partials and clipping's tones seldom does.
+pub fn Series.fits_closely(self, bin_width: F64) -> Bool {
+  loud = loud_ones(@partials)
+  last = loud.last()?.number else return false
+  stretch = @string.frequency(last) - F64(last) * @string.pitch
+  worst_miss(@string, loud) <= (stretch + bin_width) / 20.0
+}
+
 // Whether the peaks in the range of the string's partials are mostly those partials.
 pub fn are_mostly_of(string: StiffString, peaks: [Peak], bin_width: F64) -> Bool {
   own = peaks.filter(peak => any number in 1..=last_partial {

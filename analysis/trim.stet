@@ -58,9 +58,9 @@ pub fn sounding_part(samples: [i32], span: Span = 1) -> Note {
 
   var peak: Peak = 0
   for at in first..last + 1 {
-    invariant every done in first..at { surveyed[done].peak <= peak }
+    invariant every done in first..at { surveyed[done].peak() <= peak }
 
-    peak = max(peak, surveyed[at].peak)
+    peak = max(peak, surveyed[at].peak())
   }
 
   prove every at in first * block_size..min((last + 1) * block_size, samples.size) {

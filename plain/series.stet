@@ -162,6 +162,14 @@ fn Series.is_convincing(self, peaks: [Peak], pitch: F64, bin_width: F64) -> Bool
     and not @has_rival(peaks, pitch, bin_width)
 }
 
+pub fn Series.fits_closely(self, bin_width: F64) -> Bool {
+  sixth = sixth_power(@partials.map(partial => partial.peak))
+  loud = @partials.filter(partial => partial.peak.power >= sixth / 100.0)
+  last = loud[loud.size - 1].number
+  stretch = @string.frequency(last) - F64(last) * @string.pitch
+  worst_miss(@string, loud) <= (stretch + bin_width) / 20.0
+}
+
 pub fn are_mostly_of(string: StiffString, peaks: [Peak], bin_width: F64) -> Bool {
   heard = peaks.filter(peak => peak.frequency < string.frequency(last_partial) + string.pitch / 2.0)
   own = peaks.filter(peak => any number in 1..=last_partial {

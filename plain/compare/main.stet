@@ -112,6 +112,7 @@ type Sound =
   | quiet
   | full_scale
   | clipped
+  | clipped_at_first
   | square_wave
   | late_click
   | noise
@@ -138,6 +139,11 @@ fn record(sound: Sound, size: Size, pitch: F64, edit rng: random.Rng) -> List<i3
     :quiet => note[n] >> 22
     :full_scale => note[n]
     :clipped => i32((3 * Int(note[n])).clamp(lowest, highest))
+    :clipped_at_first => if n < size / 16 {
+      i32((3 * Int(note[n])).clamp(lowest, highest))
+    } else {
+      note[n]
+    }
     :square_wave => if (tau * pitch * F64(n) / F64(rate)).cos() < 0.0 { lowest } else { highest }
     :late_click => if n == click { lowest } else { note[n] >> 3 }
     :noise => i32.wrap(rng.next())
@@ -152,6 +158,13 @@ fn early_part(note: [i32], n: Size) -> i32 {
   if note.size / 8 <= n < note.size / 2 { note[n] >> 1 } else { 0 }
 }
 
+// A note that only fills part of the recording needs more periods in the whole.
+fn pitch_for(sound: Sound, size: Size, edit rng: random.Rng) -> F64 {
+  periods = 17.0 * F64(size / 120).pow(rng.float())
+  least = if sound is :in_hiss | :in_hum | :ringing_on { min(60.0, F64(size) / 7.0) } else { 17.0 }
+  F64(rate) / F64(size) * max(periods, least)
+}
+
 // One analyser takes all the notes, with their sizes shuffled, and the plain one starts afresh.
 fn compare_notes() -> u64 {
   var analyser = Analyser.new(rate), rng = random.new(2), digest = u64(0), measured = 0, tried = 0
@@ -159,7 +172,7 @@ fn compare_notes() -> u64 {
     whole = 1 << bits
     for size in [whole, whole - 1, whole / 2 + 1, rng.between(whole / 2, whole - 1) | 1] {
       for sound in rng.sample(Sound.all, if bits <= 16 { Sound.all.size } else { 2 }) {
-        pitch = F64(rate) / F64(size) * 17.0 * F64(size / 120).pow(rng.float())
+        pitch = pitch_for(sound, size, edit rng)
         samples = record(sound, size, pitch, edit rng)
         fast = Answer.measured(analyser.measure(samples, pitch)) catch e { :refused(e) }
         slow = Answer.measured(plain.measure(samples, rate, pitch)) catch e { :refused(e) }
