@@ -163,6 +163,24 @@ fn check_clipped(edit faults: Faults) {
   }
 }
 
+fn check_lower_key(edit faults: Faults) {
+  string = StiffString { pitch: key_pitch(8), stiffness: 0.0004 }
+  e1 = record(List.filled_by(40, at => Tone {
+    frequency: string.frequency(at + 1),
+    amplitude: if at + 1 == 7 { 1.0 } else { 0.1 },
+    decay: 1.0,
+  }))
+
+  for key in 10..=31 {
+    answer = answer_for(e1, key_pitch(key))
+    faults.check("E1 as key {key}", answer, answer is :refused(:no_string_found))
+  }
+
+  own = answer_for(e1, key_pitch(8))
+  is_true = own is :measured(found) and found.string.stiffness.to_fixed(6) == "0.000400"
+  faults.check("E1 as itself", own, is_true and own.has_partials(up_to(16)))
+}
+
 fn main() {
   var faults = Faults {}
   check_after_silence(edit faults)
@@ -170,6 +188,7 @@ fn main() {
   check_hum(edit faults)
   check_real_partials(edit faults)
   check_clipped(edit faults)
+  check_lower_key(edit faults)
   for fault in faults.found.first_items(20) { Console.print(fault) }
   if not faults.found.is_empty() { fail Failed { why: "{faults.found.size} answers are wrong" } }
 }
