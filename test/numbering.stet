@@ -7,6 +7,7 @@ import ../synth { Tone }
 
 const rate = 8000
 const notes_of_each_kind = 5000
+const rich_notes = 1500
 
 type Kind = other_key | too_stiff | with_gaps
 
@@ -88,14 +89,54 @@ fn check_note(edit analyser: Analyser, kind: Kind, seed: Int) -> Text? {
   if is_true and kind is :with_gaps { none } else { "{played} is taken for {found.string}" }
 }
 
+// Plays a bass note of many partials, of which a few are far louder than the rest, and asks for
+// each key up to just under two octaves higher. Half of the strings are up to a cent from ideal.
+fn check_rich_note(edit analyser: Analyser, seed: Int) -> Text? {
+  var rng = random.new(seed)
+  played = Played {
+    pitch: spread(edit rng, 27.5, 55.0),
+    stiffness: spread(edit rng, 5e-5, 1e-3),
+    numbers: up_to(rng.between(16, 100)),
+  }
+
+  (loud, rest) = (rng.sample(up_to(20), rng.between(1, 8)), spread(edit rng, 0.03, 0.2))
+  tones = played.numbers.map(number => Tone {
+    frequency: played.frequency(number)
+      * (F64(seed % 2) * (2.0 * rng.float() - 1.0) / 1200.0).exp2(),
+    amplitude: if loud.has(number) { 1.0 } else { rest * (0.5 + rng.float()) },
+    decay: 1.0,
+    phase: tau * rng.float(),
+  })
+
+  samples = synth.render(tones, rate, 2 * rate)
+  for semitones in 2..=23 {
+    found = analyser.measure(samples, played.pitch * (F64(semitones) / 12.0).exp2()) catch _ {
+      continue
+    }
+
+    return "rich note {seed} is taken for {found.string}, {semitones} semitones higher"
+  }
+
+  none
+}
+
+// Prints some of the faults, and returns how many there are.
+fn report(name: Str, faults: [Text]) -> Int {
+  Console.print("{name}: {faults.size} wrong")
+  for fault in faults.first_items(3) { Console.print("  {fault}") }
+  faults.size
+}
+
 fn main() {
   var analyser = Analyser.new(rate), wrong = 0
   for kind in Kind.all {
     faults = up_to(notes_of_each_kind).filter_map(seed => check_note(edit analyser, kind, seed))
-    Console.print("{kind.name}: {faults.size} wrong")
-    for fault in faults.first_items(3) { Console.print("  {fault}") }
-    wrong += faults.size
+    wrong += report(kind.name, faults)
   }
 
+  wrong += report(
+    "rich",
+    up_to(rich_notes).filter_map(seed => check_rich_note(edit analyser, seed)),
+  )
   if wrong > 0 { fail Failed { why: "{wrong} notes got the wrong answer" } }
 }
