@@ -87,6 +87,8 @@
   as under very loud hum, or if they look like part of a note an octave or a twelfth lower.
 - A note is also refused if its partials fit another string as closely under other numbers, and that
   string either is in tune and in range too, or has more partials and fewer gaps.
+- It's also refused if some lower string has all of its partials and as many again, with a peak in over
+  half of its places up to the last of them.
 - Stiffness runs from 0 to 0.05, which is twice a piano's stiffest. Overtones that run slightly flat
   give 0. A stiffer string is refused, and isn't reported as 0.05, so one right at the limit may be
   refused too.

@@ -10,7 +10,7 @@
 must only panic explicitly
 
 import ./peaks { Peak }
-import ./string { StiffString, cents }
+import ./string { PartialNumber, StiffString, cents }
 
 // Tuners seldom listen above the twelfth partial, and the model fits worse higher up.
 pub const last_partial = 16
@@ -284,6 +284,7 @@ fn Series.is_convincing(self, peaks: [Peak], pitch: F64, bin_width: F64) -> Bool
     and not @is_part_of_lower_note(2, peaks, bin_width)
     and not @is_part_of_lower_note(3, peaks, bin_width)
     and not @has_rival(peaks, pitch, bin_width)
+    and not @is_among_lower_note(peaks, bin_width)
 }
 
 // Whether the loud partials miss the string by at most a twentieth of the last one's stretch,
@@ -297,10 +298,7 @@ pub fn Series.fits_closely(self, bin_width: F64) -> Bool {
 
 // Whether the peaks in the range of the string's partials are mostly those partials.
 pub fn are_mostly_of(string: StiffString, peaks: [Peak], bin_width: F64) -> Bool {
-  own = peaks.filter(peak => any number in 1..=last_partial {
-    (string.frequency(number) - peak.frequency).abs() <= tolerance_at(peak.frequency, bin_width)
-  })
-
+  own = peaks.filter(peak => is_partial_of(peak, string, last_partial, bin_width))
   has_most_power(string, own, peaks)
 }
 
@@ -355,15 +353,49 @@ fn Series.has_rival(self, peaks: [Peak], pitch: F64, bin_width: F64) -> Bool {
   false
 }
 
+// A low note has so many partials that a few of them may fit any string. So this is true if some
+// string has all of these partials and as many again, with a peak in over half of its places.
+fn Series.is_among_lower_note(self, peaks: [Peak], bin_width: F64) -> Bool {
+  (low, high) = (@partials[0].peak, @partials[@partials.size - 1].peak)
+  (heard, least) = (peaks.count(peak => peak.frequency <= high.frequency), 2 * @partials.size)
+  if heard < least { return false }
+
+  for high_number in least..2 * heard {
+    for low_number in 1..high_number {
+      // If this string is too stiff to be one, so are the rest.
+      lower = string_through(low, low_number, high, high_number) else break
+      if not is_at(low, lower, low_number, bin_width) { continue }
+      if not @partials.all(partial => is_partial_of(partial.peak, lower, high_number, bin_width)) {
+        continue
+      }
+
+      filled = places_filled(lower, high_number, peaks, bin_width)
+      if filled >= least and 2 * filled > high_number { return true }
+    }
+  }
+
+  false
+}
+
+// Whether the peak is one of the string's partials, up to the last.
+fn is_partial_of(peak: Peak, string: StiffString, last: PartialNumber, bin_width: F64) -> Bool {
+  any number in 1..=last { is_at(peak, string, number, bin_width) }
+}
+
+fn is_at(peak: Peak, string: StiffString, number: PartialNumber, bin_width: F64) -> Bool {
+  (string.frequency(number) - peak.frequency).abs() <= tolerance_at(peak.frequency, bin_width)
+}
+
 // A lower note has more partials in the same range.
 const last_rival_number = 2 * last_partial
 
 type RivalNumber = Int where 1 <= it <= last_rival_number
 
 // Draws `fit`'s line through two peaks.
-fn string_through(low: Peak, m: RivalNumber, high: Peak, n: RivalNumber) -> StiffString? {
-  (low_x, low_y) = (F64(m * m), low.frequency * low.frequency / F64(m * m))
-  (high_x, high_y) = (F64(n * n), high.frequency * high.frequency / F64(n * n))
+fn string_through(low: Peak, m: PartialNumber, high: Peak, n: PartialNumber) -> StiffString? {
+  (low_x, high_x) = (F64(m) * F64(m), F64(n) * F64(n))
+  (low_y, high_y) =
+    (low.frequency * low.frequency / low_x, high.frequency * high.frequency / high_x)
   slope = if high_y > low_y { (high_y - low_y) / (high_x - low_x) } else { 0.0 }
   intercept = high_y - slope * high_x
   string_of((intercept + slope).sqrt(), slope / intercept)
@@ -385,7 +417,7 @@ fn Series.fits(self, rival: StiffString, leeway: F64) -> Bool {
 }
 
 // Counts the rival's partials, up to the last, that have a peak.
-fn places_filled(rival: StiffString, last: RivalNumber, peaks: [Peak], bin_width: F64) -> Int {
+fn places_filled(rival: StiffString, last: PartialNumber, peaks: [Peak], bin_width: F64) -> Int {
   claim 0 <= result <= last
 
   var filled = 0

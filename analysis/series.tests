@@ -86,6 +86,14 @@ test "a note two or more semitones away isn't taken for this one" {
   expect numbers_in(peaks).is_empty()
 }
 
+test "a lower note of many partials isn't taken for this one" (seed: u32) {
+  var rng = random.new(seed)
+  var peaks = peaks_of(26.0 + 30.0 * rng.float(), 1e-3 * rng.float(), up_to(rng.between(33, 60)))
+  for edit peak in peaks { peak.power = 0.001 + 0.001 * rng.float() }
+  peaks[rng.below(16)].power = 1.0
+  expect identify(peaks, 100.0, 0.2) is none and plain.identify(peaks, 100.0, 0.2) is none
+}
+
 test "no likely numbering of two tones is passed over" (seed: u32) {
   var rng = random.new(seed)
   string = StiffString { pitch: 0.92 + 0.16 * rng.float(), stiffness: 0.06 * rng.float().powi(3) }

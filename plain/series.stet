@@ -160,6 +160,7 @@ fn Series.is_convincing(self, peaks: [Peak], pitch: F64, bin_width: F64) -> Bool
     and not @is_part_of_lower_note(2, peaks, bin_width)
     and not @is_part_of_lower_note(3, peaks, bin_width)
     and not @has_rival(peaks, pitch, bin_width)
+    and not @is_among_lower_note(peaks, bin_width)
 }
 
 pub fn Series.fits_closely(self, bin_width: F64) -> Bool {
@@ -173,8 +174,7 @@ pub fn Series.fits_closely(self, bin_width: F64) -> Bool {
 pub fn are_mostly_of(string: StiffString, peaks: [Peak], bin_width: F64) -> Bool {
   heard = peaks.filter(peak => peak.frequency < string.frequency(last_partial) + string.pitch / 2.0)
   own = peaks.filter(peak => any number in 1..=last_partial {
-    (string.frequency(number) - peak.frequency).abs()
-      <= model_tolerance * peak.frequency + bin_width / 2.0
+    is_at(peak, string, number, bin_width)
   })
 
   own.sum(peak => peak.power) >= heard.sum(peak => peak.power) * 2.0 / 3.0
@@ -227,13 +227,36 @@ fn Series.has_rival(self, peaks: [Peak], pitch: F64, bin_width: F64) -> Bool {
   false
 }
 
+// Whether some string has all of these partials and as many again, in over half of its places.
+fn Series.is_among_lower_note(self, peaks: [Peak], bin_width: F64) -> Bool {
+  (low, high) = (@partials[0].peak, @partials[@partials.size - 1].peak)
+  heard = peaks.count(peak => peak.frequency <= high.frequency)
+  for high_number in 2..2 * heard {
+    for low_number in 1..high_number {
+      lower = string_through(low, low_number, high, high_number) else continue
+      has_all = is_at(low, lower, low_number, bin_width) and @partials.all(partial => {
+        any number in 1..=high_number { is_at(partial.peak, lower, number, bin_width) }
+      })
+
+      if not has_all { continue }
+      filled = min(places_filled(lower, high_number, peaks, bin_width), heard)
+      if filled >= 2 * @partials.size and 2 * filled > high_number { return true }
+    }
+  }
+
+  false
+}
+
+fn is_at(peak: Peak, string: StiffString, number: Int, bin_width: F64) -> Bool {
+  (string.frequency(number) - peak.frequency).abs()
+    <= model_tolerance * peak.frequency + bin_width / 2.0
+}
+
 // A lower note has more partials in the same range.
 const last_rival_number = 2 * last_partial
 
-type RivalNumber = Int where 1 <= it <= last_rival_number
-
 // Draws `fit`'s line through two peaks.
-fn string_through(low: Peak, m: RivalNumber, high: Peak, n: RivalNumber) -> StiffString? {
+fn string_through(low: Peak, m: Int, high: Peak, n: Int) -> StiffString? {
   (low_x, low_y) = (F64(m * m), low.frequency * low.frequency / F64(m * m))
   (high_x, high_y) = (F64(n * n), high.frequency * high.frequency / F64(n * n))
   slope = if high_y > low_y { (high_y - low_y) / (high_x - low_x) } else { 0.0 }
@@ -242,7 +265,7 @@ fn string_through(low: Peak, m: RivalNumber, high: Peak, n: RivalNumber) -> Stif
 }
 
 // Counts the rival's partials, up to the last, that have a peak.
-fn places_filled(rival: StiffString, last: RivalNumber, peaks: [Peak], bin_width: F64) -> Int {
+fn places_filled(rival: StiffString, last: Int, peaks: [Peak], bin_width: F64) -> Int {
   List.filled_by(last, at => rival.frequency(at + 1)).count(frequency => {
     tolerance = model_tolerance * frequency + bin_width / 2.0
     peaks.any(peak => (peak.frequency - frequency).abs() <= tolerance)
