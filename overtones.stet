@@ -81,6 +81,16 @@ pub fn Analyser.new(sample_rate: SampleRate) -> Analyser {
 // The size of the working buffer, in words.
 fn Analyser.buffer_size(self) -> Int { @workspace.buffer.size * 2 * lanes }
 
+spec fn Analyser.can_hear(self, pitch: F64) -> Bool { 0.0 < pitch < F64(@sample_rate) / 2.0 }
+
+// Whether the rate is the same, and the buffer grew no more than that many samples need.
+spec fn Analyser.has_grown_for(self, samples: Int, from: Analyser) -> Bool {
+  @sample_rate == from.sample_rate
+    and from.workspace.buffer.size <= @workspace.buffer.size
+    and (@workspace.buffer.size == from.workspace.buffer.size
+      or @workspace.buffer.size * lanes <= samples)
+}
+
 // Measures a recording of one string, whose pitch is within a semitone of `pitch` hertz. The
 // samples may be of any width up to 32 bits.
 pub fn Analyser.measure(edit self, samples: [i32], pitch: F64) -> Measurement fails Problem {
@@ -110,6 +120,11 @@ pub fn Analyser.measure(edit self, samples: [i32], pitch: F64) -> Measurement fa
 // Measures the note without the steady floor that it sinks into. Returns none if that floor may be
 // the string itself, which can ring on softly after its louder partials have died.
 fn Analyser.measure_above(edit self, floor: Floor, pitch: F64) -> Measurement? fails Problem {
+  proved require @can_hear(pitch)
+  claim not (fails :bad_pitch) and not (fails :silent)
+  claim @has_grown_for(max(floor.above.samples.size, floor.sample.samples.size), from: old self)
+  claim if succeeds and result is some(found) { found.is_well_formed() }
+
   // A tone counts here even if it's too near half the sample rate to be placed well.
   heard = @listen(floor.sample, pitch, margin: 0)
   if floor.is_noise(heard.amplitude()) { return @measure_string(floor.above, pitch) }
@@ -120,26 +135,33 @@ fn Analyser.measure_above(edit self, floor: Floor, pitch: F64) -> Measurement? f
 }
 
 // Measures the unclipped part of a note. If that's too short, it measures the whole, but only
-// trusts a string that fits closely. So a wave that just looks clipped, as a square one does, is
-// measured.
+// trusts a string that fits closely, as that of a square wave or an exactly repeating one does.
 fn Analyser.measure_string(edit self, note: Note, pitch: F64) -> Measurement fails Problem {
+  proved require @can_hear(pitch)
+  claim not (fails :bad_pitch) and not (fails :silent)
+  claim @has_grown_for(note.samples.size, from: old self)
+  claim if succeeds { result.is_well_formed() }
+
   unclipped = clipping.longest_unclipped(note)
-  is_clipped = is_too_short(unclipped, pitch, F64(@sample_rate))
-  heard = @listen(if is_clipped { note } else { unclipped }, pitch, margin: peaks.mirror_bins)
+  is_all_clipped = is_too_short(unclipped, pitch, F64(@sample_rate))
+  heard = @listen(if is_all_clipped { note } else { unclipped }, pitch, margin: peaks.mirror_bins)
   found = series.identify(heard.peaks, pitch, heard.bin_width) else fail :no_string_found
-  if is_clipped and not found.fits_closely(heard.bin_width) { fail :no_string_found }
+  if is_all_clipped and not found.fits_closely(heard.bin_width) { fail :no_string_found }
 
   describe(found, heard.bin_width)
 }
 
-// A note's clear peaks. A tone whose amplitude is one step of a sample has the power `step`
-// squared.
+// A note's clear peaks. `step` is the height of a tone whose amplitude is one step of a sample.
 data Heard { peaks: List<Peak>, bin_width: F64, step: F64 }
 
 // The amplitude of one tone that's as strong as all of them.
 fn Heard.amplitude(self) -> F64 { @peaks.sum(peak => peak.power).sqrt() / @step }
 
 fn Analyser.listen(edit self, note: Note, pitch: F64, margin: Size) -> Heard fails Problem {
+  proved require @can_hear(pitch)
+  claim not (fails :bad_pitch) and not (fails :silent)
+  claim @has_grown_for(note.samples.size, from: old self)
+
   rate = F64(@sample_rate)
   if is_too_short(note, pitch, rate) { fail :too_short }
 
@@ -165,6 +187,9 @@ fn Analyser.listen(edit self, note: Note, pitch: F64, margin: Size) -> Heard fai
 // Returns the recording without its quiet ends. Beside the step at a low note's start, single
 // blocks of its wave can seem quiet. So one that comes out too short is judged over longer spans.
 fn find_note(samples: [i32], pitch: F64, rate: F64) -> Note {
+  claim result.samples.size <= samples.size
+  claim if result.samples.is_empty() { trim.is_steady(samples) }
+
   note = trimmed(samples, pitch, rate, span: 1)
   span = blocks.span_for(period: rate / pitch)
   if span > 1 and is_too_short(note, pitch, rate) {

@@ -66,7 +66,9 @@ inline fn block_of(samples: [i32]) -> Block {
   claim fixed.all_within(samples, result.peak())
 
   var total = 0, level = 0, low = i32.max_value(), high = i32.min_value()
-  for sample in samples {
+  for at, sample in samples {
+    invariant every done in 0..at { low <= samples[done] <= high }
+
     total += sample
     (low, high) = (min(low, sample), max(high, sample))
   }

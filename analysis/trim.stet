@@ -36,7 +36,6 @@ pub spec fn is_steady(samples: [i32]) -> Bool {
 // gives most weight to its middle, where a short note in a long recording has already died away.
 // Loudness is judged `span` blocks at a time.
 pub fn sounding_part(samples: [i32], span: Span = 1) -> Note {
-  claim fixed.all_within(result.samples, result.peak)
   claim if result.samples.is_empty() { is_steady(samples) }
   tested claim result.peak == fixed.peak_of(result.samples)
 

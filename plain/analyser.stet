@@ -61,11 +61,11 @@ fn padded_size(note: [i32]) -> Int { 1 << (note.size - 1).bit_width() }
 fn measure_string(note: [i32], rate: Int, pitch: F64) -> Measurement fails Problem {
   if is_too_short(note, rate, pitch) { fail :too_short }
   unclipped = clipping.longest_unclipped(note)
-  is_clipped = is_too_short(unclipped, rate, pitch)
-  part = if is_clipped { note } else { unclipped }
+  is_all_clipped = is_too_short(unclipped, rate, pitch)
+  part = if is_all_clipped { note } else { unclipped }
   bin_width = F64(rate) / F64(padded_size(part))
   found = series.identify(listen(part, rate, pitch).0, pitch, bin_width) else fail :no_string_found
-  if is_clipped and not found.fits_closely(bin_width) { fail :no_string_found }
+  if is_all_clipped and not found.fits_closely(bin_width) { fail :no_string_found }
   strongest = found.partials.map(partial => partial.peak.power).max() else panic("it has partials")
   partials = found.partials.map(partial => Partial {
     number: partial.number,
