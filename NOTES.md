@@ -19,9 +19,10 @@
    that would just have fitted.
 4. On a clean note of 16 periods or more, whose partials each fade by at most 30 dB, a partial is
    measured to within a hundredth of a bin if, at the middle of the note:
-   - it's within 40 dB of the strongest, or 70 dB if the note lasts 64 periods, and
-   - its amplitude is at least 2,000 / √N steps of a sample, in a note of N samples, and the
-     strongest's is at least 100.
+   - it's within 40 dB of the strongest, or if the note lasts 64 periods, 70 dB with no quiet beside
+     it and 60 dB with some, and
+   - its amplitude is at least 2,000 / √N steps of a sample, in a note of N samples, and at least
+     1.1 steps, and the strongest's is at least 100.
 
    A note of 16 to 17 periods beside quiet may be refused as too short. So, very rarely, may one of
    barely 16 periods with no quiet beside it, if its own end is as flat as quiet. If either is

@@ -30,6 +30,14 @@ fn Answer.has_partials(self, numbers: [Int]) -> Bool {
   self is :measured(found) and numbers_of(found) == numbers
 }
 
+// Whether the partials are those tones, each to within a hundredth of a bin.
+fn Answer.has_tones(self, tones: [Tone]) -> Bool {
+  :measured(found) = self else return false
+  numbers_of(found) == up_to(tones.size) and every at in 0..tones.size {
+    found.partials[at].frequency.is_near(tones[at].frequency, found.bin_width / 100.0)
+  }
+}
+
 fn Answer.has_pitch(self, hertz: Str) -> Bool {
   self is :measured(found) and found.string.pitch.to_fixed(2) == hertz
 }
@@ -65,11 +73,7 @@ fn check_after_silence(edit faults: Faults) {
   for zeros in [0].list() + List.filled_by(256, at => 1024 + at) {
     samples = silence(zeros) + note[..]
     whole = answer_for(samples, 27.5, 192_000)
-    is_accurate = whole is :measured(found) and numbers_of(found) == [1, 2] and every at in 0..2 {
-      found.partials[at].frequency.is_near(tones[at].frequency, found.bin_width / 100.0)
-    }
-
-    faults.check("A0 after {zeros} zeros", whole, is_accurate)
+    faults.check("A0 after {zeros} zeros", whole, whole.has_tones(tones))
     part = answer_for(samples[..zeros + 100_000], 27.5, 192_000)
     faults.check("14.3 periods of A0 after {zeros} zeros", part, part is :refused(:too_short))
   }
@@ -181,6 +185,21 @@ fn check_lower_key(edit faults: Faults) {
   faults.check("E1 as itself", own, is_true and own.has_partials(up_to(16)))
 }
 
+// These are at the edges of where README.md promises a hundredth of a bin.
+fn check_faint_partials(edit faults: Faults) {
+  var tones = tones_of(key_pitch(46), 16, decay: 19.0)
+  tones[15].amplitude = 0.001
+  note = synth.render(tones, rate, 8500, 8_000_000)
+  for zeros in 0..256 {
+    answer = answer_for(silence(zeros) + note[..], key_pitch(46))
+    faults.check("a partial 60 dB down after {zeros} zeros", answer, answer.has_tones(tones))
+  }
+
+  steady = [Tone { frequency: 27.5 }, Tone { frequency: 55.02, amplitude: 0.0011 }]
+  long = answer_for(synth.render(steady, 192_000, 30 * 192_000, 1001), 27.5, 192_000)
+  faults.check("a partial of 1.1 steps", long, long.has_tones(steady))
+}
+
 fn main() {
   var faults = Faults {}
   check_after_silence(edit faults)
@@ -189,6 +208,7 @@ fn main() {
   check_real_partials(edit faults)
   check_clipped(edit faults)
   check_lower_key(edit faults)
+  check_faint_partials(edit faults)
   for fault in faults.found.first_items(20) { Console.print(fault) }
   if not faults.found.is_empty() { fail Failed { why: "{faults.found.size} answers are wrong" } }
 }
