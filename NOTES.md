@@ -1,13 +1,13 @@
 # Notes
 
 ## Open questions about the spec
-1. Should a negative extra stretch be able to make an octave narrower than a pure one? The ticket adds
-   it to every octave, but rule 11 forbids a narrow one, and the ticket doesn't lift that. So such an
-   octave stops at pure, and the rest get the whole amount. It's common: with the ticket's readings S
-   and −3, the octave from A3 to A4 would be 0.573 cents narrow.
-2. Is a call of its own right for the extra stretch? The ticket wants a new reason for refusing, and
-   that old programs build unchanged. If `plan` could fail in a fourth way, a program that matches its
-   three refusals wouldn't build. So `plan_with_extra_stretch` takes the setting.
+1. What should a note get that's only 3 dB too loud, but clips to its very end? The ticket says both
+   that it must be measured, and that a clipped note gets its true stiffness or a refusal. With few
+   partials and a slow fade, clipping's tones take its stiffness to about 0, so it's refused. That was
+   about one in forty of random notes of 1 to 3 s, some of which hardly faded.
+2. Is a note an octave lower, whose odd partials are 40 dB down, a wrong key or a note under hum? The
+   samples are the same. The ticket says that such faint tones mustn't get a note refused, so it's
+   measured as the key that was asked for.
 
 ## Rules that must always hold
 1. The arithmetic never overflows, even on full-scale input.
@@ -29,6 +29,7 @@
    measured, it's that accurate. One of 17 periods is never too short, at any rate and after any
    silence.
 5. An overtone that's missing or too faint is left out. None is made up, and noise gets no stiffness.
+   README.md's limits say when another tone can pass for one.
 6. A suggested octave is never narrower than a pure one.
 7. Eighty-eight notes take seconds at most, in one working buffer, and no note affects the next.
 8. The answers are the plain version's to the last bit, on any processor and any number of cores.
@@ -44,6 +45,11 @@
     every refusal, and gets the same answers to the last digit.
 15. The extra stretch changes no key's stiffness, no key's being measured or estimated, and no
     reading's verdict.
+16. Within README.md's limits, steady noise before or after a note makes no difference, a clipped note
+    gets its true stiffness or `:no_string_found`, and a lower key's note is refused.
+17. Where a note has six loud partials, stray tones 40 dB below them neither get it refused nor move its
+    stiffness by over 5%, unless they're close enough to a partial to share its peak.
+18. None of that costs a clean note a partial, and `measure` keeps to its four refusals.
 
 ## Other rules that a user would notice
 - The quiet that's trimmed from a recording's ends is whatever is 40 dB below its loudest moment. It's
@@ -58,14 +64,17 @@
   In a note of barely 16 periods and under 250 samples, a lull is that flat about once in a million.
 - Steady noise is cut from what's left. A moment is 50 ms, or two periods or 512 samples if that's
   longer. What comes before the note is cut if it lasts a moment, and is 12 dB below the loudest one.
-- The floor is the level of the last eighth, or of 17 periods or a moment if that's longer. The note ends where it
-  sinks to 3.5 dB above that, if it was 9.5 dB above for as long as the floor then lasts.
-- A floor is kept if clear tones have about a third of its power, unless the note before it can be measured, and
-  under two thirds of the power of the tones in its range is its partials'.
+- The floor is the level of the last eighth, or of 17 periods or a moment if that's longer. The note
+  ends where it sinks to 3.5 dB above that, if it was 9.5 dB above for as long as the floor then
+  lasts.
+- A floor is noise if clear tones have under about a third of its power. It's hum if the note before it
+  is measured, and its partials have under two thirds of the power of the tones in their range. Any
+  other floor may be the string ringing on, and isn't cut.
 - A note is clipped at its lowest or highest value if at least 8 samples have it, and they're over
   half of those within a 200th of its range, or within 8 steps. Its longest run of blocks without
-  such a sample is measured. If that's under 16 periods, the whole is. It's then refused if a partial that
-  has a say misses the string by over a twentieth of a bin plus a twentieth of the last one's stretch.
+  such a sample is measured. If that's under 16 periods, the whole is. It's then refused if a partial
+  that has a say misses the string by over a twentieth of a bin plus a twentieth of the last one's
+  stretch.
 - Periods are counted at the pitch that the caller gives, and not at the string's own.
 - A peak is clear if it's 20 dB above the median around it, within 80 dB of the strongest, and larger
   than rounding the samples could make it. A peak in the 16 bins below half the sample rate is left
@@ -77,8 +86,8 @@
 - A peak is faint if it's over 20 dB below the sixth strongest. If six partials are found without the
   faint peaks, they alone say where the rest belong. Partial n may then be further off by twice their
   worst miss, times the cube of n over their last number.
-- A partial that's over 20 dB below the sixth strongest partial is listed, but has no say in the pitch or the
-  stiffness. A peak that's over 39 dB below it can't get the note refused.
+- A partial that's over 20 dB below the sixth strongest partial is listed, but has no say in the
+  pitch or the stiffness. A peak that's over 39 dB below it can't get the note refused.
 - The list of partials ends at the highest one up to which at least half were found.
 - A string that's right at a semitone from the given pitch, as the next key's is, may be measured or
   refused.
@@ -96,5 +105,6 @@
 - The suggested octave is 6:3 in the bass, 4:2 in the middle and 2:1 in the treble, or wherever 2:1
   is wider. A caller can ask for any of them.
 - A partial's decibels are an average over the window, so one that dies quickly reads low.
-- A reading whose pitch is infinite is of the wrong key, and lies infinitely many cents above its target.
+- A reading whose pitch is infinite is of the wrong key, and lies infinitely many cents above its
+  target.
 - A reading's key is a `PianoKey`, as `key_pitch`'s is, so one outside 1 to 88 can't be made.

@@ -212,3 +212,7 @@ make it, so the owner may prefer to change the promise.
 - 18,000 piano-like notes at 22 and 44 kHz, asked for by their own key. All were within 5% in stiffness.
 - 88 analysers in tasks at once, the demo in a development build, and the benchmark on one core and on
   four. Every digit agreed.
+
+## Since those reviews
+Bugs 1 to 4 are fixed. Bugs 5 to 7 stay, and README.md's promises are narrowed to match. Of the points
+for the owner, the first is fixed, and the rest stay as limits that README.md gives.
