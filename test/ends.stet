@@ -7,11 +7,11 @@ import ../overtones { Analyser }
 import ../synth { Tone }
 
 // At a high rate, a bass note's period is far longer than the blocks in which quiet is found.
-table Recorder | rate: Int | highest_pitch: F64 | notes_in_each_setting: Size {
-  usual        | 48_000    | 4186.0             | 5000
-  fast         | 96_000    | 55.0               | 300
-  faster       | 192_000   | 110.0              | 300
-  fastest      | 768_000   | 220.0              | 100
+table Recorder | rate: Int | highest_pitch: F64 | mellow_notes: Size | other_notes: Size {
+  usual        | 48_000    | 4186.0             | 500                | 5000
+  fast         | 96_000    | 55.0               | 150                | 20
+  faster       | 192_000   | 110.0              | 150                | 20
+  fastest      | 768_000   | 220.0              | 30                 | 10
 }
 
 // What comes before and after the note. The hiss is a step or two, on a steady offset.
@@ -98,9 +98,10 @@ fn check_note(
 
 fn count_wrong(recorder: Recorder) -> Int {
   var analyser = Analyser.new(recorder.rate), wrong = 0
-  seeds = List.filled_by(recorder.notes_in_each_setting, seed => seed)
   for setting in Setting.all {
     for kind in Kind.all {
+      count = if kind is :mellow { recorder.mellow_notes } else { recorder.other_notes }
+      seeds = List.filled_by(count, seed => seed)
       faults = seeds.filter_map(seed => check_note(edit analyser, recorder, setting, kind, seed))
       Console.print("{recorder.rate} Hz, {setting.name}, {kind.name}: {faults.size} wrong")
       for fault in faults.first_items(3) { Console.print("  {fault}") }

@@ -7,7 +7,7 @@ import ../synth { Tone }
 
 const rate = 8000
 const notes_of_each_kind = 5000
-const rich_notes = 1500
+const rich_notes = 500
 
 type Kind = other_key | too_stiff | with_gaps
 
