@@ -133,6 +133,25 @@ test "a recording that can't be measured says why" {
   expect measure(a3()[..500] + List.filled(each(82, 200, 8000), i32(0))) fails :too_short
 }
 
+fn refusal_of(samples: [i32], pitch: F64) -> Text {
+  var analyser = Analyser.new(48_000)
+  _ = analyser.measure(samples, pitch) catch problem { return "{problem}" }
+  "it's measured"
+}
+
+test "the first refusal that applies is given, in words that a tuner can read" {
+  sevens = List.filled(10, i32(7))
+  bad_pitch = "the pitch has to be above zero, and below half the sample rate"
+  expect refusal_of([], 0.0) == bad_pitch and refusal_of(sevens, 24_000.0) == bad_pitch
+  expect refusal_of(sevens, 440.0) == "the recording is silent"
+  expect refusal_of(sevens[..9] + [i32(8)], 440.0)
+    == "the note has to sound for at least 16 periods"
+
+  pure_c8 = synth.render([Tone { frequency: key_pitch(88), decay: 1.0 }], 48_000, 3 * 48_000)
+  expect refusal_of(pure_c8, key_pitch(88))
+    == "there aren't enough clear overtones of a string near that pitch"
+}
+
 // A fifth refusal would stop this from building, and so a caller's program too.
 test "a caller can match every refusal" {
   advice = match each(Problem.all) {

@@ -80,6 +80,12 @@ test "one with three is used anyway, and the keys above it stop at 0.05" {
   expect found.offset(88) == "38.882"
 }
 
+test "a firm reading isn't compared with its neighbors" {
+  found = plan([reading(13, 55.0, 0.003)] + four_notes()[1..])
+  expect found.verdicts() == [:used, :used, :used, :used]
+  expect found.offset(1) == "-173.957" and found.offset(88) == "30.971"
+}
+
 test "of two readings of a key, the lower stiffness counts" {
   expect plan(four_notes() + [reading(37, 220.0, 0.0009)]).targets == plan(four_notes()).targets
 }

@@ -38,6 +38,18 @@ test suggested_at {
   523.3 => :two_one
 }
 
+fn suggestion_from(pitch: F64) -> Text {
+  Stretch { octave, cents: width } = string(pitch, 3e-4).suggest_stretch(string(2.0 * pitch, 7e-4))
+  "{octave.lower}:{octave.upper}, {width.to_fixed(3)} cents"
+}
+
+test suggestion_from {
+  169.99 => "6:3, 4.208 cents"
+  170.0  => "4:2, 2.071 cents"
+  507.99 => "4:2, 2.071 cents"
+  508.0  => "2:1, 0.778 cents"
+}
+
 test "a much stiffer upper string doesn't narrow the octave" {
   (lower, upper) = (string(110.0, 1e-4), string(220.0, 1e-3))
   expect lower.stretch(upper, :six_three).cents < 0.0

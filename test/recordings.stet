@@ -2,9 +2,10 @@
 import random
 import ../overtones { Analyser, Measurement, PianoKey, Problem, StiffString, key_pitch }
 import ../synth { Tone }
+import ../tuning { Reading }
 
 const rate = 48_000
-const stiffness = 0.0001
+const usual_stiffness = 0.0001
 
 data Failed { why: Text }
 
@@ -22,8 +23,8 @@ fn Answer.summary(self) -> Text {
   }
 }
 
-fn Answer.is_within(self, share: F64) -> Bool {
-  self is :measured(found) and found.string.stiffness.is_near(stiffness, share * stiffness)
+fn Answer.is_within(self, share: F64, of: F64 = usual_stiffness) -> Bool {
+  self is :measured(found) and found.string.stiffness.is_near(of, share * of)
 }
 
 fn Answer.has_partials(self, numbers: [Int]) -> Bool {
@@ -46,7 +47,12 @@ fn up_to(last: Size) -> List<Int> { List.filled_by(last, at => at + 1) }
 
 fn numbers_of(found: Measurement) -> List<Int> { found.partials.map(partial => partial.number) }
 
-fn tones_of(pitch: F64, count: Size = 8, decay: F64 = 1.0) -> List<Tone> {
+fn tones_of(
+  pitch: F64,
+  count: Size = 8,
+  decay: F64 = 1.0,
+  stiffness: F64 = usual_stiffness,
+) -> List<Tone> {
   string = StiffString { pitch, stiffness }
   List.filled_by(count, at => Tone { frequency: string.frequency(at + 1), decay })
 }
@@ -200,6 +206,78 @@ fn check_faint_partials(edit faults: Faults) {
   faults.check("a partial of 1.1 steps", long, long.has_tones(steady))
 }
 
+// With its odd partials faint enough, it has the same samples as the right note under hum.
+fn check_octave_lower(edit faults: Faults) {
+  faint = octave_lower(odd_amplitude: 0.005)
+  is_upper =
+    faint.has_partials(up_to(8)) and faint.has_pitch("220.03") and faint.is_within(0.01, of: 0.0004)
+  faults.check("A2 as A3, with faint odd partials,", faint, is_upper)
+
+  audible = octave_lower(odd_amplitude: 0.03)
+  faults.check(
+    "A2 as A3, with audible odd partials,",
+    audible,
+    audible is :refused(:no_string_found),
+  )
+}
+
+fn octave_lower(odd_amplitude: F64) -> Answer {
+  var tones = tones_of(110.0, 16)
+  for at in 0..16 by 2 { tones[at].amplitude = odd_amplitude }
+  answer_for(record(tones), 220.0)
+}
+
+fn check_unsigned_bytes(edit faults: Faults) {
+  signed = synth.render(tones_of(220.0, stiffness: 0.0003), 8000, 3 * 8000, 127)
+  a3 = answer_for(signed.map(sample => sample + 128), 220.0, 8000)
+  is_true = a3.has_partials(up_to(8)) and a3.has_pitch("220.00") and a3.is_within(0.01, of: 0.0003)
+  faults.check("A3 in unsigned bytes", a3, is_true)
+}
+
+// Two partials always fit, so README.md warns that a stray tone can pass for the second.
+fn check_two_partials(edit faults: Faults) {
+  c8 = Tone { frequency: key_pitch(88), decay: 1.0 }
+  alone = answer_for(record([c8]), key_pitch(88))
+  faults.check("a pure C8", alone, alone is :refused(:no_string_found))
+
+  pair = answer_for(record([c8, Tone { ..c8, frequency: 8700.0, amplitude: 0.001 }]), key_pitch(88))
+  is_stiff = pair is :measured(found) and found.string.stiffness.to_fixed(4) == "0.0274"
+  faults.check("a pure C8 beside 8700 Hz", pair, is_stiff and pair.has_partials([1, 2]))
+}
+
+// The note follows two seconds of zeros and is 6 dB too loud, and hum runs through it all.
+fn with_several_faults(key: PianoKey, stiffness: F64) -> List<i32> {
+  note = synth.render(tones_of(key_pitch(key), stiffness: stiffness), rate, 12 * rate, 65_536)
+  hum = synth.render(hum_of(60.0), rate, 14 * rate, 1000)
+  List.filled_by(hum.size, n => (hum[n] + (note.get(n - 2 * rate) else 0)).clamp(-32_768, 32_767))
+}
+
+fn check_several_faults(edit faults: Faults) {
+  var readings = List<Reading>(), true_readings = List<Reading>()
+  for (key, stiffness) in [(13, 0.0001), (37, 0.0003), (49, 0.0007), (73, 0.006)] {
+    answer = answer_for(with_several_faults(key, stiffness), key_pitch(key))
+    faults.check("key {key} with several faults", answer, answer.is_within(0.01, of: stiffness))
+    :measured(measurement) = answer else return
+    readings.push(Reading { key, measurement })
+    string = StiffString { pitch: key_pitch(key), stiffness }
+    true_readings.push(Reading { key, measurement: Measurement { ..measurement, string } })
+  }
+
+  (plan, true_plan) = (tuning.plan(readings), tuning.plan(true_readings))
+  if not plan.readings.all(judged => judged.verdict == :used) {
+    faults.found.push("the notes with several faults aren't all used: {plan.readings}")
+  }
+
+  ends = [true_plan.target(1), true_plan.target(88)].map(target => target.offset.to_fixed(2))
+  if ends != ["-9.74", "30.97"] { faults.found.push("the true plan's ends are at {ends}") }
+  for key in 1..=88 {
+    miss = plan.target(key).offset - true_plan.target(key).offset
+    if not (miss.abs() <= 0.1) {
+      faults.found.push("several faults move key {key} by {miss} cents")
+    }
+  }
+}
+
 fn main() {
   var faults = Faults {}
   check_after_silence(edit faults)
@@ -209,6 +287,10 @@ fn main() {
   check_clipped(edit faults)
   check_lower_key(edit faults)
   check_faint_partials(edit faults)
+  check_octave_lower(edit faults)
+  check_unsigned_bytes(edit faults)
+  check_two_partials(edit faults)
+  check_several_faults(edit faults)
   for fault in faults.found.first_items(20) { Console.print(fault) }
   if not faults.found.is_empty() { fail Failed { why: "{faults.found.size} answers are wrong" } }
 }
