@@ -3,13 +3,12 @@
 // Following the partials up from the first goes astray when one is missing, or a stray tone stands
 // in its place. So each pair of strong peaks is given every possible pair of numbers, and the
 // string that then explains the most peaks wins.
-//
-// A high partial has far more say in the stiffness than a low one, so one stray tone that's taken
-// for it could overrule all the rest. Where there are enough loud partials, the faint have no say.
 
 must only panic explicitly
 
+import ./loudness { Yardstick, enough_loud }
 import ./peaks { Peak }
+import ./slot { Slot }
 import ./string { PartialNumber, StiffString, cents }
 
 // Tuners seldom listen above the twelfth partial, and the model fits worse higher up.
@@ -20,21 +19,8 @@ const most_stiffness = 0.05
 
 const most_cents_off_pitch = 100.0
 
-// How far a partial may lie from the model, as a share of its frequency. This is 3 cents.
-const model_tolerance = 0.0017
-
 // How many of the strongest peaks are tried in pairs.
 const anchor_count = 8
-
-// This many partials are enough to fix a string.
-const enough_loud = 6
-
-// A peak is faint if it's 20 dB below the sixth strongest. That leaves room for a note to fade
-// toward a steady tone that began 40 dB below it.
-const faint_ratio = 100.0
-
-// It takes 39 dB before it can't get the note refused, since a lower note's partials may be faint.
-const negligible_ratio = 8000.0
 
 pub type Number = Int where 1 <= it <= last_partial
 
@@ -55,20 +41,38 @@ pub fn identify(peaks: [Peak], pitch: F64, bin_width: F64) -> Series? {
       and is_dense(series.partials)
   }
 
-  loud = peaks_within(peaks, faint_ratio, of: peaks)
-  sure = if loud.size < peaks.size { best_partials(loud, pitch, bin_width) } else { [] }
+  series = try Series.fitted_to(try partials_among(peaks, pitch, bin_width))
+  if series.is_convincing(peaks, pitch, bin_width) { series } else { none }
+}
+
+// Numbers the peaks that are the partials of some string near that pitch.
+fn partials_among(peaks: [Peak], pitch: F64, bin_width: F64) -> List<Partial>? {
+  claim if result is some(partials) { are_from(partials, peaks) and is_dense(partials) }
 
   // A string that's fitted to all of the best predicts the partials better than one fitted to two.
-  partials = if sure.size >= enough_loud {
-    guess = try fit(sure)
-    partials_of(guess, peaks, bin_width, doubt: doubt_of(guess, sure))
-  } else {
-    partials_of(try fit(best_partials(peaks, pitch, bin_width)), peaks, bin_width)
+  if without_the_faint(peaks, pitch, bin_width) is some(best) {
+    guess = try fit(best)
+    return partials_of(guess, peaks, bin_width, doubt: doubt_of(guess, best))
   }
 
-  series = Series { string: try fit(loud_ones(partials)), partials }
-  audible = peaks_within(peaks, negligible_ratio, of: partials.map(partial => partial.peak))
-  if series.is_convincing(audible, pitch, bin_width) { series } else { none }
+  partials_of(try fit(best_partials(peaks, pitch, bin_width)), peaks, bin_width)
+}
+
+// Returns the best partials among the loud peaks, if some peaks are faint and aren't needed.
+fn without_the_faint(peaks: [Peak], pitch: F64, bin_width: F64) -> List<Partial>? {
+  yardstick = Yardstick.among(peaks)
+  loud = peaks.filter(peak => yardstick.is_loud(peak))
+  if loud.size == peaks.size { return none }
+
+  best = best_partials(loud, pitch, bin_width)
+  if best.size >= enough_loud { best } else { none }
+}
+
+// Fits a string to the loud partials, and lists the faint ones too.
+fn Series.fitted_to(take partials: List<Partial>) -> Series? {
+  claim if result is some(series) { identical(series.partials, partials) }
+
+  Series { string: try fit(loud_ones(partials)), partials }
 }
 
 // Returns the partials of the likely string that explains the most peaks.
@@ -84,23 +88,13 @@ fn best_partials(peaks: [Peak], pitch: F64, bin_width: F64) -> List<Partial> {
   best
 }
 
-// Returns the peaks that are at most that many times weaker than the sixth strongest of some
-// others.
-fn peaks_within(peaks: [Peak], ratio: F64, of: [Peak]) -> List<Peak> {
-  least = sixth_power(of) / ratio
-  peaks.filter(peak => peak.power >= least)
-}
+fn peaks_in(partials: [Partial]) -> List<Peak> { partials.map(partial => partial.peak) }
 
 fn loud_ones(partials: [Partial]) -> List<Partial> {
   claim result.size <= partials.size
 
-  least = sixth_power(partials.map(partial => partial.peak)) / faint_ratio
-  partials.filter(partial => partial.peak.power >= least)
-}
-
-// Among fewer than six, no peak is faint.
-fn sixth_power(peaks: [Peak]) -> F64 {
-  peaks.sorted_by(peak => -peak.power).get(enough_loud - 1)?.power else 0.0
+  yardstick = Yardstick.among(peaks_in(partials))
+  partials.filter(partial => yardstick.is_loud(partial.peak))
 }
 
 // No real string is ideal, and one that misses its own partials will miss higher ones by more. The
@@ -228,11 +222,10 @@ fn find_partials(
   for number in 1..=last_partial {
     invariant are_from(found, peaks) and every partial in found { partial.number < number }
 
-    frequency = guess.frequency(number)
-    tolerance = tolerance_at(frequency, bin_width) + doubt * cubed(number)
-    while at < peaks.size and peaks[at].frequency < frequency - tolerance { at += 1 }
+    place = Slot.around(guess.frequency(number), bin_width, doubt * cubed(number))
+    while at < peaks.size and peaks[at].frequency < place.low() { at += 1 }
     peak = peaks.get(at) else break
-    if peak.frequency <= frequency + tolerance {
+    if peak.frequency <= place.high() {
       found.push(Partial { number, peak })
     } else if found.size + last_partial - number < needed {
       break
@@ -240,11 +233,6 @@ fn find_partials(
   }
 
   while found.last() is some(last) and last.number > 2 * found.size { _ = found.pop() }
-}
-
-// How many hertz a partial may lie from where a string puts it.
-fn tolerance_at(frequency: F64, bin_width: F64) -> F64 {
-  model_tolerance * frequency + bin_width / 2.0
 }
 
 fn power_of(partials: [Partial]) -> F64 { partials.sum(partial => partial.peak.power) }
@@ -277,14 +265,17 @@ fn Series.is_convincing(self, peaks: [Peak], pitch: F64, bin_width: F64) -> Bool
   // Almost any two peaks fit some string, so two only count if they're the lowest.
   is_enough = @partials.size >= 3 or @partials.map(partial => partial.number) == [1, 2]
 
+  own = peaks_in(@partials)
+  yardstick = Yardstick.among(own)
+  audible = peaks.filter(peak => yardstick.is_audible(peak))
   is_enough
     and @string.stiffness <= most_stiffness
-    and has_most_power(@string, @partials.map(partial => partial.peak), peaks)
+    and has_most_power(@string, own, audible)
     and not @is_higher_note()
-    and not @is_part_of_lower_note(2, peaks, bin_width)
-    and not @is_part_of_lower_note(3, peaks, bin_width)
-    and not @has_rival(peaks, pitch, bin_width)
-    and not @is_among_lower_note(peaks, bin_width)
+    and not @is_part_of_lower_note(2, audible, bin_width)
+    and not @is_part_of_lower_note(3, audible, bin_width)
+    and not @has_rival(audible, pitch, bin_width)
+    and not @is_among_lower_note(audible, bin_width)
 }
 
 // Whether the loud partials miss the string by at most a twentieth of the last one's stretch,
@@ -383,7 +374,7 @@ fn is_partial_of(peak: Peak, string: StiffString, last: PartialNumber, bin_width
 }
 
 fn is_at(peak: Peak, string: StiffString, number: PartialNumber, bin_width: F64) -> Bool {
-  (string.frequency(number) - peak.frequency).abs() <= tolerance_at(peak.frequency, bin_width)
+  Slot.around(peak.frequency, bin_width).has(string.frequency(number))
 }
 
 // A lower note has more partials in the same range.
@@ -422,9 +413,8 @@ fn places_filled(rival: StiffString, last: PartialNumber, peaks: [Peak], bin_wid
 
   var filled = 0
   for number in 1..=last {
-    frequency = rival.frequency(number)
-    tolerance = tolerance_at(frequency, bin_width)
-    if peaks.any(peak => (peak.frequency - frequency).abs() <= tolerance) { filled += 1 }
+    place = Slot.around(rival.frequency(number), bin_width)
+    if peaks.any(peak => place.has(peak.frequency)) { filled += 1 }
   }
 
   filled
