@@ -146,7 +146,9 @@ fn Analyser.measure_string(edit self, note: Note, pitch: F64) -> Measurement fai
   is_all_clipped = is_too_short(unclipped, pitch, F64(@sample_rate))
   heard = @listen(if is_all_clipped { note } else { unclipped }, pitch, margin: peaks.mirror_bins)
   found = series.identify(heard.peaks, pitch, heard.bin_width) else fail :no_string_found
-  if is_all_clipped and not found.fits_closely(heard.bin_width) { fail :no_string_found }
+  if is_all_clipped and not found.is_convincing_though_clipped(heard.bin_width) {
+    fail :no_string_found
+  }
 
   describe(found, heard.bin_width)
 }

@@ -272,15 +272,12 @@ fn Series.is_convincing(self, peaks: [Peak], pitch: F64, bin_width: F64) -> Bool
     and @string.stiffness <= most_stiffness
     and has_most_power(@string, own, audible)
     and not @is_higher_note()
-    and not @is_part_of_lower_note(2, audible, bin_width)
-    and not @is_part_of_lower_note(3, audible, bin_width)
-    and not @has_rival(audible, pitch, bin_width)
-    and not @is_among_lower_note(audible, bin_width)
+    and not @could_be_another_string(audible, pitch, bin_width)
 }
 
 // Whether the loud partials miss the string by at most a twentieth of the last one's stretch,
 // beyond what measuring them accounts for. A mix of true partials and clipping's tones seldom does.
-pub fn Series.fits_closely(self, bin_width: F64) -> Bool {
+pub fn Series.is_convincing_though_clipped(self, bin_width: F64) -> Bool {
   loud = loud_ones(@partials)
   last = loud.last()?.number else return false
   stretch = @string.frequency(last) - F64(last) * @string.pitch
@@ -289,7 +286,11 @@ pub fn Series.fits_closely(self, bin_width: F64) -> Bool {
 
 // Whether the peaks in the range of the string's partials are mostly those partials.
 pub fn are_mostly_of(string: StiffString, peaks: [Peak], bin_width: F64) -> Bool {
-  own = peaks.filter(peak => is_partial_of(peak, string, last_partial, bin_width))
+  own = peaks.filter(peak => {
+    place = Slot.around(peak.frequency, bin_width)
+    any number in 1..=last_partial { place.has(string.frequency(number)) }
+  })
+
   has_most_power(string, own, peaks)
 }
 
@@ -304,6 +305,23 @@ fn Series.is_higher_note(self) -> Bool {
   any step in 2..=last_partial { @partials.all(partial => partial.number % step == 0) }
 }
 
+// Whether the partials could be some of another string's, which is usually a lower note's.
+//
+// A few peaks fit some other string by chance, so each of these checks asks for more than a fit.
+// One check won't do, since a wrong note may show just one of the three signs.
+// - `is_part_of_lower_note` knows where to look, an octave or a twelfth below. So it needs only a
+//   few of that note's other partials, and no close fit.
+// - `has_rival` tries any numbers, and asks for as close a fit as this string's. So it needs no
+//   other partials at all, but can miss a string that isn't ideal, or one whose numbers pass 32.
+// - `is_among_lower_note` tries any numbers too, with the usual tolerance, which catches those. So
+//   it has to ask for as many partials again.
+fn Series.could_be_another_string(self, peaks: [Peak], pitch: F64, bin_width: F64) -> Bool {
+  @is_part_of_lower_note(2, peaks, bin_width)
+    or @is_part_of_lower_note(3, peaks, bin_width)
+    or @has_rival(peaks, pitch, bin_width)
+    or @is_among_lower_note(peaks, bin_width)
+}
+
 // Every second or third partial of a string fits a stiffer one, an octave or a twelfth above it. So
 // this looks for the partials that would lie between, and is true if at least half of them do.
 fn Series.is_part_of_lower_note(self, step: Number, peaks: [Peak], bin_width: F64) -> Bool {
@@ -316,26 +334,70 @@ fn Series.is_part_of_lower_note(self, step: Number, peaks: [Peak], bin_width: F6
   between >= 2 and 2 * between >= last - last / step
 }
 
-// A few of one string's partials can happen to fit another string, under other numbers. So this
-// gives the outer two every other pair of numbers. The string that they then make is a rival if it
-// fits all of the partials as well, and it's either a likely one or fills its places better.
+// A lower note has more partials in the same range.
+const last_rival_number = 2 * last_partial
+
+// A string is a rival if it fits all of the partials as well as this one does, under other numbers,
+// and it's either a likely one or fills its places better.
 fn Series.has_rival(self, peaks: [Peak], pitch: F64, bin_width: F64) -> Bool {
   (low, high) = (@partials[0], @partials[@partials.size - 1])
   own = string_through(low.peak, low.number, high.peak, high.number) else return false
 
   // The true string can miss too, since even a clean note isn't measured exactly.
   leeway = worst_miss(own, @partials) + bin_width / 20.0
-  for high_number in 2..=last_rival_number {
-    for low_number in 1..high_number {
-      if low_number == low.number and high_number == high.number { continue }
+  @any_renumbering(
+    first: 2,
+    last: last_rival_number,
+    slot_of: peak => Slot { center: peak.frequency, tolerance: leeway },
+    test: rival => {
+      if rival.low_number == low.number and rival.high_number == high.number { return false }
+      if is_likely(rival.string, pitch) { return true }
+      filled = rival.places_filled(peaks, bin_width)
+      filled - (rival.high_number - filled) > @partials.size - (high.number - @partials.size)
+    },
+  )
+}
 
+// A low note has so many partials that a few of them may fit any string. So this is true if some
+// string has all of these partials and as many again, with a peak in over half of its places.
+fn Series.is_among_lower_note(self, peaks: [Peak], bin_width: F64) -> Bool {
+  high = @partials[@partials.size - 1].peak
+  (heard, least) = (peaks.count(peak => peak.frequency <= high.frequency), 2 * @partials.size)
+  if heard < least { return false }
+
+  @any_renumbering(
+    first: least,
+    last: 2 * heard - 1,
+    slot_of: peak => Slot.around(peak.frequency, bin_width),
+    test: lower => {
+      filled = lower.places_filled(peaks, bin_width)
+      filled >= least and 2 * filled > lower.high_number
+    },
+  )
+}
+
+// A string that has all of a series' partials, with these numbers for the outer two.
+data Renumbering { string: StiffString, low_number: PartialNumber, high_number: PartialNumber }
+
+// Gives the highest partial each number from `first` to `last`, and the lowest each number below
+// that. Returns whether a string through those two has a partial in the slot of each of the series'
+// peaks, and passes the test.
+fn Series.any_renumbering(
+  self,
+  first: PartialNumber,
+  last: Int,
+  slot_of: fn(Peak) -> Slot,
+  test: fn(Renumbering) -> Bool,
+) -> Bool {
+  (low, high) = (@partials[0].peak, @partials[@partials.size - 1].peak)
+  low_slot = slot_of(low)
+  for high_number in first..=last {
+    for low_number in 1..high_number {
       // If this string is too stiff to be one, so are the rest.
-      rival = string_through(low.peak, low_number, high.peak, high_number) else break
-      if (rival.frequency(low_number) - low.peak.frequency).abs() > leeway { continue }
-      if not @fits(rival, leeway) { continue }
-      if is_likely(rival, pitch) { return true }
-      filled = places_filled(rival, high_number, peaks, bin_width)
-      if filled - (high_number - filled) > @partials.size - (high.number - @partials.size) {
+      string = string_through(low, low_number, high, high_number) else break
+      if low_slot.has(string.frequency(low_number))
+          and @lies_on(string, high_number, slot_of)
+          and test(Renumbering { string, low_number, high_number }) {
         return true
       }
     }
@@ -344,43 +406,39 @@ fn Series.has_rival(self, peaks: [Peak], pitch: F64, bin_width: F64) -> Bool {
   false
 }
 
-// A low note has so many partials that a few of them may fit any string. So this is true if some
-// string has all of these partials and as many again, with a peak in over half of its places.
-fn Series.is_among_lower_note(self, peaks: [Peak], bin_width: F64) -> Bool {
-  (low, high) = (@partials[0].peak, @partials[@partials.size - 1].peak)
-  (heard, least) = (peaks.count(peak => peak.frequency <= high.frequency), 2 * @partials.size)
-  if heard < least { return false }
-
-  for high_number in least..2 * heard {
-    for low_number in 1..high_number {
-      // If this string is too stiff to be one, so are the rest.
-      lower = string_through(low, low_number, high, high_number) else break
-      if not is_at(low, lower, low_number, bin_width) { continue }
-      if not @partials.all(partial => is_partial_of(partial.peak, lower, high_number, bin_width)) {
-        continue
-      }
-
-      filled = places_filled(lower, high_number, peaks, bin_width)
-      if filled >= least and 2 * filled > high_number { return true }
+// Whether each of the series' peaks has one of the string's partials, up to the last, in its slot.
+fn Series.lies_on(
+  self,
+  string: StiffString,
+  last: PartialNumber,
+  slot_of: fn(Peak) -> Slot,
+) -> Bool {
+  var number: PartialNumber = 1
+  for partial in @partials {
+    place = slot_of(partial.peak)
+    loop {
+      frequency = string.frequency(number)
+      if place.has(frequency) { break }
+      if frequency > place.center or number >= last { return false }
+      number += 1
     }
   }
 
-  false
+  true
 }
 
-// Whether the peak is one of the string's partials, up to the last.
-fn is_partial_of(peak: Peak, string: StiffString, last: PartialNumber, bin_width: F64) -> Bool {
-  any number in 1..=last { is_at(peak, string, number, bin_width) }
+// Counts the string's partials, up to the high one, that have a peak.
+fn Renumbering.places_filled(self, peaks: [Peak], bin_width: F64) -> Int {
+  claim 0 <= result <= @high_number
+
+  var filled = 0
+  for number in 1..=@high_number {
+    place = Slot.around(@string.frequency(number), bin_width)
+    if peaks.any(peak => place.has(peak.frequency)) { filled += 1 }
+  }
+
+  filled
 }
-
-fn is_at(peak: Peak, string: StiffString, number: PartialNumber, bin_width: F64) -> Bool {
-  Slot.around(peak.frequency, bin_width).has(string.frequency(number))
-}
-
-// A lower note has more partials in the same range.
-const last_rival_number = 2 * last_partial
-
-type RivalNumber = Int where 1 <= it <= last_rival_number
 
 // Draws `fit`'s line through two peaks.
 fn string_through(low: Peak, m: PartialNumber, high: Peak, n: PartialNumber) -> StiffString? {
@@ -390,32 +448,4 @@ fn string_through(low: Peak, m: PartialNumber, high: Peak, n: PartialNumber) -> 
   slope = if high_y > low_y { (high_y - low_y) / (high_x - low_x) } else { 0.0 }
   intercept = high_y - slope * high_x
   string_of((intercept + slope).sqrt(), slope / intercept)
-}
-
-// Whether each of the partials is within that many hertz of one of the rival's.
-fn Series.fits(self, rival: StiffString, leeway: F64) -> Bool {
-  var number: RivalNumber = 1
-  for partial in @partials {
-    frequency = partial.peak.frequency
-    while number < last_rival_number and rival.frequency(number) - frequency < -leeway {
-      number += 1
-    }
-
-    if not ((rival.frequency(number) - frequency).abs() <= leeway) { return false }
-  }
-
-  true
-}
-
-// Counts the rival's partials, up to the last, that have a peak.
-fn places_filled(rival: StiffString, last: PartialNumber, peaks: [Peak], bin_width: F64) -> Int {
-  claim 0 <= result <= last
-
-  var filled = 0
-  for number in 1..=last {
-    place = Slot.around(rival.frequency(number), bin_width)
-    if peaks.any(peak => place.has(peak.frequency)) { filled += 1 }
-  }
-
-  filled
 }

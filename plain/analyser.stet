@@ -65,7 +65,7 @@ fn measure_string(note: [i32], rate: Int, pitch: F64) -> Measurement fails Probl
   part = if is_all_clipped { note } else { unclipped }
   bin_width = F64(rate) / F64(padded_size(part))
   found = series.identify(listen(part, rate, pitch).0, pitch, bin_width) else fail :no_string_found
-  if is_all_clipped and not found.fits_closely(bin_width) { fail :no_string_found }
+  if is_all_clipped and not found.is_convincing_though_clipped(bin_width) { fail :no_string_found }
   strongest = found.partials.map(partial => partial.peak.power).max() else panic("it has partials")
   partials = found.partials.map(partial => Partial {
     number: partial.number,

@@ -163,7 +163,7 @@ fn Series.is_convincing(self, peaks: [Peak], pitch: F64, bin_width: F64) -> Bool
     and not @is_among_lower_note(peaks, bin_width)
 }
 
-pub fn Series.fits_closely(self, bin_width: F64) -> Bool {
+pub fn Series.is_convincing_though_clipped(self, bin_width: F64) -> Bool {
   sixth = sixth_power(@partials.map(partial => partial.peak))
   loud = @partials.filter(partial => partial.peak.power >= sixth / 100.0)
   last = loud[loud.size - 1].number
