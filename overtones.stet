@@ -7,11 +7,13 @@ must only panic explicitly
 
 import ./analysis/blocks { Span }
 import ./analysis/clipping
+import ./analysis/fitting { Series }
 import ./analysis/noise { Floor }
 import ./analysis/peaks { Peak, Spectrum }
-import ./analysis/series { Series }
+import ./analysis/series
 import ./analysis/string
 import ./analysis/trim { Note }
+import ./analysis/vetting
 import ./analysis/window { Window }
 import ./fft { Length }
 import ./transform/parts
@@ -131,7 +133,7 @@ fn Analyser.measure_above(edit self, floor: Floor, pitch: F64) -> Measurement? f
 
   // It's made of tones, but so is hum.
   found = @measure_string(floor.above, pitch) catch _ { return none }
-  if series.are_mostly_of(found.string, heard.peaks, found.bin_width) { none } else { found }
+  if vetting.are_mostly_of(found.string, heard.peaks, found.bin_width) { none } else { found }
 }
 
 // Measures the unclipped part of a note. If that's too short, it measures the whole, but only
@@ -146,7 +148,7 @@ fn Analyser.measure_string(edit self, note: Note, pitch: F64) -> Measurement fai
   is_all_clipped = is_too_short(unclipped, pitch, F64(@sample_rate))
   heard = @listen(if is_all_clipped { note } else { unclipped }, pitch, margin: peaks.mirror_bins)
   found = series.identify(heard.peaks, pitch, heard.bin_width) else fail :no_string_found
-  if is_all_clipped and not found.is_convincing_though_clipped(heard.bin_width) {
+  if is_all_clipped and not vetting.is_convincing_though_clipped(found, heard.bin_width) {
     fail :no_string_found
   }
 

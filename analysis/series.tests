@@ -1,16 +1,6 @@
 import random
 import ../plain/series as plain
-
-// The peaks of a string with these partials, from the textbook's formula.
-fn peaks_of(pitch: F64, stiffness: F64, numbers: [Int]) -> List<Peak> {
-  ideal = pitch / (1.0 + stiffness).sqrt()
-  numbers.map(n => Peak {
-    frequency: F64(n) * ideal * (1.0 + stiffness * F64(n * n)).sqrt(),
-    power: 1.0 / F64(n),
-  })
-}
-
-fn up_to(last: Size) -> List<Int> { List.filled_by(last, at => at + 1) }
+import ./samples { peaks_of, up_to }
 
 // Returns the numbers of the partials that are found near 100 Hz, or nothing if none are.
 fn numbers_in(peaks: [Peak]) -> List<Int> {
@@ -92,51 +82,6 @@ test "a lower note of many partials isn't taken for this one" (seed: u32) {
   for edit peak in peaks { peak.power = 0.001 + 0.001 * rng.float() }
   peaks[rng.below(16)].power = 1.0
   expect identify(peaks, 100.0, 0.2) is none and plain.identify(peaks, 100.0, 0.2) is none
-}
-
-// Returns which checks take the peaks' best string near 100 Hz for a part of another.
-fn signs_in(peaks: [Peak]) -> List<Str> {
-  partials = partials_among(peaks, 100.0, 0.2) else panic("some string fits")
-  series = Series.fitted_to(partials) else panic("some string fits")
-  signs = [
-    ("octave", series.is_part_of_lower_note(2, peaks, 0.2)),
-    ("twelfth", series.is_part_of_lower_note(3, peaks, 0.2)),
-    ("rival", series.has_rival(peaks, 100.0, 0.2)),
-    ("among", series.is_among_lower_note(peaks, 0.2)),
-  ]
-
-  signs.filter(sign => sign.1).map(sign => sign.0)
-}
-
-test "each check for another string catches a note that the others miss" {
-  (sign, pitch, stiffness, numbers) = each(
-    ("octave", 50.0, 1e-4, [1, 2, 3, 4, 5, 6, 7, 8, 10, 12, 14, 16].list()),
-    ("twelfth", 33.3, 1e-4, [1, 2, 3, 4, 5, 6, 7, 9, 12, 15, 18].list()),
-    ("rival", 100.0, 6e-4, [1, 5, 9].list()),
-    ("among", 20.0, 1e-4, up_to(60)),
-  )
-  var peaks = peaks_of(pitch, stiffness, numbers)
-  for edit peak in peaks { peak.power = 1.0 }
-  expect signs_in(peaks) == [sign]
-  expect numbers_in(peaks).is_empty()
-}
-
-test "no likely numbering of two tones is passed over" (seed: u32) {
-  var rng = random.new(seed)
-  string = StiffString { pitch: 0.92 + 0.16 * rng.float(), stiffness: 0.06 * rng.float().powi(3) }
-  for high_number in 2..=last_partial {
-    for low_number in 1..high_number {
-      pair = [low_number, high_number].map(number => {
-        frequency = string.frequency(number) * (1.0 + 0.3 * (rng.float() - 0.5).powi(3))
-        Partial { number, peak: Peak { frequency, power: 1.0 } }
-      })
-
-      plausible = plausible_numbers(pair[0].peak.frequency, pair[1].peak.frequency, high_number)
-      if fit(pair) is some(guess) and is_likely(guess, 1.0) {
-        expect (plausible >> (low_number - 1)) & 1 == 1
-      }
-    }
-  }
 }
 
 test "partials with gaps and stray tones among them get the plain answer" (seed: u32) {

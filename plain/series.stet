@@ -1,4 +1,5 @@
-// The plain version of analysis/series.stet, which the tests compare it with.
+// The plain version of analysis/series.stet and of the numbering, fitting and vetting that it
+// calls, which the tests compare them with.
 
 import ../analysis/peaks { Peak }
 import ../analysis/string { StiffString, cents }
@@ -19,9 +20,9 @@ const anchor_count = 8
 
 pub type Number = Int where 1 <= it <= last_partial
 
-pub data Partial { number: Number, peak: Peak }
+pub data NumberedPeak { number: Number, peak: Peak }
 
-pub data Series { string: StiffString, partials: List<Partial> }
+pub data Series { string: StiffString, partials: List<NumberedPeak> }
 
 // Returns the frequencies between which peaks matter. That includes the octave below, since a tone
 // there shows that a different note was played.
@@ -59,14 +60,14 @@ fn sixth_power(peaks: [Peak]) -> F64 {
   }
 }
 
-fn worst_miss(string: StiffString, partials: [Partial]) -> F64 {
+fn worst_miss(string: StiffString, partials: [NumberedPeak]) -> F64 {
   misses =
     partials.map(partial => (string.frequency(partial.number) - partial.peak.frequency).abs())
   misses.max() else panic("there are partials")
 }
 
-fn best_partials(peaks: [Peak], pitch: F64, bin_width: F64) -> List<Partial> {
-  var best = List<Partial>()
+fn best_partials(peaks: [Peak], pitch: F64, bin_width: F64) -> List<NumberedPeak> {
+  var best = List<NumberedPeak>()
   each_guess(peaks, pitch, guess => {
     found = partials_of(guess, peaks, bin_width)
     if (found.size, power_of(found)) > (best.size, power_of(best)) { best = found }
@@ -85,8 +86,8 @@ fn each_guess(peaks: [Peak], pitch: F64, visit: fn(StiffString)) {
       for high_number in 2..=last_partial {
         for low_number in 1..high_number {
           pair = [
-            Partial { number: low_number, peak: low },
-            Partial { number: high_number, peak: high },
+            NumberedPeak { number: low_number, peak: low },
+            NumberedPeak { number: high_number, peak: high },
           ]
           if fit(pair) is some(guess) and is_likely(guess, pitch) { visit(guess) }
         }
@@ -106,14 +107,14 @@ fn partials_of(
   peaks: [Peak],
   bin_width: F64,
   doubt: F64 = 0.0,
-) -> List<Partial> {
-  var found = List<Partial>()
+) -> List<NumberedPeak> {
+  var found = List<NumberedPeak>()
   for number in 1..=last_partial {
     frequency = guess.frequency(number)
     tolerance = model_tolerance * frequency + bin_width / 2.0 + doubt * F64(number.pow(3))
     at = peaks.partition_point(peak => peak.frequency < frequency - tolerance)
     if peaks.get(at) is some(peak) and peak.frequency <= frequency + tolerance {
-      found.push(Partial { number, peak })
+      found.push(NumberedPeak { number, peak })
     }
   }
 
@@ -121,12 +122,12 @@ fn partials_of(
   found
 }
 
-fn power_of(partials: [Partial]) -> F64 { partials.sum(partial => partial.peak.power) }
+fn power_of(partials: [NumberedPeak]) -> F64 { partials.sum(partial => partial.peak.power) }
 
 // For a stiff string, (frequency / n)^2 is a straight line in n^2, and the stiffness is its slope
 // over its intercept. This fits that line by least squares, among those that don't slope down. The
 // weights of n^2 make a hertz of error count the same in every partial.
-fn fit(partials: [Partial]) -> StiffString? {
+fn fit(partials: [NumberedPeak]) -> StiffString? {
   if partials.size < 2 { return none }
 
   weight = partials.sum(partial => partial.x())
@@ -143,9 +144,9 @@ fn string_of(pitch: F64, stiffness: F64) -> StiffString? {
   if pitch > 0.0 and 0.0 <= stiffness <= 1.0 { StiffString { pitch, stiffness } } else { none }
 }
 
-fn Partial.x(self) -> F64 { F64(@number * @number) }
+fn NumberedPeak.x(self) -> F64 { F64(@number * @number) }
 
-fn Partial.y(self) -> F64 { @peak.frequency * @peak.frequency / @x() }
+fn NumberedPeak.y(self) -> F64 { @peak.frequency * @peak.frequency / @x() }
 
 fn Series.is_convincing(self, peaks: [Peak], pitch: F64, bin_width: F64) -> Bool {
   // Almost any two peaks fit some string, so two only count if they're the lowest.
