@@ -5,13 +5,13 @@ pub module
 // This covers every module below, so each integer sum, product and index has to be proved safe.
 must only panic explicitly
 
-import ./analysis/blocks { Span }
 import ./analysis/clipping
 import ./analysis/fitting { Series }
 import ./analysis/noise { Floor }
 import ./analysis/peaks { Peak, Spectrum }
 import ./analysis/series
 import ./analysis/string
+import ./analysis/timing { Timing, least_periods }
 import ./analysis/trim { Note }
 import ./analysis/vetting
 import ./analysis/window { Window }
@@ -67,9 +67,6 @@ Problem is Shown {
   }
 }
 
-// With fewer, neighboring partials run together, and leave no gap in which to judge the noise.
-const least_periods = 16
-
 pub type SampleRate = Int where it >= 1
 
 // Keeps one working buffer, which grows to fit the longest note, and the twiddles for each size of
@@ -82,8 +79,6 @@ pub fn Analyser.new(sample_rate: SampleRate) -> Analyser {
 
 // The size of the working buffer, in words.
 fn Analyser.buffer_size(self) -> Int { @workspace.buffer.size * 2 * lanes }
-
-spec fn Analyser.can_hear(self, pitch: F64) -> Bool { 0.0 < pitch < F64(@sample_rate) / 2.0 }
 
 // Whether the rate is the same, and the buffer grew no more than that many samples need.
 spec fn Analyser.has_grown_for(self, samples: Int, from: Analyser) -> Bool {
@@ -108,46 +103,45 @@ pub fn Analyser.measure(edit self, samples: [i32], pitch: F64) -> Measurement fa
 
   rate = F64(@sample_rate)
   if not (0.0 < pitch < rate / 2.0) { fail :bad_pitch }
-  note = find_note(samples, pitch, rate)
+  timing = Timing { rate, pitch }
+  note = trim.without_quiet(samples, timing)
   if note.samples.is_empty() { fail :silent }
 
-  struck = noise.without_lead(note, rate, pitch)
-  if noise.floor_of(struck, rate, pitch) is some(floor) {
-    if @measure_above(floor, pitch) is some(found) { return found }
+  struck = noise.without_lead(note, timing)
+  if noise.floor_of(struck, timing) is some(floor) {
+    if @measure_above(floor, timing) is some(found) { return found }
   }
 
-  @measure_string(struck, pitch)
+  @measure_string(struck, timing)
 }
 
 // Measures the note without the steady floor that it sinks into. Returns none if that floor may be
 // the string itself, which can ring on softly after its louder partials have died.
-fn Analyser.measure_above(edit self, floor: Floor, pitch: F64) -> Measurement? fails Problem {
-  proved require @can_hear(pitch)
+fn Analyser.measure_above(edit self, floor: Floor, timing: Timing) -> Measurement? fails Problem {
   claim not (fails :bad_pitch) and not (fails :silent)
   claim @has_grown_for(max(floor.above.samples.size, floor.sample.samples.size), from: old self)
   claim if succeeds and result is some(found) { found.is_well_formed() }
 
   // A tone counts here even if it's too near half the sample rate to be placed well.
-  heard = @listen(floor.sample, pitch, margin: 0)
-  if floor.is_noise(heard.amplitude()) { return @measure_string(floor.above, pitch) }
+  heard = @listen(floor.sample, timing, margin: 0)
+  if floor.is_noise(heard.amplitude()) { return @measure_string(floor.above, timing) }
 
   // It's made of tones, but so is hum.
-  found = @measure_string(floor.above, pitch) catch _ { return none }
+  found = @measure_string(floor.above, timing) catch _ { return none }
   if vetting.are_mostly_of(found.string, heard.peaks, found.bin_width) { none } else { found }
 }
 
 // Measures the unclipped part of a note. If that's too short, it measures the whole, but only
 // trusts a string that fits closely, as that of a square wave or an exactly repeating one does.
-fn Analyser.measure_string(edit self, note: Note, pitch: F64) -> Measurement fails Problem {
-  proved require @can_hear(pitch)
+fn Analyser.measure_string(edit self, note: Note, timing: Timing) -> Measurement fails Problem {
   claim not (fails :bad_pitch) and not (fails :silent)
   claim @has_grown_for(note.samples.size, from: old self)
   claim if succeeds { result.is_well_formed() }
 
   unclipped = clipping.longest_unclipped(note)
-  is_all_clipped = is_too_short(unclipped, pitch, F64(@sample_rate))
-  heard = @listen(if is_all_clipped { note } else { unclipped }, pitch, margin: peaks.mirror_bins)
-  found = series.identify(heard.peaks, pitch, heard.bin_width) else fail :no_string_found
+  is_all_clipped = timing.is_too_short(unclipped.samples)
+  heard = @listen(if is_all_clipped { note } else { unclipped }, timing, margin: peaks.mirror_bins)
+  found = series.identify(heard.peaks, timing.pitch, heard.bin_width) else fail :no_string_found
   if is_all_clipped and not vetting.is_convincing_though_clipped(found, heard.bin_width) {
     fail :no_string_found
   }
@@ -161,13 +155,12 @@ data Heard { peaks: List<Peak>, bin_width: F64, step: F64 }
 // The amplitude of one tone that's as strong as all of them.
 fn Heard.amplitude(self) -> F64 { @peaks.sum(peak => peak.power).sqrt() / @step }
 
-fn Analyser.listen(edit self, note: Note, pitch: F64, margin: Size) -> Heard fails Problem {
-  proved require @can_hear(pitch)
+fn Analyser.listen(edit self, note: Note, timing: Timing, margin: Size) -> Heard fails Problem {
   claim not (fails :bad_pitch) and not (fails :silent)
   claim @has_grown_for(note.samples.size, from: old self)
 
-  rate = F64(@sample_rate)
-  if is_too_short(note, pitch, rate) { fail :too_short }
+  Timing { rate, pitch } = timing
+  if timing.is_too_short(note.samples) { fail :too_short }
 
   prove note.samples.size >= 2 * lanes  // Sixteen periods fill a row.
   size = transform_size(note.samples.size)
@@ -187,45 +180,6 @@ fn Analyser.listen(edit self, note: Note, pitch: F64, margin: Size) -> Heard fai
 
   Heard { peaks: found, bin_width, step }
 }
-
-// Returns the recording without its quiet ends. Beside the step at a low note's start, single
-// blocks of its wave can seem quiet. So one that comes out too short is judged over longer spans.
-fn find_note(samples: [i32], pitch: F64, rate: F64) -> Note {
-  claim result.samples.size <= samples.size
-  claim if result.samples.is_empty() { trim.is_steady(samples) }
-
-  note = trimmed(samples, pitch, rate, span: 1)
-  span = blocks.span_for(period: rate / pitch)
-  if span > 1 and is_too_short(note, pitch, rate) {
-    trimmed(samples, pitch, rate, span)
-  } else {
-    note
-  }
-}
-
-fn trimmed(samples: [i32], pitch: F64, rate: F64, span: Span) -> Note {
-  sounding = trim.sounding_part(samples, span)
-  if sounding.samples.is_empty() { return sounding }
-  if needs_ends(samples, sounding.samples.size, pitch, rate) {
-    trim.whole(samples)
-  } else {
-    sounding
-  }
-}
-
-// A lull in the wave is trimmed like any other quiet, so a note that needs it gets it back. Real
-// quiet would move the note's peaks, so that's never given back.
-fn needs_ends(samples: [i32], sounding_size: Size, pitch: F64, rate: F64) -> Bool {
-  periods_in(sounding_size, pitch, rate) < F64(least_periods)
-    and periods_in(samples.size - sounding_size, pitch, rate) < trim.most_lull_periods
-    and not trim.has_quiet_end(samples, period: rate / pitch)
-}
-
-fn is_too_short(note: Note, pitch: F64, rate: F64) -> Bool {
-  periods_in(note.samples.size, pitch, rate) < F64(least_periods)
-}
-
-fn periods_in(samples: Int, pitch: F64, rate: F64) -> F64 { F64(samples) / rate * pitch }
 
 fn transform_size(samples: Size) -> Length {
   require samples >= 1

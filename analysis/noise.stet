@@ -6,6 +6,7 @@
 must only panic explicitly
 
 import ./blocks { Span, block_size }
+import ./timing { Timing }
 import ./trim { Note }
 
 // A note starts within 12 dB of its loudest moment.
@@ -23,10 +24,10 @@ const sample_part = 8
 const least_sample_periods = 17.0
 
 // Returns the note from where the string was struck.
-pub fn without_lead(note: Note, rate: F64, pitch: F64) -> Note {
+pub fn without_lead(note: Note, timing: Timing) -> Note {
   claim result.samples.size <= note.samples.size
 
-  (levels, moment) = (levels_of(note, rate / pitch), moment_for(rate, pitch))
+  (levels, moment) = (levels_of(note, timing), moment_for(timing))
   var loudest = 0.0
   for part in levels.chunks(moment) { loudest = max(loudest, total(part) / F64(moment)) }
 
@@ -59,15 +60,15 @@ pub data Floor {
 // its level, they have about a third of its power.
 pub fn Floor.is_noise(self, amplitude: F64) -> Bool { amplitude < @level }
 
-pub fn floor_of(note: Note, rate: F64, pitch: F64) -> Floor? {
+pub fn floor_of(note: Note, timing: Timing) -> Floor? {
   claim if result is some(floor) {
     max(floor.above.samples.size, floor.sample.samples.size) <= note.samples.size
   }
 
-  (levels, moment) = (levels_of(note, rate / pitch), moment_for(rate, pitch))
+  (levels, moment) = (levels_of(note, timing), moment_for(timing))
 
   // The last block may have only one sample.
-  least_size = max(blocks_in(least_sample_periods * rate / pitch) + 1, moment)
+  least_size = max(blocks_in(timing.samples_in(least_sample_periods)) + 1, moment)
   sample_start = levels.size - max(levels.size / sample_part, least_size)
   if sample_start < moment { return none }
 
@@ -96,15 +97,15 @@ fn size_of_most_above(levels: [Int], limit: F64) -> Size {
   size
 }
 
-fn levels_of(note: Note, period: F64) -> List<Int> {
+fn levels_of(note: Note, timing: Timing) -> List<Int> {
   claim result.size == note.blocks.size
 
-  blocks.levels_of(note.blocks, blocks.span_for(period))
+  blocks.levels_of(note.blocks, blocks.span_for(timing.period()))
 }
 
 // A moment is long enough to even out the wave of this note, or of any key struck by mistake.
-fn moment_for(rate: F64, pitch: F64) -> Span {
-  max(blocks_in(max(rate / 20.0, 2.0 * rate / pitch)), 2)
+fn moment_for(timing: Timing) -> Span {
+  max(blocks_in(max(timing.rate / 20.0, timing.samples_in(periods: 2.0))), 2)
 }
 
 fn blocks_in(samples: F64) -> Span {

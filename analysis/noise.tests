@@ -3,7 +3,7 @@ import ../plain/noise as plain
 
 // At this rate and pitch, a moment is 10 blocks, and so is the least sample of a floor.
 const rate = 51_200.0
-const pitch = 400.0
+const usual = Timing { rate, pitch: 400.0 }
 
 // Makes so many blocks at each loudness.
 fn buzzes(parts: [(Int, i32)]) -> List<i32> {
@@ -13,11 +13,11 @@ fn buzzes(parts: [(Int, i32)]) -> List<i32> {
 }
 
 fn blocks_after_lead(parts: [(Int, i32)]) -> Int {
-  without_lead(trim.whole(buzzes(parts)), rate, pitch).blocks.size
+  without_lead(trim.whole(buzzes(parts)), usual).blocks.size
 }
 
 fn blocks_above_floor(parts: [(Int, i32)]) -> Int? {
-  floor_of(trim.whole(buzzes(parts)), rate, pitch).map(floor => floor.above.blocks.size)
+  floor_of(trim.whole(buzzes(parts)), usual).map(floor => floor.above.blocks.size)
 }
 
 test "noise that's over 12 dB down is cut from before a note, with any click in it" {
@@ -51,8 +51,9 @@ test "stretches of any loudness are cut as the plain version does it" (seed: u32
   samples =
     buzzes(List.filled_by(rng.between(1, 5), _ => (rng.between(1, 30), i32(1) << rng.below(8))))
   (note, any_pitch) = (trim.whole(samples), 40.0 * F64(100.0).pow(rng.float()))
-  expect without_lead(note, rate, any_pitch).samples == plain.without_lead(samples, rate, any_pitch)
-  expect floor_of(note, rate, any_pitch).map(floor => plain.Floor {
+  timing = Timing { rate, pitch: any_pitch }
+  expect without_lead(note, timing).samples == plain.without_lead(samples, rate, any_pitch)
+  expect floor_of(note, timing).map(floor => plain.Floor {
     end: floor.above.samples.size,
     sample_start: samples.size - floor.sample.samples.size,
     level: floor.level,

@@ -1,9 +1,10 @@
-// Finds the note in a recording.
+// Finds the note in a recording, by cutting the quiet from its ends.
 
 must only panic explicitly
 
 import ../transform/fixed { Peak, is_within }
 import ./blocks { Block, Span, block_size, is_peak_of }
+import ./timing { Timing, least_periods }
 
 // A block that's 40 dB below the loudest one counts as quiet.
 const quiet_ratio = 100
@@ -12,7 +13,7 @@ const quiet_ratio = 100
 const hidden_part = 64
 
 // A wave may be flat for most of a period, at each end of a note.
-pub const most_lull_periods = 2.0
+const most_lull_periods = 2.0
 
 // An end that's 20 dB flatter than the wave is a period further in isn't just a lull in that wave.
 const lull_ratio = 10
@@ -34,8 +35,33 @@ pub spec fn is_steady(samples: [i32]) -> Bool {
 
 // Returns the recording without the quiet at each end, or nothing if it's all silence. The window
 // gives most weight to its middle, where a short note in a long recording has already died away.
-// Loudness is judged `span` blocks at a time.
-pub fn sounding_part(samples: [i32], span: Span = 1) -> Note {
+pub fn without_quiet(samples: [i32], timing: Timing) -> Note {
+  claim result.samples.size <= samples.size
+  claim if result.samples.is_empty() { is_steady(samples) }
+
+  // Beside the step at a low note's start, single blocks of its wave can seem quiet. So one that
+  // comes out too short is judged again, over longer spans.
+  note = trimmed(samples, timing, span: 1)
+  span = blocks.span_for(timing.period())
+  if span > 1 and timing.is_too_short(note.samples) { trimmed(samples, timing, span) } else { note }
+}
+
+fn trimmed(samples: [i32], timing: Timing, span: Span) -> Note {
+  sounding = sounding_part(samples, span)
+  if sounding.samples.is_empty() { return sounding }
+  if needs_ends(samples, sounding.samples.size, timing) { whole(samples) } else { sounding }
+}
+
+// A lull in the wave is trimmed like any other quiet, so a note that needs it gets it back. Real
+// quiet would move the note's peaks, so that's never given back.
+fn needs_ends(samples: [i32], sounding_size: Size, timing: Timing) -> Bool {
+  timing.periods_in(sounding_size) < F64(least_periods)
+    and timing.periods_in(samples.size - sounding_size) < most_lull_periods
+    and not has_quiet_end(samples, timing.period())
+}
+
+// Cuts off whatever is quiet or a lull, judging loudness `span` blocks at a time.
+fn sounding_part(samples: [i32], span: Span = 1) -> Note {
   claim if result.samples.is_empty() { is_steady(samples) }
   tested claim result.peak == fixed.peak_of(result.samples)
 
@@ -70,7 +96,7 @@ pub fn sounding_part(samples: [i32], span: Span = 1) -> Note {
 }
 
 pub fn whole(samples: [i32]) -> Note {
-  claim result.samples == samples and fixed.all_within(samples, result.peak)
+  claim result.samples == samples
 
   Note { samples, peak: fixed.peak_of(samples), blocks: blocks.survey(samples) }
 }
@@ -110,11 +136,10 @@ fn without_flat_ends(samples: [i32], least_swing: Int) -> [i32] {
 fn flat_run(samples: [i32], least_swing: Int, from_end: Bool) -> Size {
   claim result <= samples.size
 
-  var low = i32.max_value(), high = i32.min_value()
+  var swing = Swing {}
   for count in 0..samples.size {
-    sample = inward(samples, count, from_end)
-    (low, high) = (min(low, sample), max(high, sample))
-    if Int(high) - Int(low) >= least_swing { return count }
+    swing.include(inward(samples, count, from_end))
+    if swing.steps() > least_swing { return count }
   }
 
   samples.size
@@ -122,7 +147,7 @@ fn flat_run(samples: [i32], least_swing: Int, from_end: Bool) -> Size {
 
 // Whether either end has more quiet than the window would hide. A lull in the wave doesn't count.
 // It may be as flat as quiet is, but comes again about `period` samples on.
-pub fn has_quiet_end(samples: [i32], period: F64) -> Bool {
+fn has_quiet_end(samples: [i32], period: F64) -> Bool {
   is_quiet_end(samples, period, from_end: false) or is_quiet_end(samples, period, from_end: true)
 }
 

@@ -19,7 +19,6 @@ spec fn has_room(scaled: Int, shift: Shift) -> Bool {
 
 pub fn Window.new(note: Note) -> Window {
   require note.samples.size >= 1
-  proved require fixed.all_within(note.samples, note.peak)
 
   (factor, shift) = scale_for(max(note.peak, 1))
 
