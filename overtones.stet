@@ -7,16 +7,13 @@ must only panic explicitly
 
 import ./analysis/clipping
 import ./analysis/fitting { Series }
-import ./analysis/noise { Floor }
-import ./analysis/peaks { Peak, Spectrum }
+import ./analysis/listening
+import ./analysis/noise
+import ./analysis/peaks
 import ./analysis/series
 import ./analysis/string
 import ./analysis/timing { Timing, least_periods }
 import ./analysis/trim { Note }
-import ./analysis/vetting
-import ./analysis/window { Window }
-import ./fft { Length }
-import ./transform/parts
 import ./transform/rows { lanes }
 import ./transform/workspace { Workspace }
 
@@ -80,14 +77,6 @@ pub fn Analyser.new(sample_rate: SampleRate) -> Analyser {
 // The size of the working buffer, in words.
 fn Analyser.buffer_size(self) -> Int { @workspace.buffer.size * 2 * lanes }
 
-// Whether the rate is the same, and the buffer grew no more than that many samples need.
-spec fn Analyser.has_grown_for(self, samples: Int, from: Analyser) -> Bool {
-  @sample_rate == from.sample_rate
-    and from.workspace.buffer.size <= @workspace.buffer.size
-    and (@workspace.buffer.size == from.workspace.buffer.size
-      or @workspace.buffer.size * lanes <= samples)
-}
-
 // Measures a recording of one string, whose pitch is within a semitone of `pitch` hertz. The
 // samples may be of any width up to 32 bits.
 pub fn Analyser.measure(edit self, samples: [i32], pitch: F64) -> Measurement fails Problem {
@@ -104,88 +93,35 @@ pub fn Analyser.measure(edit self, samples: [i32], pitch: F64) -> Measurement fa
   rate = F64(@sample_rate)
   if not (0.0 < pitch < rate / 2.0) { fail :bad_pitch }
   timing = Timing { rate, pitch }
-  note = trim.without_quiet(samples, timing)
-  if note.samples.is_empty() { fail :silent }
 
-  struck = noise.without_lead(note, timing)
-  if noise.floor_of(struck, timing) is some(floor) {
-    if @measure_above(floor, timing) is some(found) { return found }
+  // The recording is cut down to the note. First the quiet goes, and then any steady noise.
+  sounding = trim.without_quiet(samples, timing)
+  if sounding.samples.is_empty() { fail :silent }
+  cut = noise.cut_from(sounding, timing, edit @workspace)
+
+  // A drone is only cut if it's hum, and it takes the string that sounded before it to tell.
+  if cut.drone is some(drone) {
+    early: Measurement? = measure_note(drone.before, timing, edit @workspace) catch _ { none }
+    if early is some(found) and drone.is_hum(found.string, found.bin_width) { return found }
   }
 
-  @measure_string(struck, timing)
+  measure_note(cut.note, timing, edit @workspace)
 }
 
-// Measures the note without the steady floor that it sinks into. Returns none if that floor may be
-// the string itself, which can ring on softly after its louder partials have died.
-fn Analyser.measure_above(edit self, floor: Floor, timing: Timing) -> Measurement? fails Problem {
+// Leaves out any clipping if enough of the note remains, finds its peaks, and then their string.
+fn measure_note(note: Note, timing: Timing, edit workspace: Workspace) -> Measurement
+    fails Problem {
   claim not (fails :bad_pitch) and not (fails :silent)
-  claim @has_grown_for(max(floor.above.samples.size, floor.sample.samples.size), from: old self)
-  claim if succeeds and result is some(found) { found.is_well_formed() }
-
-  // A tone counts here even if it's too near half the sample rate to be placed well.
-  heard = @listen(floor.sample, timing, margin: 0)
-  if floor.is_noise(heard.amplitude()) { return @measure_string(floor.above, timing) }
-
-  // It's made of tones, but so is hum.
-  found = @measure_string(floor.above, timing) catch _ { return none }
-  if vetting.are_mostly_of(found.string, heard.peaks, found.bin_width) { none } else { found }
-}
-
-// Measures the unclipped part of a note. If that's too short, it measures the whole, but only
-// trusts a string that fits closely, as that of a square wave or an exactly repeating one does.
-fn Analyser.measure_string(edit self, note: Note, timing: Timing) -> Measurement fails Problem {
-  claim not (fails :bad_pitch) and not (fails :silent)
-  claim @has_grown_for(note.samples.size, from: old self)
+  claim listening.has_grown_for(note.samples.size, from: old workspace, to: workspace)
   claim if succeeds { result.is_well_formed() }
 
-  unclipped = clipping.longest_unclipped(note)
-  is_all_clipped = timing.is_too_short(unclipped.samples)
-  heard = @listen(if is_all_clipped { note } else { unclipped }, timing, margin: peaks.mirror_bins)
+  if timing.is_too_short(note.samples) { fail :too_short }
+  part = clipping.part_to_measure(note, timing)
+  heard = listening.listen(edit workspace, part.note, timing, margin: peaks.mirror_bins)
   found = series.identify(heard.peaks, timing.pitch, heard.bin_width) else fail :no_string_found
-  if is_all_clipped and not vetting.is_convincing_though_clipped(found, heard.bin_width) {
-    fail :no_string_found
-  }
+  if not part.can_vouch_for(found, heard.bin_width) { fail :no_string_found }
 
   describe(found, heard.bin_width)
-}
-
-// A note's clear peaks. `step` is the height of a tone whose amplitude is one step of a sample.
-data Heard { peaks: List<Peak>, bin_width: F64, step: F64 }
-
-// The amplitude of one tone that's as strong as all of them.
-fn Heard.amplitude(self) -> F64 { @peaks.sum(peak => peak.power).sqrt() / @step }
-
-fn Analyser.listen(edit self, note: Note, timing: Timing, margin: Size) -> Heard fails Problem {
-  claim not (fails :bad_pitch) and not (fails :silent)
-  claim @has_grown_for(note.samples.size, from: old self)
-
-  Timing { rate, pitch } = timing
-  if timing.is_too_short(note.samples) { fail :too_short }
-
-  prove note.samples.size >= 2 * lanes  // Sixteen periods fill a row.
-  size = transform_size(note.samples.size)
-  bin_width = rate / F64(size)
-  (low, high) = series.band(pitch)
-  needed = peaks.bins_needed(high, pitch, bin_width, size / 2)
-  rows = parts.share(size, 2 * lanes)
-  tapered = Window.new(note)
-  progress = @workspace.run(
-    rows,
-    needed,
-    (edit tiles, first, stride) => tapered.fill(edit tiles, first, stride),
-  )
-  bins = @workspace.bins(rows, progress)
-  step = (tapered.sample_step() / 2.0).ldexp(-(progress.exponent + bins.scaling.shift))
-  found = Spectrum { bins, bin_width, rounding: step, margin }.peaks(low, high, pitch)
-
-  Heard { peaks: found, bin_width, step }
-}
-
-fn transform_size(samples: Size) -> Length {
-  require samples >= 1
-  claim samples <= result <= 2 * samples and result >= 2
-
-  1 << max((samples - 1).bit_width(), 1)
 }
 
 fn describe(found: Series, bin_width: F64) -> Measurement {

@@ -6,7 +6,10 @@
 must only panic explicitly
 
 import ./blocks { block_size }
+import ./fitting { Series }
+import ./timing { Timing }
 import ./trim { Note }
+import ./vetting
 
 // Fewer samples than this could share a crest by chance, and would do no harm if they were clipped.
 const least_clipped = 8
@@ -15,8 +18,31 @@ const least_clipped = 8
 const near_part = 200
 const near_steps = 8
 
+pub data Part { note: Note, is_clipped: Bool }
+
+// Returns the note's longest unclipped stretch. If clipping leaves too little, it returns the
+// whole.
+pub fn part_to_measure(note: Note, timing: Timing) -> Part {
+  proved require not timing.is_too_short(note.samples)
+  claim result.note.samples.size <= note.samples.size
+  claim not timing.is_too_short(result.note.samples)
+
+  unclipped = longest_unclipped(note)
+  if timing.is_too_short(unclipped.samples) {
+    Part { note, is_clipped: true }
+  } else {
+    Part { note: unclipped, is_clipped: false }
+  }
+}
+
+// A clipped part only vouches for a string that fits closely, as that of a square wave or an
+// exactly repeating one does.
+pub fn Part.can_vouch_for(self, found: Series, bin_width: F64) -> Bool {
+  not @is_clipped or vetting.is_convincing_though_clipped(found, bin_width)
+}
+
 // Returns the longest run of blocks in which nothing was clipped, which may be empty.
-pub fn longest_unclipped(note: Note) -> Note {
+fn longest_unclipped(note: Note) -> Note {
   claim result.samples.size <= note.samples.size
 
   var low = i32.max_value(), high = i32.min_value()

@@ -1,13 +1,18 @@
-// Finds the steady noise before and after a note, which is too loud to have been trimmed as quiet.
+// Cuts the steady noise before and after a note, which is too loud to have been trimmed as quiet.
 //
 // The noise's level wanders from block to block, and so does a bass note's. So no single block
 // decides anything. A stretch is above some level if its blocks add up to more than that.
 
 must only panic explicitly
 
+import ../transform/workspace { Workspace }
 import ./blocks { Span, block_size }
+import ./listening
+import ./peaks { Peak }
+import ./string { StiffString }
 import ./timing { Timing }
 import ./trim { Note }
+import ./vetting
 
 // A note starts within 12 dB of its loudest moment.
 const onset_ratio = 4.0
@@ -23,8 +28,36 @@ const least_drop = 3.0
 const sample_part = 8
 const least_sample_periods = 17.0
 
+// A note without whatever is surely noise. If it sinks into a drone, that's still on it.
+pub data Cut { note: Note, drone: Drone? = none }
+
+// Steady tones that a note sinks into. They may be hum, or the string itself, which can ring on
+// softly after its louder partials have died.
+pub data Drone { before: Note, tones: List<Peak> }
+
+// Whether it's mostly something other than the string that sounded before it.
+pub fn Drone.is_hum(self, string: StiffString, bin_width: F64) -> Bool {
+  not vetting.are_mostly_of(string, @tones, bin_width)
+}
+
+// Cuts what comes before the string was struck, and any floor of noise that it sinks into.
+pub fn cut_from(take note: Note, timing: Timing, edit workspace: Workspace) -> Cut {
+  claim result.note.samples.size <= note.samples.size
+  claim if result.drone is some(drone) { drone.before.samples.size <= note.samples.size }
+  claim listening.has_grown_for(note.samples.size, from: old workspace, to: workspace)
+
+  struck = without_lead(note, timing)
+  floor = floor_of(struck, timing) else return Cut { note: struck }
+
+  // A tone counts here even if it's too near half the sample rate to be placed well.
+  heard = listening.listen(edit workspace, floor.sample, timing, margin: 0)
+  if floor.is_noise(heard.amplitude()) { return Cut { note: floor.above } }
+
+  Cut { note: struck, drone: Drone { before: floor.above, tones: heard.peaks } }
+}
+
 // Returns the note from where the string was struck.
-pub fn without_lead(note: Note, timing: Timing) -> Note {
+fn without_lead(take note: Note, timing: Timing) -> Note {
   claim result.samples.size <= note.samples.size
 
   (levels, moment) = (levels_of(note, timing), moment_for(timing))
@@ -50,7 +83,7 @@ fn start_of_most_above(levels: [Int], limit: F64) -> Size {
 }
 
 // A steady sound that a note sinks into.
-pub data Floor {
+data Floor {
   above: Note,   // The note until then.
   sample: Note,  // The end of the floor.
   level: F64,    // How far its samples are from their mean, on average.
@@ -58,11 +91,12 @@ pub data Floor {
 
 // Whether the floor is mostly noise, given the amplitude of its clear tones. If that's the same as
 // its level, they have about a third of its power.
-pub fn Floor.is_noise(self, amplitude: F64) -> Bool { amplitude < @level }
+fn Floor.is_noise(self, amplitude: F64) -> Bool { amplitude < @level }
 
-pub fn floor_of(note: Note, timing: Timing) -> Floor? {
+fn floor_of(take note: Note, timing: Timing) -> Floor? {
   claim if result is some(floor) {
     max(floor.above.samples.size, floor.sample.samples.size) <= note.samples.size
+      and floor.sample.samples.size > block_size
   }
 
   (levels, moment) = (levels_of(note, timing), moment_for(timing))

@@ -16,5 +16,7 @@ pub fn Timing.samples_in(self, periods: F64) -> F64 { periods * @rate / @pitch }
 pub fn Timing.periods_in(self, samples: Int) -> F64 { F64(samples) / @rate * @pitch }
 
 pub fn Timing.is_too_short(self, samples: [i32]) -> Bool {
+  claim result or samples.size >= least_periods
+
   @periods_in(samples.size) < F64(least_periods)
 }

@@ -102,9 +102,9 @@ pub fn whole(samples: [i32]) -> Note {
 }
 
 // Returns the part of the note from one block up to another.
-pub fn Note.between(self, start: Size, end: Size) -> Note {
+pub fn Note.between(take self, start: Size, end: Size) -> Note {
   require start <= end <= @blocks.size
-  claim result.samples.size <= @samples.size
+  claim result.samples.size <= @samples.size and result.blocks.size == end - start
 
   if end - start == @blocks.size { return self }
   whole(@samples[min(start * block_size, @samples.size)..min(end * block_size, @samples.size)])

@@ -40,7 +40,7 @@ pub fn Window.sample_step(self) -> F64 {
 }
 
 // A row has sixteen samples, which the transform takes as eight complex values.
-const row_size = 2 * lanes
+pub const row_size = 2 * lanes
 
 // Fills some tiles, so that row r of tile t has the samples of row first + r * stride + t.
 pub simd fn Window.fill(self, edit tiles: [Row], first: Place, stride: Place) {
