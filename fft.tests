@@ -1,5 +1,6 @@
 import math { tau }
 import random
+import ./test/support/textbook { stated_error }
 
 type Bits = Int where 0 <= it <= 8
 type Width = Int where 1 <= it <= 32
@@ -22,12 +23,6 @@ fn direct_bin(re: [i32], im: [i32], bin: Int) -> (F64, F64) {
 
 fn distance(re: i32, im: i32, exponent: Int, exact: (F64, F64)) -> F64 {
   (F64(re).ldexp(exponent) - exact.0).hypot(F64(im).ldexp(exponent) - exact.1)
-}
-
-// The bound as README.md states it.
-fn stated_error(size: Int, words: [i32]) -> F64 {
-  peak = words.map(word => Int(word).abs()).max() else 0
-  F64(size) * (0.25 + F64(size).log2() * F64(peak) / 536_870_912.0)
 }
 
 // Returns each bin's distance from the direct transform.

@@ -1,12 +1,13 @@
 import math { tau }
 import random
 import ./synth { Tone }
+import ./test/support/arithmetic { up_to }
+import ./test/support/textbook
 
 const rate = 8000
 
-// The textbook's formula, from the frequency that the string would have with no stiffness.
 fn true_frequency(pitch: F64, stiffness: F64, n: Int) -> F64 {
-  F64(n) * pitch / (1.0 + stiffness).sqrt() * (1.0 + stiffness * F64(n * n)).sqrt()
+  textbook.partial_from_ideal(pitch / (1.0 + stiffness).sqrt(), stiffness, n)
 }
 
 // Higher partials are weaker, and die away sooner.
@@ -18,8 +19,6 @@ fn tones_of(pitch: F64, stiffness: F64, numbers: [Int], decay: F64 = 1.0) -> Lis
     phase: F64(n * n),
   })
 }
-
-fn up_to(last: Size) -> List<Int> { List.filled_by(last, at => at + 1) }
 
 fn a3(numbers: [Int] = up_to(10), peak: i32 = 32_767) -> List<i32> {
   synth.render(tones_of(220.0, 3e-4, numbers), rate, rate, peak)

@@ -1,6 +1,7 @@
 import random
 import ../plain/series as plain
-import ./samples { peaks_of, up_to }
+import ../test/support/arithmetic { up_to }
+import ./samples { peaks_of }
 
 // Returns the numbers of the partials that are found near 100 Hz, or nothing if none are.
 fn numbers_in(peaks: [Peak]) -> List<Int> {

@@ -1,4 +1,5 @@
-import ./samples { peaks_of, up_to }
+import ../test/support/arithmetic { up_to }
+import ./samples { peaks_of }
 import ./series { identify }
 
 // Returns which checks take the peaks' best string near 100 Hz for a part of another.

@@ -6,6 +6,7 @@ import math { tau }
 import random
 import ../overtones { Analyser, Measurement, PianoKey, Stretch, StiffString }
 import ../synth { Tone }
+import ../test/support/arithmetic { whole }
 
 data Piano { sample_rate: Int, recordings: List<List<i32>> }
 
@@ -41,8 +42,6 @@ fn record(key: PianoKey, sample_rate: Int, full_scale: Int, edit rng: random.Rng
     if n < strike { noise } else { noise + note[n - strike] }
   })
 }
-
-fn whole(x: F64) -> Int { x.round().to_int() else panic("it's finite") }
 
 fn Piano.plan_tuning(self) -> (List<Measurement>, List<Stretch>) {
   var analyser = Analyser.new(@sample_rate), notes = List<Measurement>()

@@ -4,6 +4,7 @@ import math { tau }
 import random
 import ../overtones { Analyser }
 import ../synth { Tone }
+import ../test/support/textbook
 
 const rate = 48_000
 
@@ -23,7 +24,7 @@ fn any_note(edit rng: random.Rng, size: Size, pitch: F64, bits: Int, fade: F64) 
   tones = List.filled_by(rng.between(4, 30), at => {
     n = F64(at + 1)
     Tone {
-      frequency: n * pitch * ((1.0 + stiffness * n * n) / (1.0 + stiffness)).sqrt(),
+      frequency: textbook.partial(pitch, stiffness, at + 1),
       amplitude: (0.2 + rng.float()) / n,
       decay: fade * (0.9 + 0.1 * n) * F64(rate) / F64(size),
       phase: tau * rng.float(),

@@ -4,6 +4,8 @@ import math { tau }
 import random
 import ../overtones { Analyser }
 import ../synth { Tone }
+import ./support/arithmetic { ratio_of }
+import ./support/textbook
 
 const rate = 8000
 const notes_at_each_edge = 10_000
@@ -28,8 +30,6 @@ table Edge     | least_periods: F64 | most_decibels_down: F64 | is_coarse: Bool 
 }
 
 data Failed { why: Text }
-
-fn ratio_of(decibels: F64) -> F64 { F64(10.0).pow(decibels / 20.0) }
 
 // Returns a number from 0 to 1, which is often at one end.
 fn share(edit rng: random.Rng) -> F64 { (1.5 * rng.float() - 0.25).clamp(0.0, 1.0) }
@@ -67,10 +67,7 @@ fn check_note(edit analyser: Analyser, edge: Edge, seed: Int) -> F64 {
     / if rng.chance(0.2) { period.floor() - 0.01 * share(edit rng) } else { period }
   stiffness = if rng.chance(0.2) { 0.0 } else { 0.045 * F64(10.0).pow(-4.0 * rng.float()) }
   frequencies = List
-    .filled_by(rng.between(2, 8), at => {
-      n = F64(at + 1)
-      n * nominal * ((1.0 + stiffness * n * n) / (1.0 + stiffness)).sqrt()
-    })
+    .filled_by(rng.between(2, 8), at => textbook.partial(nominal, stiffness, at + 1))
     .filter(frequency => frequency < F64(rate) / 2.0 - 20.0 * F64(rate) / F64(size))
   if frequencies.size < 2 { return 0.0 }
 

@@ -4,6 +4,8 @@ import math { tau }
 import random
 import ../overtones { Analyser }
 import ../synth { Tone }
+import ./support/arithmetic { spread }
+import ./support/textbook
 
 const notes_of_each_shape = 400
 
@@ -19,8 +21,6 @@ table Shape      | digest: Str {
 
 data Failed { why: Text }
 
-fn spread(edit rng: random.Rng, low: F64, high: F64) -> F64 { low * (high / low).pow(rng.float()) }
-
 fn tones_of(shape: Shape, pitch: F64, seconds: F64, edit rng: random.Rng) -> List<Tone> {
   stiffness = if shape is :exactly_steady { 0.0 } else { spread(edit rng, 2e-5, 2e-3) }
   (slope, knee, fade) = (3.0 * rng.float(), rng.between(4, 12), spread(edit rng, 0.1, 5.0))
@@ -29,7 +29,7 @@ fn tones_of(shape: Shape, pitch: F64, seconds: F64, edit rng: random.Rng) -> Lis
     n = F64(at + 1)
     is_lasting = at < knee and rng.chance(0.3)
     Tone {
-      frequency: n * pitch * ((1.0 + stiffness * n * n) / (1.0 + stiffness)).sqrt(),
+      frequency: textbook.partial(pitch, stiffness, at + 1),
       amplitude: match shape {
         :rolling_off => (0.3 + rng.float()) * n.pow(-slope)
         :uneven | :exactly_steady => spread(edit rng, 1e-4, 1.0)

@@ -5,6 +5,8 @@ import math { tau }
 import random
 import ../overtones { Analyser }
 import ../synth { Tone }
+import ./support/arithmetic { ratio_of, spread }
+import ./support/textbook
 
 // At a high rate, a bass note's period is far longer than the blocks in which quiet is found.
 table Recorder | rate: Int | highest_pitch: F64 | mellow_notes: Size | other_notes: Size {
@@ -26,10 +28,6 @@ table Kind | least_periods: F64 | most_spare_periods: F64 | most_partials: Size 
 }
 
 data Failed { why: Text }
-
-fn spread(edit rng: random.Rng, low: F64, high: F64) -> F64 { low * (high / low).pow(rng.float()) }
-
-fn ratio_of(decibels: F64) -> F64 { F64(10.0).pow(decibels / 20.0) }
 
 fn set_in(setting: Setting, note: [i32], room: Size, edit rng: random.Rng) -> List<i32> {
   padded = List.filled(rng.below(room), i32(0)) + note + List.filled(rng.below(room), i32(0))
@@ -55,10 +53,7 @@ fn check_note(
   seconds = F64(size) / F64(rate)
   stiffness = spread(edit rng, 1e-5, 0.03)
   frequencies = List
-    .filled_by(rng.between(2, kind.most_partials), at => {
-      n = F64(at + 1)
-      n * pitch * ((1.0 + stiffness * n * n) / (1.0 + stiffness)).sqrt()
-    })
+    .filled_by(rng.between(2, kind.most_partials), at => textbook.partial(pitch, stiffness, at + 1))
     .filter(frequency => frequency < F64(rate) / 2.0 - 20.0 / seconds)
 
   // Partials that start in step make a wave of sharp pulses, with a lull in each period.

@@ -5,6 +5,7 @@ import math { tau }
 import random
 import ../overtones { Analyser, Measurement }
 import ../synth { Tone }
+import ./support/textbook
 
 data Failed { why: Text }
 
@@ -12,11 +13,10 @@ data Failed { why: Text }
 fn tones_of(pitch: F64, stiffness: F64, edit rng: random.Rng) -> List<Tone> {
   ideal = pitch / (1.0 + stiffness).sqrt()
   tones = List.filled_by(30, at => {
-    n = F64(at + 1)
-    frequency = n * ideal * (1.0 + stiffness * n * n).sqrt()
+    frequency = textbook.partial_from_ideal(ideal, stiffness, at + 1)
     Tone {
       frequency,
-      amplitude: 1.0 / n,
+      amplitude: 1.0 / F64(at + 1),
       decay: 0.3 + frequency / 8000.0,
       phase: tau * rng.float(),
     }
@@ -67,11 +67,8 @@ fn check_keyboard(sample_rate: Int, seconds: Int, peak: i32) {
 }
 
 fn check_long_note() {
-  tones = List.filled_by(4, at => {
-    n = F64(at + 1)
-    Tone { frequency: n * 27.5 * (1.0 + 2e-4 * n * n).sqrt() }
-  })
-
+  tones =
+    List.filled_by(4, at => Tone { frequency: textbook.partial_from_ideal(27.5, 2e-4, at + 1) })
   var analyser = Analyser.new(192_000)
   found = analyser.measure(synth.render(tones, 192_000, 60 * 192_000, i32.max_value()), 27.5)
   worst = check("the long note", found, tones, 2e-4)

@@ -4,6 +4,8 @@ import math { tau }
 import random
 import ../overtones { Analyser }
 import ../synth { Tone }
+import ./support/arithmetic { spread, up_to }
+import ./support/textbook
 
 const rate = 8000
 const notes_of_each_kind = 5000
@@ -15,14 +17,7 @@ data Failed { why: Text }
 
 data Played { pitch: F64, stiffness: F64, numbers: List<Int> }
 
-fn Played.frequency(self, number: Int) -> F64 {
-  n = F64(number)
-  n * @pitch * ((1.0 + @stiffness * n * n) / (1.0 + @stiffness)).sqrt()
-}
-
-fn spread(edit rng: random.Rng, low: F64, high: F64) -> F64 { low * (high / low).pow(rng.float()) }
-
-fn up_to(last: Size) -> List<Int> { List.filled_by(last, at => at + 1) }
+fn Played.frequency(self, number: Int) -> F64 { textbook.partial(@pitch, @stiffness, number) }
 
 // Another key is up to two octaves below, or three above.
 fn choose(kind: Kind, expected: F64, edit rng: random.Rng) -> Played {

@@ -3,6 +3,7 @@ import random
 import ../overtones { Analyser, Measurement, PianoKey, Problem, StiffString, key_pitch }
 import ../synth { Tone }
 import ../tuning { Reading }
+import ./support/arithmetic { up_to }
 
 const rate = 48_000
 const usual_stiffness = 0.0001
@@ -42,8 +43,6 @@ fn Answer.has_tones(self, tones: [Tone]) -> Bool {
 fn Answer.has_pitch(self, hertz: Str) -> Bool {
   self is :measured(found) and found.string.pitch.to_fixed(2) == hertz
 }
-
-fn up_to(last: Size) -> List<Int> { List.filled_by(last, at => at + 1) }
 
 fn numbers_of(found: Measurement) -> List<Int> { found.partials.map(partial => partial.number) }
 

@@ -6,6 +6,7 @@
 import math { tau }
 import random
 import ../fft { Plan, RealPlan }
+import ./support/textbook { stated_error }
 
 data Failed { why: Text }
 
@@ -40,7 +41,7 @@ fn direct_bin(values: [Complex], roots: [Complex], bin: Size) -> Complex {
 }
 
 // Puts the transform of every `step`th value in `out`, from those of its even and odd halves.
-fn textbook(edit out: [Complex], values: [Complex], step: Size, roots: [Complex]) {
+fn textbook_transform(edit out: [Complex], values: [Complex], step: Size, roots: [Complex]) {
   require out.size >= 1
   decreases out.size
 
@@ -50,19 +51,13 @@ fn textbook(edit out: [Complex], values: [Complex], step: Size, roots: [Complex]
   }
 
   half = out.size / 2
-  textbook(edit out[..half], values, 2 * step, roots)
-  textbook(edit out[half..], values[step..], 2 * step, roots)
+  textbook_transform(edit out[..half], values, 2 * step, roots)
+  textbook_transform(edit out[half..], values[step..], 2 * step, roots)
   for k in 0..half {
     (even, odd) = (out[k], out[half + k])
     out[k] = even.plus(odd.times(roots[k * step]))
     out[half + k] = even.plus(odd.times(roots[(half + k) * step]))
   }
-}
-
-// The bound as README.md states it.
-fn stated_error(size: Size, words: [i32]) -> F64 {
-  peak = words.map(word => Int(word).abs()).max() else 0
-  F64(size) * (0.25 + F64(size).log2() * F64(peak) / 536_870_912.0)
 }
 
 type Signal = loud_noise | quiet_noise | middling_noise | square_wave | constant | click
@@ -86,7 +81,7 @@ fn check(signal: Signal, re: [i32], im: [i32], roots: [Complex], bins: [Complex]
   bound = stated_error(size, re + im)
   values = List.filled_by(size, n => scaled(re[n], im[n], 0))
   var exact = copy values
-  textbook(edit exact, values, 1, roots)
+  textbook_transform(edit exact, values, 1, roots)
   for bin in 1..size by size / 7 {
     if not (exact[bin].distance(direct_bin(values, roots, bin)) < bound / 1000.0) {
       fail Failed { why: "the textbook transform is wrong in bin {bin}, for {name}" }

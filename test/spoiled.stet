@@ -4,6 +4,7 @@ import math { tau }
 import random
 import ../overtones { Analyser, StiffString, key_pitch }
 import ../synth { Tone }
+import ./support/arithmetic { ratio_of, spread, whole }
 
 const rate = 16_000
 const notes_with_each_fault = 500
@@ -11,12 +12,6 @@ const notes_with_each_fault = 500
 type Fault = hiss | dull_noise | long_hum | faint_hum | stray_tones | a_little_loud | too_loud
 
 data Failed { why: Text }
-
-fn spread(edit rng: random.Rng, low: F64, high: F64) -> F64 { low * (high / low).pow(rng.float()) }
-
-fn whole(x: F64) -> Int { x.round().to_int() else panic("it's finite") }
-
-fn ratio_of(decibels: F64) -> F64 { F64(10.0).pow(decibels / 20.0) }
 
 fn tones_of(string: StiffString, decay: F64, edit rng: random.Rng) -> List<Tone> {
   (slope, is_in_step) = (rng.float(), rng.chance(0.3))

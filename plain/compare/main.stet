@@ -5,6 +5,7 @@ import random
 import ../../fft { Plan, RealPlan }
 import ../../overtones { Analyser, Measurement, Problem }
 import ../../synth { Tone }
+import ../../test/support/textbook
 import ../../transform/bins { Top }
 import ../../transform/order
 import ../../transform/rows { Row, lanes }
@@ -125,7 +126,7 @@ fn record(sound: Sound, size: Size, pitch: F64, edit rng: random.Rng) -> List<i3
   tones = List.filled_by(rng.between(3, 20), at => {
     n = F64(at + 1)
     Tone {
-      frequency: n * pitch * ((1.0 + stiffness * n * n) / (1.0 + stiffness)).sqrt(),
+      frequency: textbook.partial(pitch, stiffness, at + 1),
       amplitude: (0.2 + rng.float()) / n,
       decay: rng.float() * (0.9 + 0.1 * n) * F64(rate) / F64(size),
       phase: tau * rng.float(),
