@@ -209,7 +209,7 @@ test "an overtone that's buried in noise is left out" (seed: u32) {
   expect found.string.stiffness.is_near(3e-4, 6e-6)
 }
 
-// Its side lobes reach below the bins that are ignored, and one used to be listed in its place.
+// Its side lobes reach below the bins that are ignored, where one could pass for it.
 test "an overtone that's beside half the sample rate is left out, side lobes and all" {
   (number, size, bin_width) = each((9, 2497, 8000.0 / 4096.0), (6, 560, 8000.0 / 1024.0))
   stiffness = each(7e-5, 0.04)

@@ -1,6 +1,7 @@
 import random
 import ./overtones { Octave }
 import ./planning/samples { any_extra_stretch, any_session, four_notes, odd_session, reading }
+import ./test/support/digest { Digest }
 
 fn Plan.verdicts(self) -> List<Verdict> { @readings.map(judged => judged.verdict) }
 
@@ -284,9 +285,10 @@ test "a reading at an absurd pitch is of the wrong key" {
   expect found.readings[4].cents_above_target.is_finite() == pitch.is_finite()
 }
 
-// The digest is of what these sessions got before there was an extra stretch.
+// The other tests allow for rounding. This one notices if a plan moves at all, as it would if the
+// extra stretch weren't exactly nothing when it isn't asked for.
 test "with no extra stretch, plans keep their last digits" {
-  var rng = random.new(1), digest = u64(0)
+  var rng = random.new(1), digest = Digest.new()
   for _ in 0..300 {
     (a4, kinds) = (390.0 + 80.0 * rng.float(), Octave.all)
     octaves = Octaves {
@@ -299,13 +301,13 @@ test "with no extra stretch, plans keep their last digits" {
     numbers = found.targets.map(target => target.string.pitch)
       + found.targets.map(target => target.offset)
       + found.readings.map(judged => judged.cents_above_target)
-    for byte in "{numbers}".bytes { digest = (digest ^ u64(byte)) *% 0x100_0000_01b3 }
+    digest.add("{numbers}")
   }
 
-  expect digest == 8242869858487260171
+  expect digest.value == 8242869858487260171
 }
 
-// A caller wrote this before then too. It wouldn't build if `plan` could fail in any other way.
+// A caller may match every refusal, as this does. A fourth would stop it from building.
 fn outcome_for(readings: [Reading]) -> Str {
   _ = plan(readings) catch refusal {
     return match refusal {

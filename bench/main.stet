@@ -7,6 +7,7 @@ import random
 import ../overtones { Analyser, Measurement, PianoKey, Stretch, StiffString }
 import ../synth { Tone }
 import ../test/support/arithmetic { whole }
+import ../test/support/digest { Digest }
 
 data Piano { sample_rate: Int, recordings: List<List<i32>> }
 
@@ -56,14 +57,14 @@ fn Piano.plan_tuning(self) -> (List<Measurement>, List<Stretch>) {
 fn main() {
   count = Env.args().first()?.to_int() else 40
   pianos = [Piano.new(48_000, 16), Piano.new(96_000, 24)]
-  var digest = u64(0), spent = [0s; 2]
+  var digest = Digest.new(), spent = [0s; 2]
   for turn in 0..count {
     start = Clock.monotonic()
     answers = pianos[turn % 2].plan_tuning()
     spent[turn % 2] += Clock.monotonic() - start
-    for byte in "{answers}".bytes { digest = (digest ^ u64(byte)) *% 0x100_0000_01b3 }
+    digest.add("{answers}")
   }
 
-  Console.print("digest {digest.hex(16)}")
+  Console.print("digest {digest.hex()}")
   Log.line("{count} pianos in {spent[0] + spent[1]}: {spent[0]} at 48 kHz, {spent[1]} at 96 kHz")
 }

@@ -4,16 +4,15 @@ import math { tau }
 import random
 import ../overtones { Analyser }
 import ../synth { Tone }
+import ../test/support/answer { Answer }
 import ../test/support/textbook
 
 const rate = 48_000
 
-type Answer = measured(Measurement) | refused(Problem)
-
 // Expects the same answer from both, and returns whether it's a measurement.
 fn compare(edit analyser: Analyser, samples: [i32], pitch: F64) -> Bool {
-  fast = Answer.measured(analyser.measure(samples, pitch)) catch e { :refused(e) }
-  plain = Answer.measured(measure(samples, rate, pitch)) catch e { :refused(e) }
+  fast = Answer.of(() => analyser.measure(samples, pitch))
+  plain = Answer.of(() => measure(samples, rate, pitch))
   expect fast == plain
   fast is :measured(_)
 }

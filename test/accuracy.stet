@@ -5,6 +5,7 @@ import random
 import ../overtones { Analyser }
 import ../synth { Tone }
 import ./support/arithmetic { ratio_of }
+import ./support/report { Failed }
 import ./support/textbook
 
 const rate = 8000
@@ -28,8 +29,6 @@ table Edge     | least_periods: F64 | most_decibels_down: F64 | is_coarse: Bool 
   long         | 64.0               | 70.0                    | false
   long_coarse  | 64.0               | 70.0                    | true
 }
-
-data Failed { why: Text }
 
 // Returns a number from 0 to 1, which is often at one end.
 fn share(edit rng: random.Rng) -> F64 { (1.5 * rng.float() - 0.25).clamp(0.0, 1.0) }

@@ -1,15 +1,18 @@
-// Measures clean notes that could be taken for spoiled ones. Whatever is done about noise, clipping
-// and stray tones, each has to keep the partials that it had before any of that was done.
+// Measures clean notes that could be taken for spoiled ones. The rules for noise, clipping and
+// stray tones mustn't cost such a note a partial, or give it one.
 import math { tau }
 import random
 import ../overtones { Analyser }
 import ../synth { Tone }
 import ./support/arithmetic { spread }
+import ./support/digest { Digest }
+import ./support/report { Report }
 import ./support/textbook
 
 const notes_of_each_shape = 400
 
-// The digest is of the numbers of the partials that each note had then.
+// Each digest is of the partials' numbers, as they come out with those rules left out. If one
+// changes, a rule has begun to act on a clean note.
 table Shape      | digest: Str {
   rolling_off    | "f7732d8c73424c03"
   uneven         | "1b26eff514940e4f"
@@ -18,8 +21,6 @@ table Shape      | digest: Str {
   aftersound     | "4f43b0214e7249f3"  // Like a steady noise.
   exactly_steady | "f6a52f10c5eadda6"  // Like clipping, since each period reaches the same peak.
 }
-
-data Failed { why: Text }
 
 fn tones_of(shape: Shape, pitch: F64, seconds: F64, edit rng: random.Rng) -> List<Tone> {
   stiffness = if shape is :exactly_steady { 0.0 } else { spread(edit rng, 2e-5, 2e-3) }
@@ -62,15 +63,16 @@ fn numbers_in(shape: Shape, seed: Int) -> List<Int> {
 }
 
 fn main() {
-  var changed = List<Text>()
+  var changed = List<Text>(), report = Report.new()
   for shape in Shape.all {
     notes = List.filled_by(notes_of_each_shape, seed => numbers_in(shape, seed))
-    var digest = u64(0)
-    for byte in "{notes}".bytes { digest = (digest ^ u64(byte)) *% 0x100_0000_01b3 }
+    var digest = Digest.new()
+    digest.add("{notes}")
     measured = notes.count(numbers => not numbers.is_empty())
-    Console.print("{shape.name}: {measured} measured, with the digest {digest.hex(16)}")
-    if digest.hex(16) != shape.digest { changed.push(shape.name) }
+    Console.print("{shape.name}: {measured} measured, with the digest {digest.hex()}")
+    if digest.hex() != shape.digest { changed.push("partials have changed in {shape.name}") }
   }
 
-  if not changed.is_empty() { fail Failed { why: "partials have changed in {changed}" } }
+  report.add("shapes", changed)
+  report.finish()
 }

@@ -6,6 +6,7 @@ import random
 import ../overtones { Analyser }
 import ../synth { Tone }
 import ./support/arithmetic { ratio_of, spread }
+import ./support/report { Report }
 import ./support/textbook
 
 // At a high rate, a bass note's period is far longer than the blocks in which quiet is found.
@@ -26,8 +27,6 @@ table Kind | least_periods: F64 | most_spare_periods: F64 | most_partials: Size 
   briefest | 16.0               | 1.0                     | 16
   mellow   | 17.0               | 16.0                    | 3
 }
-
-data Failed { why: Text }
 
 fn set_in(setting: Setting, note: [i32], room: Size, edit rng: random.Rng) -> List<i32> {
   padded = List.filled(rng.below(room), i32(0)) + note + List.filled(rng.below(room), i32(0))
@@ -91,23 +90,20 @@ fn check_note(
   none
 }
 
-fn count_wrong(recorder: Recorder) -> Int {
-  var analyser = Analyser.new(recorder.rate), wrong = 0
+fn check_recorder(edit report: Report, recorder: Recorder) {
+  var analyser = Analyser.new(recorder.rate)
   for setting in Setting.all {
     for kind in Kind.all {
       count = if kind is :mellow { recorder.mellow_notes } else { recorder.other_notes }
       seeds = List.filled_by(count, seed => seed)
       faults = seeds.filter_map(seed => check_note(edit analyser, recorder, setting, kind, seed))
-      Console.print("{recorder.rate} Hz, {setting.name}, {kind.name}: {faults.size} wrong")
-      for fault in faults.first_items(3) { Console.print("  {fault}") }
-      wrong += faults.size
+      report.add("{recorder.rate} Hz, {setting.name}, {kind.name}", faults)
     }
   }
-
-  wrong
 }
 
 fn main() {
-  wrong = Recorder.all.sum(recorder => count_wrong(recorder))
-  if wrong > 0 { fail Failed { why: "{wrong} notes got the wrong answer" } }
+  var report = Report.new()
+  for recorder in Recorder.all { check_recorder(edit report, recorder) }
+  report.finish()
 }

@@ -5,9 +5,8 @@ import math { tau }
 import random
 import ../overtones { Analyser, Measurement }
 import ../synth { Tone }
+import ./support/report { Failed }
 import ./support/textbook
-
-data Failed { why: Text }
 
 // The partials of a string that lie within hearing, from the textbook's formula.
 fn tones_of(pitch: F64, stiffness: F64, edit rng: random.Rng) -> List<Tone> {

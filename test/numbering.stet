@@ -5,6 +5,7 @@ import random
 import ../overtones { Analyser }
 import ../synth { Tone }
 import ./support/arithmetic { spread, up_to }
+import ./support/report { Report }
 import ./support/textbook
 
 const rate = 8000
@@ -12,8 +13,6 @@ const notes_of_each_kind = 5000
 const rich_notes = 500
 
 type Kind = other_key | too_stiff | with_gaps
-
-data Failed { why: Text }
 
 data Played { pitch: F64, stiffness: F64, numbers: List<Int> }
 
@@ -115,23 +114,13 @@ fn check_rich_note(edit analyser: Analyser, seed: Int) -> Text? {
   none
 }
 
-// Prints some of the faults, and returns how many there are.
-fn report(name: Str, faults: [Text]) -> Int {
-  Console.print("{name}: {faults.size} wrong")
-  for fault in faults.first_items(3) { Console.print("  {fault}") }
-  faults.size
-}
-
 fn main() {
-  var analyser = Analyser.new(rate), wrong = 0
+  var analyser = Analyser.new(rate), report = Report.new()
   for kind in Kind.all {
     faults = up_to(notes_of_each_kind).filter_map(seed => check_note(edit analyser, kind, seed))
-    wrong += report(kind.name, faults)
+    report.add(kind.name, faults)
   }
 
-  wrong += report(
-    "rich",
-    up_to(rich_notes).filter_map(seed => check_rich_note(edit analyser, seed)),
-  )
-  if wrong > 0 { fail Failed { why: "{wrong} notes got the wrong answer" } }
+  report.add("rich", up_to(rich_notes).filter_map(seed => check_rich_note(edit analyser, seed)))
+  report.finish()
 }

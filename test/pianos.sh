@@ -1,6 +1,6 @@
 #!/bin/sh
 # The other tests run on one core, a lane at a time. This checks that a real build, with its threads
-# and vectors, gives two whole pianos the answers that the plain analyser did, to the last digit.
+# and vectors, gives two whole pianos the plain analyser's answers, which the digest stands for.
 set -e
 mkdir -p tmp
 stet build bench/main.stet -o tmp/pianos

@@ -1,50 +1,19 @@
 // Measures particular recordings at full size, each of which is hard in its own way.
 import random
-import ../overtones { Analyser, Measurement, PianoKey, Problem, StiffString, key_pitch }
+import ../overtones { Analyser, Measurement, PianoKey, StiffString, key_pitch }
 import ../synth { Tone }
 import ../tuning { Reading }
+import ./support/answer { Answer, numbers_of }
 import ./support/arithmetic { up_to }
+import ./support/report { Report }
 
 const rate = 48_000
 const usual_stiffness = 0.0001
 
-data Failed { why: Text }
-
-type Answer = measured(Measurement) | refused(Problem)
-
 fn answer_for(samples: [i32], pitch: F64, sample_rate: Int = rate) -> Answer {
   var analyser = Analyser.new(sample_rate)
-  Answer.measured(analyser.measure(samples, pitch)) catch e { :refused(e) }
+  Answer.of(() => analyser.measure(samples, pitch))
 }
-
-fn Answer.summary(self) -> Text {
-  match self {
-    :measured(found) => "has partials {numbers_of(found)} of {found.string}"
-    :refused(problem) => "is refused as {problem.name}"
-  }
-}
-
-fn Answer.is_within(self, share: F64, of: F64 = usual_stiffness) -> Bool {
-  self is :measured(found) and found.string.stiffness.is_near(of, share * of)
-}
-
-fn Answer.has_partials(self, numbers: [Int]) -> Bool {
-  self is :measured(found) and numbers_of(found) == numbers
-}
-
-// Whether the partials are those tones, each to within a hundredth of a bin.
-fn Answer.has_tones(self, tones: [Tone]) -> Bool {
-  :measured(found) = self else return false
-  numbers_of(found) == up_to(tones.size) and every at in 0..tones.size {
-    found.partials[at].frequency.is_near(tones[at].frequency, found.bin_width / 100.0)
-  }
-}
-
-fn Answer.has_pitch(self, hertz: Str) -> Bool {
-  self is :measured(found) and found.string.pitch.to_fixed(2) == hertz
-}
-
-fn numbers_of(found: Measurement) -> List<Int> { found.partials.map(partial => partial.number) }
 
 fn tones_of(
   pitch: F64,
@@ -66,6 +35,10 @@ type Faults { found: List<Text> = [] }
 
 fn Faults.check(edit self, name: Str, answer: Answer, is_right: Bool) {
   if not is_right { @found.push("{name} {answer.summary()}") }
+}
+
+fn Faults.check_stiffness(edit self, name: Str, answer: Answer) {
+  @check(name, answer, answer.has_stiffness(usual_stiffness, within: 0.05))
 }
 
 fn check_after_silence(edit faults: Faults) {
@@ -96,7 +69,7 @@ fn check_left_running(edit faults: Faults) {
     for (start, end) in [(0, 5), (0, 7), (0, 10), (0, 30), (10, 12)] {
       samples = List.filled_by(end * rate, n => noise[n] + (note.get(n - start * rate) else 0))
       answer = answer_for(samples, pitch)
-      faults.check("key {key} from {start} s to {end} s", answer, answer.is_within(0.05))
+      faults.check_stiffness("key {key} from {start} s to {end} s", answer)
     }
 
     alone = answer_for(noise[..12 * rate], pitch)
@@ -114,14 +87,15 @@ fn check_hum(edit faults: Faults) {
   for mains in [50.0, 60.0] {
     for key in 1..=88 {
       answer = answer_for(record(tones_of(key_pitch(key)) + hum_of(mains)), key_pitch(key))
-      faults.check("key {key} under {mains} Hz hum", answer, answer.is_within(0.05))
+      faults.check_stiffness("key {key} under {mains} Hz hum", answer)
     }
   }
 
   for (count, frequency) in [(8, 1101.0), (6, 1345.0)] {
     answer =
       answer_for(record(tones_of(110.0, count) + [Tone { frequency, amplitude: 0.001 }]), 110.0)
-    is_right = answer.has_partials(up_to(count)) and answer.is_within(0.05)
+    is_right =
+      answer.has_partials(up_to(count)) and answer.has_stiffness(usual_stiffness, within: 0.05)
     faults.check("A2 beside {frequency} Hz", answer, is_right)
   }
 }
@@ -142,7 +116,7 @@ fn check_real_partials(edit faults: Faults) {
 
   for hum in [List<Tone>(), hum_of(60.0)] {
     uneven = answer_for(record(tones[..] + hum), 110.0)
-    is_right = uneven.has_partials(up_to(12)) and uneven.is_within(0.1)
+    is_right = uneven.has_partials(up_to(12)) and uneven.has_stiffness(usual_stiffness, within: 0.1)
     faults.check("A2 that isn't ideal, beside {hum.size} tones,", uneven, is_right)
   }
 }
@@ -155,7 +129,9 @@ fn clipped(key: PianoKey, peak: i32, partials: Size = 8) -> Answer {
 fn check_clipped(edit faults: Faults) {
   for count in [4, 8] {
     a1 = clipped(13, 65_536, count)
-    is_true = a1.has_partials(up_to(count)) and a1.has_pitch("55.00") and a1.is_within(0.05)
+    is_true = a1.has_partials(up_to(count))
+      and a1.has_pitch("55.00")
+      and a1.has_stiffness(usual_stiffness, within: 0.05)
     is_right = is_true or a1 is :refused(:no_string_found)
     faults.check("A1 of {count} partials, 6 dB too loud,", a1, is_right)
   }
@@ -163,12 +139,13 @@ fn check_clipped(edit faults: Faults) {
   for key in 1..=88 {
     for peak in [i32(65_536), 103_622] {
       answer = clipped(key, peak)
-      is_right = answer.is_within(0.1) or answer is :refused(:no_string_found)
+      is_right =
+        answer.has_stiffness(usual_stiffness, within: 0.1) or answer is :refused(:no_string_found)
       faults.check("key {key} with a peak of {peak}", answer, is_right)
     }
 
     slightly = clipped(key, 46_341)
-    faults.check("key {key}, 3 dB too loud,", slightly, slightly.is_within(0.05))
+    faults.check_stiffness("key {key}, 3 dB too loud,", slightly)
   }
 }
 
@@ -208,8 +185,9 @@ fn check_faint_partials(edit faults: Faults) {
 // With its odd partials faint enough, it has the same samples as the right note under hum.
 fn check_octave_lower(edit faults: Faults) {
   faint = octave_lower(odd_amplitude: 0.005)
-  is_upper =
-    faint.has_partials(up_to(8)) and faint.has_pitch("220.03") and faint.is_within(0.01, of: 0.0004)
+  is_upper = faint.has_partials(up_to(8))
+    and faint.has_pitch("220.03")
+    and faint.has_stiffness(0.0004, within: 0.01)
   faults.check("A2 as A3, with faint odd partials,", faint, is_upper)
 
   audible = octave_lower(odd_amplitude: 0.03)
@@ -229,7 +207,8 @@ fn octave_lower(odd_amplitude: F64) -> Answer {
 fn check_unsigned_bytes(edit faults: Faults) {
   signed = synth.render(tones_of(220.0, stiffness: 0.0003), 8000, 3 * 8000, 127)
   a3 = answer_for(signed.map(sample => sample + 128), 220.0, 8000)
-  is_true = a3.has_partials(up_to(8)) and a3.has_pitch("220.00") and a3.is_within(0.01, of: 0.0003)
+  is_true =
+    a3.has_partials(up_to(8)) and a3.has_pitch("220.00") and a3.has_stiffness(0.0003, within: 0.01)
   faults.check("A3 in unsigned bytes", a3, is_true)
 }
 
@@ -255,7 +234,11 @@ fn check_several_faults(edit faults: Faults) {
   var readings = List<Reading>(), true_readings = List<Reading>()
   for (key, stiffness) in [(13, 0.0001), (37, 0.0003), (49, 0.0007), (73, 0.006)] {
     answer = answer_for(with_several_faults(key, stiffness), key_pitch(key))
-    faults.check("key {key} with several faults", answer, answer.is_within(0.01, of: stiffness))
+    faults.check(
+      "key {key} with several faults",
+      answer,
+      answer.has_stiffness(stiffness, within: 0.01),
+    )
     :measured(measurement) = answer else return
     readings.push(Reading { key, measurement })
     string = StiffString { pitch: key_pitch(key), stiffness }
@@ -290,6 +273,8 @@ fn main() {
   check_unsigned_bytes(edit faults)
   check_two_partials(edit faults)
   check_several_faults(edit faults)
-  for fault in faults.found.first_items(20) { Console.print(fault) }
-  if not faults.found.is_empty() { fail Failed { why: "{faults.found.size} answers are wrong" } }
+
+  var report = Report.new()
+  report.add("recordings", faults.found)
+  report.finish()
 }

@@ -6,9 +6,8 @@
 import math { tau }
 import random
 import ../fft { Plan, RealPlan }
+import ./support/report { Failed }
 import ./support/textbook { stated_error }
-
-data Failed { why: Text }
 
 data Complex { re: F64, im: F64 }
 

@@ -5,13 +5,12 @@ import random
 import ../overtones { Analyser, StiffString, key_pitch }
 import ../synth { Tone }
 import ./support/arithmetic { ratio_of, spread, whole }
+import ./support/report { Report }
 
 const rate = 16_000
 const notes_with_each_fault = 500
 
 type Fault = hiss | dull_noise | long_hum | faint_hum | stray_tones | a_little_loud | too_loud
-
-data Failed { why: Text }
 
 fn tones_of(string: StiffString, decay: F64, edit rng: random.Rng) -> List<Tone> {
   (slope, is_in_step) = (rng.float(), rng.chance(0.3))
@@ -122,14 +121,11 @@ fn check_note(edit analyser: Analyser, fault: Fault, seed: Int) -> Text? {
 }
 
 fn main() {
-  var analyser = Analyser.new(rate), wrong = 0
+  var analyser = Analyser.new(rate), report = Report.new()
   seeds = List.filled_by(notes_with_each_fault, seed => seed)
   for fault in Fault.all {
-    errors = seeds.filter_map(seed => check_note(edit analyser, fault, seed))
-    Console.print("{fault.name}: {errors.size} wrong")
-    for error in errors.first_items(3) { Console.print("  {error}") }
-    wrong += errors.size
+    report.add(fault.name, seeds.filter_map(seed => check_note(edit analyser, fault, seed)))
   }
 
-  if wrong > 0 { fail Failed { why: "{wrong} notes got the wrong answer" } }
+  report.finish()
 }

@@ -3,8 +3,10 @@
 import math { tau }
 import random
 import ../../fft { Plan, RealPlan }
-import ../../overtones { Analyser, Measurement, Problem }
+import ../../overtones { Analyser }
 import ../../synth { Tone }
+import ../../test/support/answer { Answer }
+import ../../test/support/digest { Digest }
 import ../../test/support/textbook
 import ../../transform/bins { Top }
 import ../../transform/order
@@ -107,8 +109,6 @@ fn compare_every_size() {
 
 const rate = 48_000
 
-type Answer = measured(Measurement) | refused(Problem)
-
 type Sound =
   | quiet
   | full_scale
@@ -167,23 +167,27 @@ fn pitch_for(sound: Sound, size: Size, edit rng: random.Rng) -> F64 {
 }
 
 // One analyser takes all the notes, with their sizes shuffled, and the plain one starts afresh.
-fn compare_notes() -> u64 {
-  var analyser = Analyser.new(rate), rng = random.new(2), digest = u64(0), measured = 0, tried = 0
+fn compare_notes() -> Digest {
+  var analyser = Analyser.new(rate)
+  var rng = random.new(2)
+  var digest = Digest.new()
+  var measured = 0
+  var tried = 0
   for bits in rng.sample(List.filled_by(13, at => at + 8), 13) {
     whole = 1 << bits
     for size in [whole, whole - 1, whole / 2 + 1, rng.between(whole / 2, whole - 1) | 1] {
       for sound in rng.sample(Sound.all, if bits <= 16 { Sound.all.size } else { 2 }) {
         pitch = pitch_for(sound, size, edit rng)
         samples = record(sound, size, pitch, edit rng)
-        fast = Answer.measured(analyser.measure(samples, pitch)) catch e { :refused(e) }
-        slow = Answer.measured(plain.measure(samples, rate, pitch)) catch e { :refused(e) }
+        fast = Answer.of(() => analyser.measure(samples, pitch))
+        slow = Answer.of(() => plain.measure(samples, rate, pitch))
         if fast != slow {
           fail Differs { what: "{size} samples of {sound.name} at {pitch} Hz" }
         }
 
         tried += 1
         if fast is :measured(_) { measured += 1 }
-        for byte in "{fast}".bytes { digest = (digest ^ u64(byte)) *% 0x100_0000_01b3 }
+        digest.add("{fast}")
       }
     }
   }
@@ -195,5 +199,5 @@ fn compare_notes() -> u64 {
 
 fn main() {
   compare_every_size()
-  Console.print("digest {compare_notes().hex(16)}")
+  Console.print("digest {compare_notes().hex()}")
 }
