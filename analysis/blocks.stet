@@ -2,7 +2,7 @@
 
 must only panic explicitly
 
-import ../transform/fixed { Peak, is_within }
+import ../transform/fixed { PeakMagnitude, is_within }
 
 pub const block_size = 256
 
@@ -17,7 +17,7 @@ const batch_size = runs * run_size
 pub data Block { level: Int = 0, mean: i32 = 0, low: i32 = 0, high: i32 = 0 }
 
 // The largest magnitude among its samples.
-pub fn Block.peak(self) -> Peak { max(Int(@low).abs(), Int(@high).abs()) }
+pub fn Block.peak(self) -> PeakMagnitude { max(Int(@low).abs(), Int(@high).abs()) }
 
 pub spec fn is_peak_of(samples: [i32], block: Int, peak: Int) -> Bool {
   every at in 0..samples.size { at / block_size != block or is_within(samples[at], peak) }

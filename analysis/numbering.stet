@@ -10,10 +10,7 @@ import ./fitting { Number, NumberedPeak, fit, last_partial, worst_miss }
 import ./loudness { Yardstick, enough_loud }
 import ./peaks { Peak }
 import ./slot { Slot }
-import ./string { StiffString, cents }
-
-// The stiffest strings of a piano are at about half of this.
-pub const most_stiffness = 0.05
+import ./string { StiffString, cents, most_stiffness }
 
 const most_cents_off_pitch = 100.0
 

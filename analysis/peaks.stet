@@ -7,7 +7,7 @@ import ../transform/bins { Bins, Top }
 
 // The bins from 0 up to half the sample rate. Each has a power of at least 1. Only the lowest
 // `readable` of them have been worked out.
-pub trait Powers {
+pub trait BinPowers {
   pure count(self) -> Size
   pure readable(self) -> Size
 
@@ -19,14 +19,14 @@ pub trait Powers {
     claim start <= result.bin < end
 }
 
-pub Bins is Powers {
+pub Bins is BinPowers {
   fn count(self) -> Size { @size() }
   fn readable(self) -> Size { @known() }
   fn power(self, bin: Size) -> F64 { @power_at(bin) }
   fn top_of(self, start: Size, end: Size) -> Top { @strongest(start, end) }
 }
 
-pub data Spectrum<P: Powers> {
+pub data Spectrum<P: BinPowers> {
   bins: P,
   bin_width: F64,  // In hertz.
 

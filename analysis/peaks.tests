@@ -4,7 +4,7 @@ import ../plain/peaks as plain
 // Bins that a test gives directly.
 data Given { re: [i32], im: [i32] }
 
-Given is Powers {
+Given is BinPowers {
   fn count(self) -> Size { @re.size }
 
   fn readable(self) -> Size { @im.size }

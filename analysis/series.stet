@@ -4,8 +4,9 @@
 must only panic explicitly
 
 import ./fitting { Series, last_partial }
-import ./numbering { are_from, is_dense, most_stiffness }
+import ./numbering { are_from, is_dense }
 import ./peaks { Peak }
+import ./string { most_stiffness }
 import ./vetting
 
 // Returns the frequencies between which peaks matter. That includes the octave below, since a tone

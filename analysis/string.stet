@@ -7,6 +7,9 @@ must only panic explicitly
 // hertz.
 pub data StiffString { pitch: F64, stiffness: F64 } where pitch > 0.0 and 0.0 <= stiffness <= 1.0
 
+// No measurement or plan has a stiffer string. A piano's stiffest are at about half of this.
+pub const most_stiffness = 0.05
+
 // The fundamental is partial 1, and the first overtone is partial 2.
 pub type PartialNumber = Int where it >= 1
 

@@ -2,7 +2,7 @@
 
 must only panic explicitly
 
-import ../transform/fixed { Peak, is_within }
+import ../transform/fixed { PeakMagnitude, is_within }
 import ./blocks { Block, Span, block_size, is_peak_of }
 import ./timing { Timing, least_periods }
 
@@ -24,7 +24,7 @@ const semitone = 1.06
 // Some samples, the largest magnitude among them, and their blocks.
 pub type Note {
   pub readonly samples: [i32],
-  pub readonly peak: Peak,
+  pub readonly peak: PeakMagnitude,
   pub readonly blocks: List<Block>,
 } where blocks.size == samples.size.ceil_div(block_size)
   claim fixed.all_within(@samples, @peak)
@@ -81,7 +81,7 @@ fn sounding_part(samples: [i32], span: Span = 1) -> Note {
     return whole(without_flat_ends(rough, least_swing: max(2 * quiet / block_size, 1)))
   }
 
-  var peak: Peak = 0
+  var peak: PeakMagnitude = 0
   for at in first..last + 1 {
     invariant every done in first..at { surveyed[done].peak() <= peak }
 

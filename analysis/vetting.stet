@@ -6,10 +6,10 @@ import ./fitting {
   Number, Series, last_partial, loud_ones, peaks_in, string_of, string_through, worst_miss,
 }
 import ./loudness { Yardstick }
-import ./numbering { is_likely, most_stiffness, partials_of }
+import ./numbering { is_likely, partials_of }
 import ./peaks { Peak }
 import ./slot { Slot }
-import ./string { PartialNumber, StiffString }
+import ./string { PartialNumber, StiffString, most_stiffness }
 
 // Whether the series can be believed, given all of the note's peaks.
 pub fn is_convincing(series: Series, peaks: [Peak], pitch: F64, bin_width: F64) -> Bool {

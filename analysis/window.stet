@@ -2,7 +2,7 @@
 
 must only panic explicitly
 
-import ../transform/fixed { Peak, Shift, Wide, fits, is_within, narrow, one }
+import ../transform/fixed { PeakMagnitude, Shift, Wide, fits, is_within, narrow, one }
 import ../transform/opening { Place }
 import ../transform/rows { Row, lanes }
 import ./trim { Note }
@@ -25,7 +25,7 @@ pub fn Window.new(note: Note) -> Window {
   Window { samples: note.samples, factor, shift, step: (1 << 61) / note.samples.size }
 }
 
-fn scale_for(peak: Peak) -> (i32, Shift) {
+fn scale_for(peak: PeakMagnitude) -> (i32, Shift) {
   require peak >= 1
   claim result.0 >= 0 and (has_room(peak * Int(result.0), result.1) or result == (1, 1))
 

@@ -1,6 +1,6 @@
 // The plain version of analysis/window.stet, which the tests compare it with.
 
-import ../transform/fixed { Peak, one }
+import ../transform/fixed { PeakMagnitude, one }
 
 pub const block_size = 256
 
@@ -114,7 +114,7 @@ pub fn apply(samples: [i32], edit even: [i32], edit odd: [i32]) -> F64 {
   F64(boost) / 2.0 * mean_weight * F64(samples.size)
 }
 
-fn boost_for(samples: [i32]) -> Peak { (1 << 31) / max(fixed.peak_of(samples), 1) }
+fn boost_for(samples: [i32]) -> PeakMagnitude { (1 << 31) / max(fixed.peak_of(samples), 1) }
 
 type Weight = Int where 0 <= it <= one
 
@@ -132,6 +132,6 @@ fn weight(at: Size, size: Size, step: Int) -> Weight {
 fn squared(x: Weight) -> Weight { (x * x) >> fixed.fraction_bits }
 
 // The product is halved, and rounded to the nearest integer.
-fn taper(sample: i32, boost: Peak, weight: Weight) -> i32 {
+fn taper(sample: i32, boost: PeakMagnitude, weight: Weight) -> i32 {
   i32((Int(sample) * boost * weight + one).floor_div(2 * one))
 }

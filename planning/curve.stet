@@ -2,10 +2,10 @@
 
 must only panic explicitly
 
+import ../analysis/string { most_stiffness }
 import ../overtones { PianoKey }
 import ./median { median_of }
 
-pub const most_stiffness = 0.05
 const keys_to_double = 8.0
 
 // One that a plan can believe.

@@ -8,18 +8,18 @@ must only panic explicitly
 import math { pi }
 import ./arc { Arc }
 import ./exact
-import ./fixed { Peak, Twiddle, all_within, both_within, narrow, one }
+import ./fixed { PeakMagnitude, Twiddle, all_within, both_within, narrow, one }
 import ./loudest { true_peak }
 import ./order
 import ./rows { Row, Scaling, lanes, rows_within }
 
 // Half of each lane's cosine, and then half of its sine.
-type Halves = [Half; 2 * lanes]
+type HalfTwiddles = [Half; 2 * lanes]
 type Half = i32 where -one / 2 <= it <= one / 2
 
 // The twiddles that unpack a transform of the latest size, as far up as they've been needed.
 // They're the first `known` rows of the table, and the rest is left from other sizes.
-pub type Turns { pub readonly size: Size, pub readonly known: Size, table: List<Halves> }
+pub type Turns { pub readonly size: Size, pub readonly known: Size, table: List<HalfTwiddles> }
   where known <= table.size
 
 pub fn Turns.new() -> Turns { Turns { size: 0, known: 0, table: [] } }
@@ -44,7 +44,7 @@ pub fn Turns.reach(edit self, size: Size, bins: Size) {
   @known = end
 }
 
-simd fn fill(edit table: [Halves], first: Size, start: Size, arc: Arc, size: Size) {
+simd fn fill(edit table: [HalfTwiddles], first: Size, start: Size, arc: Arc, size: Size) {
   require start + table.size <= arc.size, first + arc.size <= size <= 1 << 52, arc.radius == one / 2
 
   for at in 0..table.size {
@@ -72,11 +72,11 @@ fn exact_row(row: Size, size: Size) -> rows.Twiddles {
 // The first of the strongest bins in a stretch of the spectrum.
 pub data Top { bin: Size, power: F64 }
 
-pub type Bins { packed: [Row], table: [Halves], pub readonly scaling: Scaling }
+pub type Bins { packed: [Row], table: [HalfTwiddles], pub readonly scaling: Scaling }
   where packed.size.is_power_of_two()
   claim rows_within(@packed, @scaling.peak) and @scaling.gain == 2 * one
 
-pub fn Bins.new(packed: [Row], peak: Peak, turns: Turns) -> Bins {
+pub fn Bins.new(packed: [Row], peak: PeakMagnitude, turns: Turns) -> Bins {
   require packed.size.is_power_of_two()
   proved require peak == true_peak(packed)
   claim result.scaling.peak == peak and result.scaling.is_least()

@@ -4,7 +4,8 @@ must only panic explicitly
 
 import ./exact { Quartet }
 import ./fixed {
-  Peak, Shift, Twiddle, all_within, both_within, fraction_bits, is_within, narrow, one, to_word,
+  PeakMagnitude, Shift, Twiddle, all_within, both_within, fraction_bits, is_within, narrow, one,
+  to_word,
 }
 import ./rows {
   Four, Powers, Row, Scaling, Twiddles, four_within, is_radix2, is_radix4, lanes, quartet_in, zeros,
@@ -104,7 +105,7 @@ spec fn gain_of(factors: (Factor, Factor, Factor), boost: Boost) -> Int {
   boost * one + factors.0.gain() + factors.1.gain() + factors.2.gain()
 }
 
-inline fn Factor.times(self, re: i32, im: i32, peak: Peak) -> (Int, Int) {
+inline fn Factor.times(self, re: i32, im: i32, peak: PeakMagnitude) -> (Int, Int) {
   claim if both_within(re, im, peak) {
     is_within(result.0, peak * @gain()) and is_within(result.1, peak * @gain())
   }
@@ -136,7 +137,7 @@ inline fn butterfly(
   re: [i32; 4],
   im: [i32; 4],
   factors: (Factor, Factor, Factor),
-  peak: Peak,
+  peak: PeakMagnitude,
   shift: Shift,
   boost: Boost,
   twiddles: ProofOnly<(Twiddle, Twiddle, Twiddle)>,

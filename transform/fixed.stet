@@ -12,7 +12,7 @@ pub const one = 1 << fraction_bits
 pub type Fraction = i32 where -one <= it <= one
 
 // The largest magnitude among some words. The most negative word has a magnitude of 2^31.
-pub type Peak = Int where 0 <= it <= 1 << 31
+pub type PeakMagnitude = Int where 0 <= it <= 1 << 31
 
 // The most that a stage can multiply the peak by, where `one` stands for 1.
 pub type Gain = Int where 0 <= it <= 7 * one
@@ -56,13 +56,13 @@ pub spec fn all_within(words: [i32], peak: Int) -> Bool {
   every word in words { is_within(word, peak) }
 }
 
-pub proof fn product_is_within(twiddle: Twiddle, re: i32, im: i32, peak: Peak) {
+pub proof fn product_is_within(twiddle: Twiddle, re: i32, im: i32, peak: PeakMagnitude) {
   require both_within(re, im, peak)
   claim is_within(twiddle.times(re, im).0, peak * twiddle.gain())
   claim is_within(twiddle.times(re, im).1, peak * twiddle.gain())
 }
 
-pub simd fn peak_of(words: [i32]) -> Peak {
+pub simd fn peak_of(words: [i32]) -> PeakMagnitude {
   claim all_within(words, result)
   claim result == 0 or any word in words { Int(word).abs() == result }
 
@@ -92,7 +92,7 @@ pub spec fn is_least_shift(peak: Int, gain: Int, shift: Shift) -> Bool {
 }
 
 // Returns the least scaling that makes room for anything that a stage could produce.
-pub fn shift_for(peak: Peak, gain: Gain) -> Shift {
+pub fn shift_for(peak: PeakMagnitude, gain: Gain) -> Shift {
   claim is_least_shift(peak, gain, result)
 
   // The half allows for a result that would only overflow by being rounded up.

@@ -1,6 +1,6 @@
 // The true peak of some rows, which each stage is proved to hand to the next. Only claims use this.
 
-import ./fixed { Peak, all_within }
+import ./fixed { PeakMagnitude, all_within }
 import ./rows { Four, Row, rows_within }
 
 pub spec fn row_peak(row: Row) -> Int {
@@ -60,7 +60,7 @@ pub proof fn with_row(before: [Row], after: [Row], at: Int) {
   claim true_peak(after[..at + 1]) == max(true_peak(before[..at]), row_peak(after[at]))
 }
 
-pub spec fn greatest(peaks: [Peak]) -> Int {
+pub spec fn greatest(peaks: [PeakMagnitude]) -> Int {
   claim 0 <= result <= 1 << 31
 
   last = peaks.last() else return 0
@@ -68,7 +68,7 @@ pub spec fn greatest(peaks: [Peak]) -> Int {
 }
 
 // This is for one that has just stored the peak of part k.
-pub proof fn with_peak(before: [Peak], after: [Peak], k: Int) {
+pub proof fn with_peak(before: [PeakMagnitude], after: [PeakMagnitude], k: Int) {
   require 0 <= k < after.size, before.size == after.size, after[..k] == before[..k]
   claim greatest(after[..k + 1]) == max(greatest(before[..k]), after[k])
 }

@@ -13,7 +13,7 @@ import math { pi }
 import parallel
 import ./butterflies
 import ./exact
-import ./fixed { Gain, Peak, Shift, Twiddle, is_least_shift, one }
+import ./fixed { Gain, PeakMagnitude, Shift, Twiddle, is_least_shift, one }
 import ./loudest { four_peak, greatest, true_peak }
 import ./parts
 import ./rows {
@@ -22,7 +22,7 @@ import ./rows {
 }
 
 // How many times some stages halved the values, and the peak that they left.
-pub data Progress { exponent: Size, peak: Peak }
+pub data Progress { exponent: Size, peak: PeakMagnitude }
 
 pub fn groups_for(rows: Size) -> Size {
   if rows.trailing_zeros() % 2 == 0 { 1 } else { 2 }
@@ -77,7 +77,7 @@ fn run_on_halves(
 }
 
 // The shift that the first stage needs. If it had that much, it finished and left this peak.
-data Attempt { shift: Shift, peak: Peak }
+data Attempt { shift: Shift, peak: PeakMagnitude }
 
 fn share_first_stage(
   edit low: [Row],
@@ -280,7 +280,7 @@ fn second_gain(has_two_blocks: Bool) -> Gain {
   }
 }
 
-fn share_second_stage(edit low: [Row], edit high: [Row], scaling: Scaling) -> Peak {
+fn share_second_stage(edit low: [Row], edit high: [Row], scaling: Scaling) -> PeakMagnitude {
   require low.size.is_power_of_two(), low.size >= lanes, high.is_empty() or high.size == low.size
   proved require scaling.peak == peak_of_both(low, high), scaling.is_least()
   proved require is_second_gain(scaling.gain, high.is_empty()),
@@ -310,7 +310,7 @@ fn share_second_stage(edit low: [Row], edit high: [Row], scaling: Scaling) -> Pe
   parts.highest(peaks)
 }
 
-simd fn second_stage(edit low: [Row], edit high: [Row], scaling: Scaling) -> Peak {
+simd fn second_stage(edit low: [Row], edit high: [Row], scaling: Scaling) -> PeakMagnitude {
   require low.size % lanes == 0, high.is_empty() or high.size == low.size
   proved require is_second_gain(scaling.gain, high.is_empty())
   spec before = Halves { low: old low, high: old high }

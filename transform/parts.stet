@@ -2,7 +2,7 @@
 
 must only panic explicitly
 
-import ./fixed { Peak }
+import ./fixed { PeakMagnitude }
 import ./loudest { greatest }
 
 // With more parts than cores, one that's held up can leave some of its share to the others.
@@ -12,14 +12,14 @@ const most_parts = 32
 const least_rows = 512
 
 // Returns a place for the peak of each part that a pass over so many rows should have.
-pub fn peaks_for(rows: Size, at_most: Size) -> List<Peak> {
+pub fn peaks_for(rows: Size, at_most: Size) -> List<PeakMagnitude> {
   require at_most.is_power_of_two()
   claim result.size.is_power_of_two() and result.size <= min(at_most, most_parts)
 
   var count = 1
   while count < min(at_most, most_parts) and count * least_rows < rows { count *= 2 }
 
-  List<Peak>.filled(count, 0)
+  List<PeakMagnitude>.filled(count, 0)
 }
 
 // Returns each part's equal share.
@@ -40,10 +40,10 @@ proof fn powers_divide(total: Size, parts: Size) {
   prove (total >> parts.trailing_zeros()).is_power_of_two() by bits
 }
 
-pub fn highest(peaks: [Peak]) -> Peak {
+pub fn highest(peaks: [PeakMagnitude]) -> PeakMagnitude {
   claim result == greatest(peaks)
 
-  var most: Peak = 0
+  var most: PeakMagnitude = 0
   for peak in peaks { most = max(most, peak) }
 
   most

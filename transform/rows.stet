@@ -3,7 +3,7 @@
 must only panic explicitly
 
 import ./exact { Quartet, Value }
-import ./fixed { Fraction, Gain, Peak, Shift, Twiddle, all_within, fits, one }
+import ./fixed { Fraction, Gain, PeakMagnitude, Shift, Twiddle, all_within, fits, one }
 import ./loudest { four_peak, row_peak, true_peak }
 
 pub const lanes = 8
@@ -67,13 +67,17 @@ pub spec fn quarters_within(a: [Row], b: [Row], c: [Row], d: [Row], peak: Int) -
 }
 
 // A shift that makes room for anything that a stage with this gain can make from this peak.
-pub type Scaling { pub readonly peak: Peak, pub readonly gain: Gain, pub readonly shift: Shift }
+pub type Scaling {
+  pub readonly peak: PeakMagnitude,
+  pub readonly gain: Gain,
+  pub readonly shift: Shift,
+}
   claim fits(@peak * @gain, @shift)
 
 pub spec fn Scaling.is_least(self) -> Bool { fixed.is_least_shift(@peak, @gain, @shift) }
 
 // Chooses the least shift that will do, or `at_least` if that's more.
-pub fn Scaling.new(peak: Peak, gain: Gain, at_least: Shift = 0) -> Scaling {
+pub fn Scaling.new(peak: PeakMagnitude, gain: Gain, at_least: Shift = 0) -> Scaling {
   claim result.peak == peak and result.gain == gain and result.shift >= at_least
   claim result.is_least() or (at_least > 0 and result.shift == at_least)
 
@@ -93,7 +97,7 @@ pub inline fn Meter.see(edit self, row: Row) {
   for k in 0..2 * lanes { @peaks[k] = max(@peaks[k], row[k].abs()) }
 }
 
-pub inline fn Meter.peak(self) -> Peak {
+pub inline fn Meter.peak(self) -> PeakMagnitude {
   claim every k in 0..2 * lanes { @peaks[k] <= result }
   claim result == 0 or any k in 0..2 * lanes { @peaks[k] == result }
 
@@ -102,7 +106,7 @@ pub inline fn Meter.peak(self) -> Peak {
   Int(peak)
 }
 
-pub inline fn peak_of(batch: [Row]) -> Peak {
+pub inline fn peak_of(batch: [Row]) -> PeakMagnitude {
   claim result == true_peak(batch)
 
   var meter = Meter.new()

@@ -8,7 +8,7 @@ must only panic explicitly
 
 import math { pi }
 import ./exact { Values, is_radix2, is_radix4 }
-import ./fixed { Gain, Peak, Shift, Twiddle, all_within, fits, narrow, one }
+import ./fixed { Gain, PeakMagnitude, Shift, Twiddle, all_within, fits, narrow, one }
 import ./order
 
 // Splits the buffer in two. It comes first if the size isn't a power of four, and so it needs no
@@ -32,7 +32,7 @@ spec fn is_halved(before: [i32], after: [i32], shift: Shift) -> Bool {
   }
 }
 
-inline fn add_and_subtract(edit words: [i32], peak: Peak, shift: Shift) {
+inline fn add_and_subtract(edit words: [i32], peak: PeakMagnitude, shift: Shift) {
   proved require all_within(words, peak), fits(peak * 2 * one, shift)
   claim is_halved(old words, words, shift)
 
@@ -131,7 +131,7 @@ inline fn Radix4.split_blocks(
   edit re: [i32],
   edit im: [i32],
   quarter: Size,
-  peak: Peak,
+  peak: PeakMagnitude,
   shift: Shift,
 ) {
   require re.size == 4 * quarter * @powers.size, im.size == re.size
@@ -158,7 +158,7 @@ inline fn split_block(
   edit im: [i32],
   quarter: Size,
   powers: Powers,
-  peak: Peak,
+  peak: PeakMagnitude,
   shift: Shift,
 ) {
   require re.size == 4 * quarter, im.size == re.size
@@ -186,7 +186,7 @@ inline fn butterfly(
   re: [i32; 4],
   im: [i32; 4],
   powers: Powers,
-  peak: Peak,
+  peak: PeakMagnitude,
   shift: Shift,
 ) -> (Four, Four) {
   proved require all_within(re, peak), all_within(im, peak), fits(peak * powers.gain(), shift)

@@ -10,7 +10,7 @@ import math { pi }
 import parallel
 import ./arc { Arc }
 import ./butterflies { Boost }
-import ./fixed { Gain, Peak, Shift, Twiddle, one }
+import ./fixed { Gain, PeakMagnitude, Shift, Twiddle, one }
 import ./order
 import ./loudest { greatest, true_peak }
 import ./parts
@@ -123,7 +123,7 @@ spec fn is_group_split(before: [Row], after: [Row], powers: Powers, shift: Shift
 }
 
 // Splits each block in four, and returns the new peak.
-pub fn Sweep.run(self, edit buffer: [Row], scaling: Scaling) -> Peak {
+pub fn Sweep.run(self, edit buffer: [Row], scaling: Scaling) -> PeakMagnitude {
   require buffer.size.is_power_of_two(), buffer.size >= 4 * @groups, scaling.gain == @gain
   proved require scaling.peak == true_peak(buffer), scaling.is_least()
   claim are_split(old buffer, buffer, buffer.size / @groups, @groups, @powers, scaling.shift)
@@ -154,7 +154,7 @@ pub fn Sweep.run(self, edit buffer: [Row], scaling: Scaling) -> Peak {
   parts.highest(peaks)
 }
 
-fn share_group(edit group: [Row], powers: Powers, scaling: Scaling) -> Peak {
+fn share_group(edit group: [Row], powers: Powers, scaling: Scaling) -> PeakMagnitude {
   require group.size.is_power_of_two(), group.size >= 4
   proved require rows_within(group, scaling.peak), powers.has_gain(scaling.gain)
   claim is_group_split(old group, group, powers, scaling.shift)
@@ -180,7 +180,7 @@ fn share_columns(
   edit d: [Row],
   powers: Powers,
   scaling: Scaling,
-) -> Peak {
+) -> PeakMagnitude {
   require a.size.is_power_of_two(), b.size == a.size, c.size == a.size, d.size == a.size
   proved require quarters_within(a, b, c, d, scaling.peak), powers.has_gain(scaling.gain)
   spec before = Quarters { a: old a, b: old b, c: old c, d: old d }
@@ -250,7 +250,7 @@ simd fn split_columns(
   edit d: [Row],
   powers: Powers,
   scaling: Scaling,
-) -> Peak {
+) -> PeakMagnitude {
   require b.size == a.size, c.size == a.size, d.size == a.size
   proved require powers.has_gain(scaling.gain)
   spec before = Quarters { a: old a, b: old b, c: old c, d: old d }
@@ -270,7 +270,12 @@ simd fn split_columns(
   meter.peak()
 }
 
-simd fn split_groups(edit part: [Row], quarter: Size, powers: [Powers], scaling: Scaling) -> Peak {
+simd fn split_groups(
+  edit part: [Row],
+  quarter: Size,
+  powers: [Powers],
+  scaling: Scaling,
+) -> PeakMagnitude {
   require part.size == 4 * quarter * powers.size
   proved require all_have_gain(powers, scaling.gain)
   claim if rows_within(old part, scaling.peak) {
@@ -295,7 +300,7 @@ inline fn split_each(
   powers: [Powers],
   scaling: Scaling,
   boost: Boost,
-) -> Peak {
+) -> PeakMagnitude {
   require part.size == 4 * q * powers.size, boost == 1 or scaling.shift == 2
   proved require all_have_gain(powers, scaling.gain)
   claim if rows_within(old part, scaling.peak) {

@@ -11,7 +11,7 @@ must only panic explicitly
 
 import math { pi }
 import ./exact { Values, is_radix2, unpacked }
-import ./fixed { Peak, Shift, Twiddle, both_within, fits, narrow, one }
+import ./fixed { PeakMagnitude, Shift, Twiddle, both_within, fits, narrow, one }
 
 type Half = i32 where -one / 2 <= it <= one / 2
 
@@ -92,7 +92,7 @@ inline fn mix(
   mirror_im: i32,
   cosine: Half,
   sine: Half,
-  peak: Peak,
+  peak: PeakMagnitude,
   shift: Shift,
 ) -> (i32, i32) {
   proved require both_within(re, im, peak), both_within(mirror_re, mirror_im, peak)
