@@ -1,5 +1,5 @@
 import random
-import ../plain/window as plain
+import ../plain/trim as plain
 
 fn buzz(size: Size, loudness: i32) -> List<i32> {
   List.filled_by(size, n => if n % 2 == 0 { loudness } else { -loudness })

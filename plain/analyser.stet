@@ -8,19 +8,13 @@ import ./clipping
 import ./noise
 import ./peaks { Spectrum }
 import ./series
+import ./trim { is_too_short }
 import ./window
 
 pub fn measure(samples: [i32], rate: Int, pitch: F64) -> Measurement fails Problem {
   if not (0.0 < pitch < F64(rate) / 2.0) { fail :bad_pitch }
   if samples.min() == samples.max() { fail :silent }
-  span = window.span_for(F64(rate) / pitch)
-  by_blocks = trimmed(samples, rate, pitch, 1)
-  note = if is_too_short(by_blocks, rate, pitch) {
-    trimmed(samples, rate, pitch, span)
-  } else {
-    by_blocks
-  }
-
+  note = trim.without_quiet(samples, rate, pitch)
   if is_too_short(note, rate, pitch) { fail :too_short }
 
   struck = noise.without_lead(note, F64(rate), pitch)
@@ -75,18 +69,4 @@ fn measure_string(note: [i32], rate: Int, pitch: F64) -> Measurement fails Probl
   })
 
   Measurement { string: found.string, partials, bin_width }
-}
-
-fn trimmed(samples: [i32], rate: Int, pitch: F64, span: Int) -> [i32] {
-  sounding = window.sounding_part(samples, span)
-  needs_ends = is_too_short(sounding, rate, pitch)
-    and not is_too_short(samples, rate, pitch)
-    and F64(samples.size - sounding.size) / F64(rate) * pitch < 2.0
-    and not window.starts_with_quiet(samples, F64(rate) / pitch)
-    and not window.starts_with_quiet(samples.reversed(), F64(rate) / pitch)
-  if needs_ends { samples } else { sounding }
-}
-
-fn is_too_short(note: [i32], rate: Int, pitch: F64) -> Bool {
-  F64(note.size) / F64(rate) * pitch < 16.0
 }

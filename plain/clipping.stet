@@ -1,6 +1,6 @@
 // The plain version of analysis/clipping.stet, which the tests compare it with.
 
-import ./window { block_size }
+import ./blocks { block_size }
 
 pub fn longest_unclipped(note: [i32]) -> [i32] {
   (low, high) = (note.min() else return note, note.max() else return note)

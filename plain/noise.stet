@@ -1,6 +1,6 @@
 // The plain version of analysis/noise.stet, which the tests compare it with.
 
-import ./window { block_size }
+import ./blocks { block_size }
 
 pub fn without_lead(note: [i32], rate: F64, pitch: F64) -> [i32] {
   (levels, moment) = (levels_of(note, rate / pitch), moment_for(rate, pitch))
@@ -45,7 +45,7 @@ fn running_excess(levels: [Int], limit: F64) -> List<F64> {
 }
 
 fn levels_of(note: [i32], period: F64) -> List<Int> {
-  window.levels_of(note, window.span_for(period))
+  blocks.levels_of(note, blocks.span_for(period))
 }
 
 fn moment_for(rate: F64, pitch: F64) -> Int {
