@@ -2,14 +2,17 @@
 //
 // All the values in a buffer share one exponent. It starts at 0, and rises only when a stage could
 // otherwise overflow. A result stands for itself times 2^exponent.
+//
+// Its stages are in transform/fft/. The analyser has a quicker arrangement of the same transform in
+// transform/analyser/, and transform/shared/ has what both use.
 
 pub module
 
 must not panic
 
-import ./transform/order
-import ./transform/stages { Radix4 }
-import ./transform/unpack { Unpacker }
+import ./transform/fft/stages { Radix4 }
+import ./transform/fft/unpack { Unpacker }
+import ./transform/shared/order
 
 pub type Length = Size where it.is_power_of_two()
 

@@ -14,8 +14,8 @@ import ./analysis/series
 import ./analysis/string
 import ./analysis/timing { Timing, least_periods }
 import ./analysis/trim { Note }
-import ./transform/rows { lanes }
-import ./transform/workspace { Workspace }
+import ./transform/analyser/rows { lanes }
+import ./transform/analyser/workspace { Workspace }
 
 pub type StiffString = string.StiffString
 pub type PartialNumber = string.PartialNumber

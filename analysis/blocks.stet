@@ -2,7 +2,7 @@
 
 must only panic explicitly
 
-import ../transform/fixed { PeakMagnitude, is_within }
+import ../transform/shared/fixed { PeakMagnitude, is_within }
 
 pub const block_size = 256
 

@@ -3,9 +3,9 @@
 must only panic explicitly
 
 import ../fft { Length }
-import ../transform/parts
-import ../transform/rows { lanes }
-import ../transform/workspace { Workspace }
+import ../transform/analyser/parts
+import ../transform/analyser/rows { lanes }
+import ../transform/analyser/workspace { Workspace }
 import ./peaks { Peak, Spectrum }
 import ./series
 import ./timing { Timing }

@@ -5,7 +5,7 @@
 
 must only panic explicitly
 
-import ../transform/workspace { Workspace }
+import ../transform/analyser/workspace { Workspace }
 import ./blocks { Span, block_size }
 import ./listening
 import ./peaks { Peak }

@@ -3,7 +3,7 @@
 must only panic explicitly
 
 import parallel
-import ../transform/bins { Bins, Top }
+import ../transform/analyser/bins { Bins, Top }
 
 // The bins from 0 up to half the sample rate. Each has a power of at least 1. Only the lowest
 // `readable` of them have been worked out.

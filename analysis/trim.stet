@@ -2,7 +2,7 @@
 
 must only panic explicitly
 
-import ../transform/fixed { PeakMagnitude, is_within }
+import ../transform/shared/fixed { PeakMagnitude, is_within }
 import ./blocks { Block, Span, block_size, is_peak_of }
 import ./timing { Timing, least_periods }
 

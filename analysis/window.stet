@@ -2,9 +2,9 @@
 
 must only panic explicitly
 
-import ../transform/fixed { PeakMagnitude, Shift, Wide, fits, is_within, narrow, one }
-import ../transform/opening { Place }
-import ../transform/rows { Row, lanes }
+import ../transform/analyser/opening { Place }
+import ../transform/analyser/rows { Row, lanes }
+import ../transform/shared/fixed { PeakMagnitude, Shift, Wide, fits, is_within, narrow, one }
 import ./trim { Note }
 
 // A note's samples, tapered and then padded with zeros. They're scaled to nearly fill a word, so

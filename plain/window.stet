@@ -1,6 +1,6 @@
 // The plain version of analysis/window.stet, which the tests compare it with.
 
-import ../transform/fixed { PeakMagnitude, one }
+import ../transform/shared/fixed { PeakMagnitude, one }
 
 // Tapers the samples, and deals them out to even and odd, which it pads with zeros. They're scaled
 // to nearly fill a word, so that a quiet note loses no more to rounding than a loud one.

@@ -8,10 +8,10 @@ import ../../synth { Tone }
 import ../../test/support/answer { Answer }
 import ../../test/support/digest { Digest }
 import ../../test/support/textbook
-import ../../transform/bins { Top }
-import ../../transform/order
-import ../../transform/rows { Row, lanes }
-import ../../transform/workspace { Workspace }
+import ../../transform/analyser/bins { Top }
+import ../../transform/analyser/rows { Row, lanes }
+import ../../transform/analyser/workspace { Workspace }
+import ../../transform/shared/order
 import ../analyser as plain
 
 data Differs { what: Text }

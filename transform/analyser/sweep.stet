@@ -8,10 +8,10 @@ must only panic explicitly
 
 import math { pi }
 import parallel
+import ../shared/fixed { Gain, PeakMagnitude, Shift, Twiddle, one }
+import ../shared/order
 import ./arc { Arc }
 import ./butterflies { Boost }
-import ./fixed { Gain, PeakMagnitude, Shift, Twiddle, one }
-import ./order
 import ./loudest { greatest, true_peak }
 import ./parts
 import ./rows {

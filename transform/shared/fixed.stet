@@ -1,4 +1,4 @@
-// The fixed-point arithmetic that every stage of the transform shares.
+// The fixed-point arithmetic that every stage of both transforms shares, and the window too.
 //
 // Values are stored as 32-bit words. A stage works out each result exactly in 64 bits, as a "wide"
 // number with 29 bits after the point, and rounds it once as it goes back into a word.

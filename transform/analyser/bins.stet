@@ -1,16 +1,16 @@
 // The spectrum of real samples, worked out on demand from their complex transform.
 //
-// This is the stage in unpack.stet, with the same answers. The analyser only wants the powers of
-// some of the bins, so they're never stored.
+// This is the stage in transform/fft/unpack.stet, with the same answers. The analyser only wants
+// the powers of some of the bins, so they're never stored.
 
 must only panic explicitly
 
 import math { pi }
+import ../shared/exact
+import ../shared/fixed { PeakMagnitude, Twiddle, all_within, both_within, narrow, one }
+import ../shared/order
 import ./arc { Arc }
-import ./exact
-import ./fixed { PeakMagnitude, Twiddle, all_within, both_within, narrow, one }
 import ./loudest { true_peak }
-import ./order
 import ./rows { Row, Scaling, lanes, rows_within }
 
 // Half of each lane's cosine, and then half of its sine.

@@ -2,8 +2,8 @@
 
 must only panic explicitly
 
-import ./exact { Quartet, Value }
-import ./fixed { Fraction, Gain, PeakMagnitude, Shift, Twiddle, all_within, fits, one }
+import ../shared/exact { Quartet, Value }
+import ../shared/fixed { Fraction, Gain, PeakMagnitude, Shift, Twiddle, all_within, fits, one }
 import ./loudest { four_peak, row_peak, true_peak }
 
 pub const lanes = 8

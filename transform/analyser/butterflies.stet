@@ -1,9 +1,9 @@
-// The butterflies of stages.stet, in each lane of a row.
+// The butterflies of transform/fft/stages.stet, in each lane of a row.
 
 must only panic explicitly
 
-import ./exact { Quartet }
-import ./fixed {
+import ../shared/exact { Quartet }
+import ../shared/fixed {
   PeakMagnitude, Shift, Twiddle, all_within, both_within, fraction_bits, is_within, narrow, one,
   to_word,
 }

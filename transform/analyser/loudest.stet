@@ -1,6 +1,6 @@
 // The true peak of some rows, which each stage is proved to hand to the next. Only claims use this.
 
-import ./fixed { PeakMagnitude, all_within }
+import ../shared/fixed { PeakMagnitude, all_within }
 import ./rows { Four, Row, rows_within }
 
 pub spec fn row_peak(row: Row) -> Int {

@@ -1,5 +1,5 @@
 import random
-import ./fixed
+import ../shared/fixed
 
 fn deal(input: [Row], edit tiles: [Row], first: Size, stride: Size) {
   for at, edit row in tiles {

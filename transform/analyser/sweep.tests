@@ -1,7 +1,7 @@
 import random
-import ./stages { Radix4 }
+import ../fft/stages { Radix4 }
 
-// Returns the real or imaginary parts, in the order that stages.stet keeps them.
+// Returns the real or imaginary parts, in the order that transform/fft/stages.stet keeps them.
 fn in_plain_order(buffer: [Row], groups: Size, part: Int) -> List<i32> {
   size = buffer.size / groups
   List.filled_by(buffer.size * lanes, at => {

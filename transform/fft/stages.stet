@@ -7,9 +7,9 @@
 must only panic explicitly
 
 import math { pi }
-import ./exact { Values, is_radix2, is_radix4 }
-import ./fixed { Gain, PeakMagnitude, Shift, Twiddle, all_within, fits, narrow, one }
-import ./order
+import ../shared/exact { Values, is_radix2, is_radix4 }
+import ../shared/fixed { Gain, PeakMagnitude, Shift, Twiddle, all_within, fits, narrow, one }
+import ../shared/order
 
 // Splits the buffer in two. It comes first if the size isn't a power of four, and so it needs no
 // twiddles.

@@ -10,8 +10,8 @@
 must only panic explicitly
 
 import math { pi }
-import ./exact { Values, is_radix2, unpacked }
-import ./fixed { PeakMagnitude, Shift, Twiddle, both_within, fits, narrow, one }
+import ../shared/exact { Values, is_radix2, unpacked }
+import ../shared/fixed { PeakMagnitude, Shift, Twiddle, both_within, fits, narrow, one }
 
 type Half = i32 where -one / 2 <= it <= one / 2
 

@@ -2,7 +2,7 @@
 
 must only panic explicitly
 
-import ./fixed { PeakMagnitude }
+import ../shared/fixed { PeakMagnitude }
 import ./loudest { greatest }
 
 // With more parts than cores, one that's held up can leave some of its share to the others.

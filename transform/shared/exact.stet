@@ -91,8 +91,8 @@ pub spec fn is_radix4(
     and bin_of(input, twiddles, 3).rounds_to(output.3, shift)
 }
 
-// One bin of real samples' spectrum is A own + B conj(mirror), as unpack.stet explains. It takes
-// half of the cosine and the sine of pi k / m.
+// One bin of real samples' spectrum is A own + B conj(mirror), as transform/fft/unpack.stet
+// explains. It takes half of the cosine and the sine of pi k / m.
 pub spec fn unpacked(
   own: Value,
   mirror: Value,

@@ -1,15 +1,18 @@
 // The transform that the analyser uses. It gives exactly the values that fft.Plan does, but leaves
 // them in the order that's quickest: bin k is in lane k % 8 of the row whose index is k / 8
 // reversed.
+//
+// This is the way into transform/analyser/, none of which `fft` uses. The smallest sizes are handed
+// to fft.Plan.
 
 must only panic explicitly
 
 import parallel
-import ../fft { Length, Plan }
+import ../../fft { Length, Plan }
+import ../shared/order
 import ./bins { Bins, Turns }
 import ./loudest { true_peak }
 import ./opening { Place, Progress }
-import ./order
 import ./rows { Row, Scaling, lanes }
 import ./sweep { Sweep }
 

@@ -11,9 +11,9 @@ part proofs/opening
 
 import math { pi }
 import parallel
+import ../shared/exact
+import ../shared/fixed { Gain, PeakMagnitude, Shift, Twiddle, is_least_shift, one }
 import ./butterflies
-import ./exact
-import ./fixed { Gain, PeakMagnitude, Shift, Twiddle, is_least_shift, one }
 import ./loudest { four_peak, greatest, true_peak }
 import ./parts
 import ./rows {

@@ -1,5 +1,5 @@
 import random
-import ./unpack { Unpacker }
+import ../fft/unpack { Unpacker }
 
 // Returns every bin's power, by the plain stage, and that stage's shift.
 fn plain_powers(packed: [Row]) -> (List<F64>, fixed.Shift) {

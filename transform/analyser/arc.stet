@@ -2,7 +2,7 @@
 
 must only panic explicitly
 
-import ./fixed { Radius, Twiddle, one }
+import ../shared/fixed { Radius, Twiddle, one }
 import ./rows { Twiddles, lanes }
 
 // Each row is one of this many, turned through an angle.
