@@ -5,8 +5,10 @@ must only panic explicitly
 // With fewer, neighboring partials run together, and leave no gap in which to judge the noise.
 pub const least_periods = 16
 
-// A recording's sample rate, and the pitch that's expected in it. Both are in hertz.
-pub data Timing { rate: F64, pitch: F64 } where 0.0 < pitch < rate / 2.0
+// A recording's sample rate, and the pitch that's expected in it. Both are in hertz, and the rate
+// was an Int.
+pub data Timing { rate: F64, pitch: F64 }
+  where 1.0 <= rate <= F64(Int.max_value()) and 0.0 < pitch < rate / 2.0
 
 // Returns how many samples one period lasts.
 pub fn Timing.period(self) -> F64 { @rate / @pitch }
