@@ -11,7 +11,7 @@
    multiply a value by, wouldn't fit in a word. The stage isn't tried first, so it may scale values
    that would just have fitted.
 5. Within README.md's limits on accuracy, a clean note's partials are each measured to within a
-   hundredth of a bin. A note of 17 periods is never too short, at any rate and after any silence.
+   hundredth of a bin. One of 17 periods is never too short, at any rate and after any silence.
 6. Within README.md's limits, a measurement is of the string that was asked for, and of nothing else.
    - An overtone that's missing or too faint is left out, and none is made up.
    - Noise gets no stiffness, and steady noise before or after a note makes no difference.
