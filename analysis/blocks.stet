@@ -29,6 +29,7 @@ pub fn survey(samples: [i32]) -> List<Block> {
 
   var blocks = List.filled(samples.size.ceil_div(block_size), Block {})
   blocks.parallel_chunks(batch_size, (first, edit batch) => {
+    // The earlier batches' blocks have their peaks.
     invariant every at in 0..min(first, blocks.size) { is_peak_of(samples, at, blocks[at].peak()) }
 
     survey_batch(samples, first, edit batch)

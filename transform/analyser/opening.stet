@@ -207,6 +207,8 @@ inline fn try_in_four(edit low: [Row], edit high: [Row], shift: Shift, edit mete
     invariant is_untouched(old low, low, tile * lanes)
       and is_untouched(old high, high, tile * lanes)
     invariant meter.peak() == max((old meter).peak(), Halves { low, high }.peak(tile * lanes))
+
+    // The earlier tiles have their exact results.
     invariant are_grouped(before, Halves { low, high }, tile * lanes, shift)
 
     (start, middle, end) = (tile * lanes, tile * lanes + 4, tile * lanes + 8)
@@ -241,6 +243,7 @@ inline fn group_up(
   claim meter.peak() == max((old meter).peak(), Quarters { a, b, c, d }.peak(4))
 
   for at in 0..4 {
+    // The meter has seen just the rows that are done.
     invariant meter.peak() == max((old meter).peak(), Quarters { a, b, c, d }.peak(at))
 
     spec so_far = Quarters { a, b, c, d }
@@ -303,6 +306,8 @@ fn share_second_stage(edit low: [Row], edit high: [Row], scaling: Scaling) -> Pe
     prove rows_within(high.chunk(k, high_size), scaling.peak)
     peaks[k] = second_stage(edit low.chunk(k, low_size), edit high.chunk(k, high_size), scaling)
     proof with_parts(so_far, Halves { low, high }, k * low_size, k * low_size + low_size)
+
+    // This part's peak joins the earlier ones.
     proof loudest.with_peak(earlier, peaks, k)
     proof part_is_finished(before, so_far, Halves { low, high }, k * count, count, scaling.shift)
   })
