@@ -40,8 +40,9 @@ pub fn Drone.is_hum(self, string: StiffString, bin_width: F64) -> Bool {
   not vetting.are_mostly_of(string, @tones, bin_width)
 }
 
-// Cuts what comes before the string was struck, and any floor of noise that it sinks into.
-pub fn cut_from(take note: Note, timing: Timing, edit workspace: Workspace) -> Cut {
+// Cuts what comes before the string was struck, and any floor of noise that it sinks into. Its
+// loops over the blocks are quicker with the processor's newer instructions, which `simd` allows.
+pub simd fn cut_from(take note: Note, timing: Timing, edit workspace: Workspace) -> Cut {
   claim result.note.samples.size <= note.samples.size
   claim if result.drone is some(drone) { drone.before.samples.size <= note.samples.size }
   claim listening.has_grown_for(note.samples.size, from: old workspace, to: workspace)
